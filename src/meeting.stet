@@ -1,0 +1,94 @@
+// All that's known about one meeting, and the only ways to change it. Members and poems are
+// identified by their positions, which start at 0. A change that's refused changes nothing.
+import random
+import unicode
+
+// A name, a title or a poem.
+pub type Line = Text
+  where not unicode.trim(it).is_empty() and not it.chars.any(char => char.is_unsafe_to_print()),
+    "must be one line of text"
+
+pub data Member { name: Line }
+
+// A slash in `text` is a line break.
+pub data Poem { text: Line }
+
+pub type Meeting {
+  pub readonly title: Line = "Haiku Circle",
+  pub readonly members: List<Member> = [],
+  pub readonly poems: List<Poem> = [],
+  // Poems have no numbers until they're shuffled, and none can come or go afterward.
+  pub readonly is_shuffled: Bool = false,
+}
+
+pub table Refusal  | message: Str {
+  not_a_line       | "Type some text, with no tabs or control characters."
+  name_taken       | "Another member has that name."
+  no_poems         | "There are no poems to shuffle."
+  already_shuffled | "The poems are already shuffled and numbered."
+}
+
+pub fn Meeting.new() -> Meeting { Meeting {} }
+
+fn to_line(typed: Str) -> Line { Line.of(unicode.trim(typed)) else fail Refusal.not_a_line }
+
+pub fn Meeting.set_title(edit self, typed: Str) { @title = to_line(typed) }
+
+fn Meeting.find_member(self, name: Str) -> Size? {
+  key = unicode.name_key(name)
+  @members.find_where(member => unicode.name_key(member.name) == key)
+}
+
+pub fn Meeting.add_member(edit self, typed: Str) {
+  name = to_line(typed)
+  if @find_member(name) is not none { fail Refusal.name_taken }
+  @members.push(Member { name })
+}
+
+pub fn Meeting.rename_member(edit self, member: Size, typed: Str) {
+  require member < @members.size
+
+  name = to_line(typed)
+  if @find_member(name) is some(holder) and holder != member { fail Refusal.name_taken }
+  @members[member].name = name
+}
+
+pub fn Meeting.remove_member(edit self, member: Size) {
+  require member < @members.size
+
+  @members.remove(member)
+}
+
+// A poem that came after the shuffle would have the last number, and everyone would know whose it
+// was.
+pub fn Meeting.add_poem(edit self, typed: Str) {
+  if @is_shuffled { fail Refusal.already_shuffled }
+  @poems.push(Poem { text: to_line(typed) })
+}
+
+pub fn Meeting.correct_poem(edit self, poem: Size, typed: Str) {
+  require poem < @poems.size
+
+  @poems[poem].text = to_line(typed)
+}
+
+pub fn Meeting.remove_poem(edit self, poem: Size) {
+  require poem < @poems.size
+
+  if @is_shuffled { fail Refusal.already_shuffled }
+  @poems.remove(poem)
+}
+
+// The order in which the poems were handed in hints at who wrote them, so it isn't kept.
+pub fn Meeting.shuffle(edit self, seed: Int) {
+  claim is_permutation(@poems, old @poems)
+
+  if @is_shuffled { fail Refusal.already_shuffled }
+  if @poems.is_empty() { fail Refusal.no_poems }
+  var rng = random.new(seed)
+  rng.shuffle(edit @poems)
+  @is_shuffled = true
+}
+
+// Takes the poems' numbers away, so that poems can be added or removed before another shuffle.
+pub fn Meeting.reopen(edit self) { @is_shuffled = false }
