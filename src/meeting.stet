@@ -1,5 +1,7 @@
 // All that's known about one meeting, and the only ways to change it. Members and poems are
 // identified by their positions, which start at 0. A change that's refused changes nothing.
+part picks
+
 import random
 import unicode
 
@@ -8,24 +10,42 @@ pub type Line = Text
   where not unicode.trim(it).is_empty() and not it.chars.any(char => char.is_unsafe_to_print()),
     "must be one line of text"
 
-pub data Member { name: Line }
+pub data Member {
+  name: Line,
+  // The picks that this member handed in, by poem.
+  picks: Map<Size, Pick> = Map(),
+}
 
 // A slash in `text` is a line break.
 pub data Poem { text: Line }
 
 pub type Meeting {
   pub readonly title: Line = "Haiku Circle",
+  pub readonly allowance: Allowance = Allowance { ordinary: 4, special: 1 },
   pub readonly members: List<Member> = [],
   pub readonly poems: List<Poem> = [],
   // Poems have no numbers until they're shuffled, and none can come or go afterward.
   pub readonly is_shuffled: Bool = false,
 }
+  // Nobody has more picks of either kind than the meeting allows.
+  claim every member in @members {
+    member.used(:ordinary) <= @allowance.ordinary and member.used(:special) <= @allowance.special
+  }
+
+  claim every member in @members {
+    every poem, _ in member.picks { @is_shuffled and poem < @poems.size }
+  }
 
 pub table Refusal  | message: Str {
   not_a_line       | "Type some text, with no tabs or control characters."
   name_taken       | "Another member has that name."
   no_poems         | "There are no poems to shuffle."
   already_shuffled | "The poems are already shuffled and numbered."
+  not_shuffled     | "The poems have to be shuffled first."
+  none_left        | "That reader has no pick of that kind left. Clear one first."
+  allowance_in_use | "Someone already has more picks than that. Clear them first."
+  member_has_picks | "That member has picks. Clear them first."
+  picks_entered    | "Picks have been entered by these numbers. Clear them first."
 }
 
 pub fn Meeting.new() -> Meeting { Meeting {} }
@@ -56,6 +76,7 @@ pub fn Meeting.rename_member(edit self, member: Size, typed: Str) {
 pub fn Meeting.remove_member(edit self, member: Size) {
   require member < @members.size
 
+  if not @members[member].picks.is_empty() { fail Refusal.member_has_picks }
   @members.remove(member)
 }
 
@@ -91,4 +112,7 @@ pub fn Meeting.shuffle(edit self, seed: Int) {
 }
 
 // Takes the poems' numbers away, so that poems can be added or removed before another shuffle.
-pub fn Meeting.reopen(edit self) { @is_shuffled = false }
+pub fn Meeting.reopen(edit self) {
+  if @members.any(member => not member.picks.is_empty()) { fail Refusal.picks_entered }
+  @is_shuffled = false
+}

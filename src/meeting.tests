@@ -1,3 +1,5 @@
+import ./samples { with_picks }
+
 fn with_poems(texts: [Str]) -> Meeting {
   var circle = Meeting.new()
   for text in texts { circle.add_poem(text) }
@@ -51,4 +53,51 @@ test "a poem's number says nothing about when it was handed in" {
   }
 
   expect orders.size == 6 and orders.all((_, count) => 70 <= count <= 130)
+}
+
+test "ordinary and special picks have separate allowances" {
+  var circle = with_picks(["o.", "o.", "o.", "o.", "..", ".."])
+  expect circle.set_pick(4, 0, :ordinary) fails :none_left
+  circle.set_pick(4, 0, :special)
+  expect circle.set_pick(5, 0, :special) fails :none_left
+  expect circle.set_pick(0, 0, :special) fails :none_left
+  circle.set_pick(5, 1, :special)
+  expect circle == with_picks(["o.", "o.", "o.", "o.", "s.", ".s"])
+}
+
+test "a pick that's changed or cleared goes back to its reader" {
+  var circle = with_picks(["s", "."])
+  circle.set_pick(0, 0, :special)
+  circle.set_pick(0, 0, :ordinary)
+  expect circle.picks_left(0, :special) == 1 and circle.picks_left(0, :ordinary) == 3
+  circle.set_pick(0, 0, none)
+  expect circle.picks_left(0, :ordinary) == 4
+}
+
+test "an allowance can't go below what someone has used" {
+  var circle = with_picks(["o.", "oo"])
+  expect circle.set_allowance(:ordinary, 1) fails :allowance_in_use
+  circle.set_allowance(:ordinary, 2)
+  circle.set_allowance(:special, 0)
+  expect circle.allowance == Allowance { ordinary: 2, special: 0 }
+}
+
+test "a reader has picks left only while there's a poem to spend one on" {
+  var circle = with_picks(["ooo", "so.", "..."])
+  circle.set_allowance(:ordinary, 2)
+  circle.set_pick(2, 0, :ordinary)
+  expect circle.readers_with_picks_left().map(member => "{member.name}") == ["Ben", "Cho"]
+  expect with_picks(["o", "s"]).readers_with_picks_left().is_empty()
+}
+
+test "picks wait for the shuffle, and then hold the numbers and their readers in place" {
+  var circle = with_picks([".o"])
+  expect circle.reopen() fails :picks_entered
+  expect circle.remove_member(1) fails :member_has_picks
+  circle.remove_member(0)
+  expect circle.members[0].name == "Ben" and circle.entered_pick(0, 0) == :ordinary
+
+  circle.set_pick(0, 0, none)
+  circle.reopen()
+  expect circle.set_pick(0, 0, :ordinary) fails :not_shuffled
 }

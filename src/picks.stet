@@ -1,0 +1,84 @@
+// The picks that members hand in, and their allowances.
+part of meeting
+
+pub table Pick | points: Size {
+  ordinary     | 1
+  special      | 2
+}
+
+// How many picks of each kind a member may make.
+pub data Allowance { ordinary: Size, special: Size }
+
+pub fn Allowance.limit(self, kind: Pick) -> Size {
+  match kind {
+    :ordinary => @ordinary
+    :special => @special
+  }
+}
+
+pub fn Member.used(self, kind: Pick) -> Size { @picks.values().count(pick => pick == kind) }
+
+pub fn Meeting.picks_left(self, reader: Size, kind: Pick) -> Size {
+  require reader < @members.size
+
+  @allowance.limit(kind) - @members[reader].used(kind)
+}
+
+// Returns the readers who could still make a pick.
+pub fn Meeting.readers_with_picks_left(self) -> List<Member> {
+  @members.filter(member => {
+    member.picks.size < @poems.size
+      and Pick.all.any(kind => member.used(kind) < @allowance.limit(kind))
+  })
+}
+
+pub fn Meeting.set_allowance(edit self, kind: Pick, limit: Size) {
+  claim succeeds == every member in @members { member.used(kind) <= limit }
+  claim if succeeds { @allowance.limit(kind) == limit }
+  claim identical(@members, old @members)
+
+  if @members.any(member => member.used(kind) > limit) { fail Refusal.allowance_in_use }
+  match kind {
+    :ordinary => @allowance.ordinary = limit
+    :special => @allowance.special = limit
+  }
+}
+
+// Returns the pick as it was handed in.
+pub fn Meeting.entered_pick(self, poem: Size, reader: Size) -> Pick? {
+  require reader < @members.size
+
+  @members[reader].picks.get(poem)
+}
+
+// Fills one cell of the table, or clears it if `pick` is none.
+pub fn Meeting.set_pick(edit self, poem: Size, reader: Size, pick: Pick?) {
+  require poem < @poems.size, reader < @members.size
+
+  // A pick within the allowance is always accepted.
+  claim succeeds == (@is_shuffled and (old self).has_room_for(poem, reader, pick))
+  claim if fails { identical(self, old self) }
+  claim @members.size == old @members.size and @poems == old @poems
+  claim if succeeds { @entered_pick(poem, reader) == pick }
+  claim every other_poem in 0..@poems.size {
+    every other_reader in 0..@members.size {
+      (other_poem == poem and other_reader == reader)
+        or @entered_pick(other_poem, other_reader)
+          == (old self).entered_pick(other_poem, other_reader)
+    }
+  }
+
+  if not @is_shuffled { fail Refusal.not_shuffled }
+  if pick == @entered_pick(poem, reader) { return }
+  if pick is some(kind) {
+    if @picks_left(reader, kind) == 0 { fail Refusal.none_left }
+    @members[reader].picks[poem] = kind
+  } else {
+    @members[reader].picks.swap_remove(poem)
+  }
+}
+
+spec fn Meeting.has_room_for(self, poem: Size, reader: Size, pick: Pick?) -> Bool {
+  kind = pick else return true
+  @members[reader].picks.get(poem) == pick or @members[reader].used(kind) < @allowance.limit(kind)
+}
