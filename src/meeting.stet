@@ -1,6 +1,6 @@
 // All that's known about one meeting, and the only ways to change it. Members and poems are
 // identified by their positions, which start at 0. A change that's refused changes nothing.
-part picks
+part picks, reveals
 
 import random
 import unicode
@@ -16,8 +16,12 @@ pub data Member {
   picks: Map<Size, Pick> = Map(),
 }
 
-// A slash in `text` is a line break.
-pub data Poem { text: Line }
+pub data Poem {
+  // A slash is a line break.
+  text: Line,
+  // The program isn't told this until the poem's reveal, so it has no secret to give away.
+  author: Author? = none,
+}
 
 pub type Meeting {
   pub readonly title: Line = "Haiku Circle",
@@ -36,6 +40,11 @@ pub type Meeting {
     every poem, _ in member.picks { @is_shuffled and poem < @poems.size }
   }
 
+  claim every poem in @poems { poem.author is none or @is_shuffled }
+  claim every poem in @poems {
+    if poem.author is some(:member(id)) { id < @members.size }
+  }
+
 pub table Refusal  | message: Str {
   not_a_line       | "Type some text, with no tabs or control characters."
   name_taken       | "Another member has that name."
@@ -45,6 +54,8 @@ pub table Refusal  | message: Str {
   none_left        | "That reader has no pick of that kind left. Clear one first."
   allowance_in_use | "Someone already has more picks than that. Clear them first."
   member_has_picks | "That member has picks. Clear them first."
+  already_revealed | "That poem's author is known. Take back its reveal first."
+  reveals_begun    | "It's too late for that: authors have been revealed."
   picks_entered    | "Picks have been entered by these numbers. Clear them first."
 }
 
@@ -76,6 +87,8 @@ pub fn Meeting.rename_member(edit self, member: Size, typed: Str) {
 pub fn Meeting.remove_member(edit self, member: Size) {
   require member < @members.size
 
+  // A reveal names its author by position, which a removal would shift.
+  if @revealed_count() > 0 { fail Refusal.reveals_begun }
   if not @members[member].picks.is_empty() { fail Refusal.member_has_picks }
   @members.remove(member)
 }
@@ -113,6 +126,7 @@ pub fn Meeting.shuffle(edit self, seed: Int) {
 
 // Takes the poems' numbers away, so that poems can be added or removed before another shuffle.
 pub fn Meeting.reopen(edit self) {
+  if @revealed_count() > 0 { fail Refusal.reveals_begun }
   if @members.any(member => not member.picks.is_empty()) { fail Refusal.picks_entered }
   @is_shuffled = false
 }

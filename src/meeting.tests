@@ -101,3 +101,39 @@ test "picks wait for the shuffle, and then hold the numbers and their readers in
   circle.reopen()
   expect circle.set_pick(0, 0, :ordinary) fails :not_shuffled
 }
+
+test "a pick for one's own poem counts until that poem's reveal" {
+  var circle = with_picks(["soo", "oo."])
+  expect circle.points(0) == 4 and circle.points(1) == 2
+
+  circle.reveal_author(0, :member(0))
+  expect circle.points(0) == 2 and circle.own_pick(0) == :special
+  expect circle.counted_pick(0, 0) is none and circle.counted_pick(0, 1) == :ordinary
+  expect circle.points(1) == 2 and circle.counted_pick(1, 0) == :ordinary
+
+  // The removed pick can't be spent again.
+  expect circle.set_pick(1, 0, :special) fails :none_left
+}
+
+test "a reveal removes nothing if the author didn't pick the poem" {
+  var circle = with_picks(["so."])
+  circle.reveal_author(0, each(Author.member(2), Author.unclaimed))
+  expect circle.points(0) == 3 and circle.own_pick(0) is none
+}
+
+test "a revealed poem is closed, until the reveal is taken back" {
+  var circle = with_picks(["so."])
+  circle.reveal_author(0, :member(0))
+  expect circle.set_pick(0, 2, :ordinary) fails :already_revealed
+  expect circle.reveal_author(0, :member(1)) fails :already_revealed
+  expect circle.remove_member(2) fails :reveals_begun
+  expect circle.reopen() fails :reveals_begun
+
+  circle.take_back_reveal(0)
+  expect circle == with_picks(["so."])
+}
+
+test "no author can be entered before the shuffle" {
+  var circle = with_poems(["frog"])
+  expect circle.reveal_author(0, :unclaimed) fails :not_shuffled
+}

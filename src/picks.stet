@@ -44,7 +44,7 @@ pub fn Meeting.set_allowance(edit self, kind: Pick, limit: Size) {
   }
 }
 
-// Returns the pick as it was handed in.
+// Returns the pick as it was handed in, even if a reveal has removed it from the count.
 pub fn Meeting.entered_pick(self, poem: Size, reader: Size) -> Pick? {
   require reader < @members.size
 
@@ -55,8 +55,11 @@ pub fn Meeting.entered_pick(self, poem: Size, reader: Size) -> Pick? {
 pub fn Meeting.set_pick(edit self, poem: Size, reader: Size, pick: Pick?) {
   require poem < @poems.size, reader < @members.size
 
-  // A pick within the allowance is always accepted.
-  claim succeeds == (@is_shuffled and (old self).has_room_for(poem, reader, pick))
+  // Between the shuffle and the poem's reveal, a pick within the allowance is always accepted.
+  claim succeeds
+    == (@is_shuffled
+      and @poems[poem].author is none
+      and (old self).has_room_for(poem, reader, pick))
   claim if fails { identical(self, old self) }
   claim @members.size == old @members.size and @poems == old @poems
   claim if succeeds { @entered_pick(poem, reader) == pick }
@@ -69,6 +72,7 @@ pub fn Meeting.set_pick(edit self, poem: Size, reader: Size, pick: Pick?) {
   }
 
   if not @is_shuffled { fail Refusal.not_shuffled }
+  if @is_revealed(poem) { fail Refusal.already_revealed }
   if pick == @entered_pick(poem, reader) { return }
   if pick is some(kind) {
     if @picks_left(reader, kind) == 0 { fail Refusal.none_left }

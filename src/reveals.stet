@@ -1,0 +1,82 @@
+// Revealing a poem's author, and the picks that count afterward.
+part of meeting
+
+// A poem is unclaimed if nobody speaks up for it.
+pub type Author = member(Size) | unclaimed
+
+pub fn Meeting.is_revealed(self, poem: Size) -> Bool {
+  require poem < @poems.size
+
+  @poems[poem].author is not none
+}
+
+pub fn Meeting.revealed_count(self) -> Size { @poems.count(poem => poem.author is not none) }
+
+// The author's own pick stays on record, so that it still uses up their allowance, and comes back
+// if the wrong name was entered.
+pub fn Meeting.counted_pick(self, poem: Size, reader: Size) -> Pick? {
+  require poem < @poems.size, reader < @members.size
+
+  // Until the reveal, every pick counts. Afterward, every pick but the author's does.
+  claim result == match @poems[poem].author {
+    some(:member(author)) if author == reader => none
+    else => @members[reader].picks.get(poem)
+  }
+
+  if @poems[poem].author == some(:member(reader)) { none } else { @entered_pick(poem, reader) }
+}
+
+fn points_for(pick: Pick?) -> Size { pick?.points else 0 }
+
+// Returns a poem's total as the picks were handed in, which no reveal changes.
+pub fn Meeting.entered_points(self, poem: Size) -> Size {
+  claim result
+    == @members.count(member => member.picks.get(poem) == some(:ordinary))
+      + 2 * @members.count(member => member.picks.get(poem) == some(:special))
+
+  @members.sum(member => points_for(member.picks.get(poem)))
+}
+
+// Returns the pick that a poem's reveal removed.
+pub fn Meeting.own_pick(self, poem: Size) -> Pick? {
+  require poem < @poems.size
+
+  some(:member(author)) = @poems[poem].author else return none
+  @entered_pick(poem, author)
+}
+
+pub fn Meeting.points(self, poem: Size) -> Size {
+  require poem < @poems.size
+
+  claim if @poems[poem].author is none { result == @entered_points(poem) }
+  claim result
+    == range_list(0, @members.size).sum(reader => points_for(@counted_pick(poem, reader)))
+
+  @entered_points(poem) - points_for(@own_pick(poem))
+}
+
+pub fn Meeting.reveal_author(edit self, poem: Size, author: Author) {
+  require poem < @poems.size, if author is :member(id) { id < @members.size }
+
+  claim succeeds == (@is_shuffled and (old @poems)[poem].author is none)
+  claim if fails { identical(self, old self) }
+  claim if succeeds {
+    @poems == (old @poems).with_item_at(poem, Poem { text: (old @poems)[poem].text, author })
+  }
+
+  claim identical(@members, old @members) and @allowance == old @allowance
+
+  if not @is_shuffled { fail Refusal.not_shuffled }
+  if @is_revealed(poem) { fail Refusal.already_revealed }
+  @poems[poem].author = author
+}
+
+// Forgets a poem's author, for when the wrong name or a wrong pick was entered.
+pub fn Meeting.take_back_reveal(edit self, poem: Size) {
+  require poem < @poems.size
+
+  claim @poems == (old @poems).with_item_at(poem, Poem { text: (old @poems)[poem].text })
+  claim identical(@members, old @members)
+
+  @poems[poem].author = none
+}
