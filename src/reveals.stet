@@ -28,13 +28,17 @@ pub fn Meeting.counted_pick(self, poem: Size, reader: Size) -> Pick? {
 
 fn points_for(pick: Pick?) -> Size { pick?.points else 0 }
 
+pub fn points_given(readers: [Member], poem: Size) -> Size {
+  readers.sum(reader => points_for(reader.picks.get(poem)))
+}
+
 // Returns a poem's total as the picks were handed in, which no reveal changes.
 pub fn Meeting.entered_points(self, poem: Size) -> Size {
   claim result
     == @members.count(member => member.picks.get(poem) == some(:ordinary))
       + 2 * @members.count(member => member.picks.get(poem) == some(:special))
 
-  @members.sum(member => points_for(member.picks.get(poem)))
+  points_given(@members, poem)
 }
 
 // Returns the pick that a poem's reveal removed.
@@ -52,6 +56,8 @@ pub fn Meeting.points(self, poem: Size) -> Size {
   claim result
     == range_list(0, @members.size).sum(reader => points_for(@counted_pick(poem, reader)))
 
+  prove @entered_points(poem)
+    == range_list(0, @members.size).sum(reader => points_for(@members[reader].picks.get(poem)))
   @entered_points(poem) - points_for(@own_pick(poem))
 }
 
