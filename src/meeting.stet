@@ -1,6 +1,6 @@
 // All that's known about one meeting, and the only ways to change it. Members and poems are
 // identified by their positions, which start at 0. A change that's refused changes nothing.
-part picks, reveals
+part picks, reveals, turns
 
 import random
 import unicode
@@ -14,6 +14,8 @@ pub data Member {
   name: Line,
   // The picks that this member handed in, by poem.
   picks: Map<Size, Pick> = Map(),
+  // What this member did when called on, by poem.
+  turns: Map<Size, Turn> = Map(),
 }
 
 pub data Poem {
@@ -55,6 +57,7 @@ pub table Refusal  | message: Str {
   allowance_in_use | "Someone already has more picks than that. Clear them first."
   member_has_picks | "That member has picks. Clear them first."
   already_revealed | "That poem's author is known. Take back its reveal first."
+  turn_taken       | "That member has already had a turn on this poem."
   reveals_begun    | "It's too late for that: authors have been revealed."
   picks_entered    | "Picks have been entered by these numbers. Clear them first."
 }
@@ -128,5 +131,6 @@ pub fn Meeting.shuffle(edit self, seed: Int) {
 pub fn Meeting.reopen(edit self) {
   if @revealed_count() > 0 { fail Refusal.reveals_begun }
   if @members.any(member => not member.picks.is_empty()) { fail Refusal.picks_entered }
+  for edit member in @members { member.turns.clear() }
   @is_shuffled = false
 }

@@ -1,0 +1,28 @@
+// Who has been called on, and how often each member has spoken.
+part of meeting
+
+// Someone who passes isn't asked again about that poem, but hasn't spoken.
+pub type Turn = spoke | passed
+
+pub fn Member.times_spoken(self) -> Size { @turns.values().count(turn => turn == :spoke) }
+
+pub fn Meeting.record_turn(edit self, poem: Size, member: Size, turn: Turn) {
+  require poem < @poems.size, member < @members.size
+
+  claim if fails { identical(self, old self) }
+  claim @members.size == old @members.size
+  claim if succeeds {
+    @members[member].turns.get(poem) == turn
+      and @members[member].times_spoken()
+        == (old @members)[member].times_spoken() + if turn == :spoke { 1 } else { 0 }
+  }
+
+  claim every other in 0..@members.size {
+    other == member or identical(@members[other], (old @members)[other])
+  }
+
+  if not @is_shuffled { fail Refusal.not_shuffled }
+  if @is_revealed(poem) { fail Refusal.already_revealed }
+  if @members[member].turns.has(poem) { fail Refusal.turn_taken }
+  @members[member].turns[poem] = turn
+}
