@@ -25,6 +25,10 @@ pub data Poem {
   author: Author? = none,
 }
 
+pub fn Poem.lines(self) -> List<Text> {
+  @text.split('/').map(line => Text(unicode.trim(line))).filter(line => not line.is_empty())
+}
+
 pub type Meeting {
   pub readonly title: Line = "Haiku Circle",
   pub readonly allowance: Allowance = Allowance { ordinary: 4, special: 1 },
@@ -57,6 +61,7 @@ pub table Refusal  | message: Str {
   allowance_in_use | "Someone already has more picks than that. Clear them first."
   member_has_picks | "That member has picks. Clear them first."
   already_revealed | "That poem's author is known. Take back its reveal first."
+  nothing_revealed | "No author has been revealed yet."
   turn_taken       | "That member has already had a turn on this poem."
   reveals_begun    | "It's too late for that: authors have been revealed."
   picks_entered    | "Picks have been entered by these numbers. Clear them first."

@@ -12,6 +12,13 @@ pub fn Meeting.is_revealed(self, poem: Size) -> Bool {
 
 pub fn Meeting.revealed_count(self) -> Size { @poems.count(poem => poem.author is not none) }
 
+pub fn Meeting.author_name(self, author: Author) -> Str {
+  match author {
+    :member(id) => @members[id].name
+    :unclaimed => "(unclaimed)"
+  }
+}
+
 // The author's own pick stays on record, so that it still uses up their allowance, and comes back
 // if the wrong name was entered.
 pub fn Meeting.counted_pick(self, poem: Size, reader: Size) -> Pick? {

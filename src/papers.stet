@@ -1,0 +1,74 @@
+// What's printed for the members: the sheet that they choose from, and the booklet.
+import ./agenda
+import ./meeting { Meeting, Pick, Refusal }
+
+// Returns the shuffled poems, numbered and unsigned.
+pub fn sheet(circle: Meeting) -> Text {
+  if not circle.is_shuffled { fail Refusal.not_shuffled }
+
+  var page = "{circle.title}\n\n"
+  page.add(
+    "Your picks: {circle.allowance.ordinary} ordinary, {circle.allowance.special} special.\n\n"
+  )
+  number_width = "{circle.poems.size}".size
+  for index, poem in circle.poems {
+    page.add("{"{index + 1}".pad_start(number_width)}. {poem.text}\n")
+  }
+
+  page
+}
+
+// Returns the revealed poems, with the most points first now that authors' own picks are gone.
+// Poems that tie are in the order of the discussion.
+fn contents(circle: Meeting) -> List<Size> {
+  claim every poem in result { poem < circle.poems.size }
+  claim every id, poem in circle.poems { result.has(id) == (poem.author is not none) }
+
+  var poems = agenda.order(circle).filter(poem => circle.is_revealed(poem))
+  poems.sort_by(poem => -circle.points(poem))
+  poems
+}
+
+fn selectors(circle: Meeting, poem: Size, kind: Pick) -> List<Size> {
+  require poem < circle.poems.size
+
+  claim every reader in result { reader < circle.members.size }
+  claim every id, member in circle.members {
+    result.has(id)
+      == (member.picks.get(poem) == some(kind) and circle.poems[poem].author != some(:member(id)))
+  }
+
+  List
+    .filled_by(circle.members.size, reader => Size(reader))
+    .filter(reader => circle.counted_pick(poem, reader) == kind)
+}
+
+pub fn booklet(circle: Meeting) -> Text {
+  poems = contents(circle)
+  if poems.is_empty() { fail Refusal.nothing_revealed }
+
+  var page = "{circle.title}\n"
+  for poem in poems { page.add(entry(circle, poem)) }
+  left_out = circle.poems.size - poems.size
+  if left_out > 0 {
+    page.add("\n{left_out.with_noun("poem is", "poems are")} still to be revealed.\n")
+  }
+
+  page
+}
+
+fn entry(circle: Meeting, poem: Size) -> Text {
+  author = circle.poems[poem].author else panic("the booklet has only revealed poems")
+  var text = "\n{"-".repeat(40)}\n"
+  text.add("No. {poem + 1}, {circle.points(poem).with_noun("point", "points")}\n\n")
+  for line in circle.poems[poem].lines() { text.add("    {line}\n") }
+  text.add("        — {circle.author_name(author)}\n")
+
+  var credits = ""
+  for (kind, label) in [(Pick.special, "Special pick of"), (Pick.ordinary, "Picked by")] {
+    names = selectors(circle, poem, kind).map(reader => "{circle.members[reader].name}")
+    if not names.is_empty() { credits.add("{label} {names.join(", ")}\n") }
+  }
+
+  if credits.is_empty() { text } else { "{text}\n{credits}" }
+}
