@@ -1,0 +1,29 @@
+// Runs the view with no terminal, for tests to type into.
+import extra/term_ui as ui
+import extra/tui { Frame }
+import ./app { App }
+import ./meeting { Meeting }
+import ./view
+
+pub const up = "\x1b[A"
+pub const down = "\x1b[B"
+pub const right = "\x1b[C"
+pub const left = "\x1b[D"
+pub const back_tab = "\x1b[Z"
+pub const escape = "\x1b"
+
+pub type Desk { pub state: App, pub session: ui.Session }
+
+pub fn Desk.new(take circle: Meeting, size: (Int, Int) = (80, 24)) -> Desk {
+  Desk { state: App.new(circle), session: ui.Session.new(size) }
+}
+
+pub fn Desk.frame(edit self) -> Frame {
+  @session.render((edit provider) => with ui.View = edit provider { view.show(edit @state) })
+}
+
+// Returns the text on the screen after these keys.
+pub fn Desk.press(edit self, keys: Str) -> ignorable Text {
+  @session.send_keys(keys, uses_alt: false)
+  @frame().text()
+}

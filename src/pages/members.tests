@@ -1,0 +1,31 @@
+import ../desk { Desk, escape, up }
+import ../meeting { Meeting }
+
+fn names(user: Desk) -> List<Text> { user.state.circle.members.map(member => "{member.name}") }
+
+test "names are typed one after another, and then renamed or removed" {
+  var user = Desk(Meeting.new())
+  expect user.press("aAnn\rquentin\rCho\r\r").contains("Members (3)")
+  user.press("x{up}e\x15Anne\r")
+  expect names(user) == ["Anne", "quentin"] and not user.session.has_quit()
+}
+
+test "a name that's refused stays in the dialog, with the reason" {
+  var user = Desk(Meeting.new())
+  expect user.press("aAnn\rann\r").contains("Another member has that name.")
+  expect not user.press(" B\r{escape}").contains("Another member")
+  expect names(user) == ["Ann", "ann B"] and user.state.question is none
+}
+
+test "the title and the allowances can be changed" {
+  var user = Desk(Meeting.new())
+  screen = user.press("t, May\ro6\rs0\r")
+  expect screen.contains("Haiku Circle, May") and screen.contains("6 ordinary and 0 special")
+}
+
+test "an allowance has to be a number" {
+  var user = Desk(Meeting.new())
+  typed = each("", "-1", "two", "1.5", "99999999999999999999")
+  expect user.press("o{typed}\r").contains("Type a number")
+  expect user.state.circle == Meeting.new()
+}

@@ -1,0 +1,36 @@
+// What the pages have in common.
+import extra/term_ui as ui
+import extra/tui { Style }
+import ../app { App, Notice }
+
+pub const muted = Style { dim: true }
+pub const strong = Style { bold: true }
+pub const caution = Style { color: :yellow }
+pub const alarm = Style { color: :red, bold: true }
+
+pub fn show_notice(notice: Notice) {
+  match notice {
+    :news(text) => ui.text(text, style: Style { color: :green })
+    :problem(text) => ui.text(text, style: alarm)
+  }
+}
+
+// Shows the open question, which Esc closes.
+pub fn dialog(edit state: App, title: Str, children: fn(edit App)) {
+  ui.dialog("question", title, width: :fixed(68), gap: 1, () => {
+    children(edit state)
+    if state.notice is some(notice) { show_notice(notice) }
+    if ui.is_pressed(:escape, help: "close") { state.question = none }
+    ui.key_help()
+  })
+}
+
+// Asks for a line of text, and returns it when Enter is pressed.
+pub fn ask_for_line(edit state: App, title: Str, hint: Str = "") -> Text? {
+  var entered: Text? = none
+  dialog(edit state, title, (edit inner) => {
+    if ui.text_input("answer", edit inner.answer, placeholder: hint) { entered = inner.answer }
+  })
+
+  entered
+}
