@@ -21,6 +21,8 @@ pub type App {
   // What's been typed in answer to the question.
   pub answer: Text = "",
   pub notice: Notice? = none,
+  // Why the meeting on the screen isn't on the disk.
+  pub save_problem: Text? = none,
 }
 
 pub fn App.new(take circle: Meeting) -> App { App { circle } }

@@ -1,29 +1,58 @@
-// tally
+// tally FOLDER
 //
-// The secretary's table for a haiku meeting.
+// The secretary's table for a haiku meeting. The meeting is saved in FOLDER as it changes, and if
+// FOLDER already has one, it carries on from there.
 import cli
 import io
+import json
 import screen_io { ScreenIo }
 import terminal
 import extra/term_ui as ui
 import ./app { App }
 import ./meeting { Meeting }
+import ./storage
 import ./view
 
-// Tallies a haiku meeting's picks.
-data Options is cli.Cli {}
+// Tallies a haiku meeting's picks and orders its discussion. FOLDER keeps one meeting.
+data Options { folder: cli.File }
+
+Options is cli.Cli { folder as "FOLDER" }
 
 // How long the program has to finish after a signal such as SIGTERM.
 const time_to_stop = 5s
+const retry_interval = 2s
 
 // With the mouse off, a poem can be selected and copied as usual.
 const screen_options = ui.Options { uses_mouse: false, uses_alt: false }
 
+type Failure { message: LogLine }
+
+// `saved` is what the folder holds. That isn't known after a save has failed.
+type State { app: App, saved: Meeting? }
+
+fn save_changes(folder: Path, edit state: State) {
+  if state.saved == some(state.app.circle) { return }
+  state.saved = none
+  storage.save(folder, state.app.circle)
+  state.saved = state.app.circle
+}
+
+// A full disk doesn't stop the meeting. The screen says so until a later try succeeds.
+fn autosave(folder: Path, edit state: State) {
+  // The timer always runs, since a save can fail in the last pass before the view waits for a key.
+  is_retry_due = ui.every("retry", retry_interval)
+  if state.app.save_problem is not none and not is_retry_due { return }
+  state.app.save_problem = none
+  save_changes(folder, edit state) catch e { state.app.save_problem = "{e.unquoted()}" }
+}
+
 // Takes over the terminal, runs the view until it ends, and then puts the terminal back.
-fn run_on_screen(edit app: App) -> ui.Ending {
+fn run_on_screen(folder: Path, edit state: State) -> ui.Ending {
   (ending, received) = terminal.full_screen(time_to_stop, screen => with ScreenIo = screen.io() {
-    ui.run(edit app, screen_options, (edit draft, edit provider) => with ui.View = edit provider {
-      view.show(edit draft)
+    ui.run(edit state, screen_options, (edit draft, edit provider) => with ui.View = edit provider {
+      // This comes first, so that a change is on the disk before it's on the screen.
+      autosave(folder, edit draft)
+      view.show(edit draft.app)
     })
   })
 
@@ -32,13 +61,33 @@ fn run_on_screen(edit app: App) -> ui.Ending {
   ending
 }
 
-fn main() -> u8 {
-  _ = cli.read<Options>("tally") catch e { return cli.report(e) }
-  var app = App.new(Meeting.new())
-  ending = run_on_screen(edit app) catch e {
-    return io.report(1, "tally: can't use the terminal: {e}")
+fn run(folder: Path) -> ui.Ending {
+  _lock = storage.reserve(folder) catch e {
+    if e.reason is :busy {
+      fail Failure { message: "that meeting is open in another window" }
+    }
+
+    fail Failure { message: "can't use the folder: {e}" }
   }
 
+  circle = storage.load(folder) catch e { fail Failure { message: "can't read meeting.json: {e}" } }
+
+  var state = State { app: App.new(circle), saved: circle }
+  ending = run_on_screen(folder, edit state) catch e {
+    fail Failure { message: "can't use the terminal: {e}" }
+  }
+
+  save_changes(folder, edit state) catch e {
+    Console.print(json.encode(state.app.circle))
+    fail Failure { message: "can't save meeting.json, so it's printed above: {e}" }
+  }
+
+  ending
+}
+
+fn main() -> u8 {
+  options = cli.read<Options>("tally") catch e { return cli.report(e) }
+  ending = run(options.folder.path()) catch e { return io.report(1, "tally: {e.message}") }
   match ending {
     :quit => 0
     :interrupted => 130  // as a shell reports Ctrl-C

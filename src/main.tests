@@ -1,14 +1,17 @@
 // These tests run the real main on a fake terminal. Time is simulated, so waiting takes no time.
 import sockets { FakeSignals }
-import system { FakeEnv, FakeLog, FakeStdin, FakeStdout }
+import system { FakeDisk, FakeEnv, FakeLog, FakeStdin, FakeStdout }
 import unix { FakeTerminal }
 
-with Env = FakeEnv.new(),
+with Env = FakeEnv { vars: Map(), arguments: ["may"] },
+  Fs, Disk, FileInfo, FileControl = FakeDisk.new(),
   Log = FakeLog.new(),
   Signals = FakeSignals.new(),
   Stdin = FakeStdin { input: [], stays_open: true },
   Stdout, Console = FakeStdout.new(),
   Terminal = FakeTerminal.new()
+
+fn saved_names() -> List<Text> { storage.load("may").members.map(member => "{member.name}") }
 
 test "q quits, and the terminal is put back" {
   // If the q were lost, the program would rightly keep running.
@@ -35,4 +38,36 @@ test "the terminal is put back after SIGTERM" {
 test "it says so if there's no terminal" {
   Terminal.attached = false
   expect main() == 1 and Log.lines.any(line => line.contains("can't use the terminal"))
+}
+
+test "a meeting carries on where it was left" {
+  run_as_written()
+  Stdin.after(1s, "aAnn\r\rq")
+  expect main() == 0
+  Stdin.after(1s, "aBen\r\rq")
+  expect main() == 0 and saved_names() == ["Ann", "Ben"]
+}
+
+test "a meeting that can't be saved says so, and is printed at the end" {
+  run_as_written()
+  Fs.free_bytes = 0
+  Stdin.after(1s, "aAnn\r\r")
+  Stdin.after(5s, "q")
+  expect main() == 1
+  expect Stdout.out.contains("NOT SAVED") and Stdout.out.contains(`"name":"Ann"`)
+}
+
+test "a file that's damaged, or that breaks the rules, is left alone" {
+  run_as_written()
+  contents = each(
+    "shopping list",
+    `{"from_a_later_version":1}`,
+    `{"members":[{"name":" "}]}`,
+    `{"members":[{"name":"Ann","picks":[[0,"special"]]}],"is_shuffled":true}`,
+    `{"poems":[{"text":"frog","author":{"member":0}}],"is_shuffled":true}`,
+    `{"members":[{"name":"Ann","picks":[[0,"special"],[1,"special"]]}],"poems":[{"text":"a"},{"text":"b"}],"is_shuffled":true}`,
+  )
+  Fs.files["may/meeting.json"] = copy contents.bytes
+  expect main() == 1 and Log.lines.any(line => line.contains("can't read meeting.json"))
+  expect Fs.files["may/meeting.json"] == contents
 }

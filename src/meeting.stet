@@ -2,6 +2,7 @@
 // identified by their positions, which start at 0. A change that's refused changes nothing.
 part picks, reveals, turns
 
+import json { Json }
 import random
 import unicode
 
@@ -50,6 +51,8 @@ pub type Meeting {
   claim every poem in @poems {
     if poem.author is some(:member(id)) { id < @members.size }
   }
+
+pub Meeting is Json { is_saved = true }
 
 pub table Refusal  | message: Str {
   not_a_line       | "Type some text, with no tabs or control characters."

@@ -36,7 +36,12 @@ fn header(state: App) {
     ui.label("{state.circle.title} ", style: widgets.strong, align: :right, width: :fill)
   })
 
-  ui.separator()
+  // This is at the top, where no dialog covers it.
+  if state.save_problem is some(problem) {
+    ui.label(" NOT SAVED: {problem}", style: widgets.alarm)
+  } else {
+    ui.separator()
+  }
 }
 
 // An open dialog shows the notice and the keys itself.

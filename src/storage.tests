@@ -1,0 +1,56 @@
+// These tests run several copies of the real main on a simulated machine.
+import extra/tui
+import server/scenarios { HostProcess, becomes_true, main_host, start_command }
+import ./main
+
+fn screen(program: HostProcess) -> Text {
+  var pane = tui.Pane.new(80, 24, 0)
+  _ = pane.push(program.terminal_output().bytes)
+  pane.frame(0).text()
+}
+
+// Types the keys, and waits for the screen to show the text.
+fn press(program: HostProcess, keys: Str, expected: Str) {
+  program.type_text(keys)
+  expect becomes_true(5s, () => screen(program).contains(expected))
+}
+
+fn start() -> HostProcess {
+  program = start_command("may", has_terminal: true)
+  press(program, "", "Members")
+  program
+}
+
+test "what the screen has shown survives a kill" with scenarios {
+  scenarios.run(main.main, autostart: false, () => {
+    first = start()
+    press(first, "aAnn\r", "Members (1)")
+    first.signal(:kill)
+    _ = first.wait_for_exit(1s)
+    press(start(), "", "Ann")
+  })
+}
+
+test "a second window on the same meeting is refused" with scenarios {
+  scenarios.run(main.main, autostart: false, () => {
+    first = start()
+    second = start_command("may", has_terminal: true)
+    expect second.wait_for_exit(1s) == 1
+    expect (second.stderr() + second.terminal_output()).contains("open in another window")
+    press(first, "aAnn\r", "Members (1)")
+  })
+}
+
+test "a save is tried again once the disk has room" with scenarios {
+  scenarios.run(main.main, autostart: false, () => {
+    first = start()
+    main_host().edit_disk(disk => disk.free_bytes = 0)
+    press(first, "aAnn\r", "NOT SAVED")
+    main_host().edit_disk(disk => disk.free_bytes = 1 << 20)
+    expect becomes_true(5s, () => not screen(first).contains("NOT SAVED"))
+
+    first.signal(:kill)
+    _ = first.wait_for_exit(1s)
+    press(start(), "", "Ann")
+  })
+}
