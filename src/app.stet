@@ -3,13 +3,21 @@ import ./meeting { Meeting, Pick, Refusal }
 
 pub table Page | title: Str {
   members      | "Members"
+  poems        | "Poems"
 }
 
 // Where the secretary is. Each position is 0 while its list is empty.
-pub data Cursor { page: Page = :members, member: Size = 0 }
+pub data Cursor { page: Page = :members, member: Size = 0, poem: Size = 0 }
 
 // A question that's open in a dialog.
-pub type Question = new_member | member_name | title | allowance(Pick)
+pub type Question =
+  | new_member
+  | member_name
+  | title
+  | allowance(Pick)
+  | new_poem
+  | poem_text
+  | reopen
 
 // A message that stays until the next key.
 pub type Notice = news(Text) | problem(Text)

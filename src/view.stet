@@ -3,6 +3,7 @@ import extra/term_ui as ui
 import extra/tui { Style }
 import ./app { App, Page }
 import ./pages/members
+import ./pages/poems
 import ./pages/widgets
 
 // This runs again after every key or timer, so change the state only inside a handler, such as
@@ -19,6 +20,7 @@ pub fn show(edit state: App) {
   header(state)
   ui.column(height: :fill, padding: (1, 0), () => match state.cursor.page {
     :members => members.show(edit state)
+    :poems => poems.show(edit state)
   })
 
   if ui.is_pressed(:char('q'), help: "quit") { ui.quit() }

@@ -1,0 +1,30 @@
+import ../desk { Desk, escape, up }
+import ../meeting { Meeting }
+import ../samples { with_picks }
+
+test "poems are typed one after another, and then corrected or removed" {
+  var user = Desk(Meeting.new())
+  expect user.press("\tafrog\rmoo\rsnow\r\r").contains("Poems (3)")
+  user.press("x{up}x")
+  user.press("en\r")
+  expect user.state.circle.poems.map(poem => "{poem.text}") == ["moon"]
+}
+
+test "poems get their numbers from the shuffle" {
+  var user = Desk(Meeting.new())
+  expect user.press("\ts").contains("There are no poems to shuffle.")
+  expect user.press("afrog\r\r").contains("· frog")
+  expect user.press("s").contains("1. frog")
+  expect user.press("xa").contains("1. frog") and user.state.question is none
+}
+
+test "reopening asks first, and is refused once there are picks" {
+  var user = Desk(with_picks(["."]))
+  user.state.cursor.page = :poems
+  expect user.press("r{escape}").contains("1. poem 1")
+  expect user.press("ry").contains("· poem 1")
+
+  user = Desk(with_picks(["o"]))
+  user.state.cursor.page = :poems
+  expect user.press("ry").contains("Picks have been entered") and user.state.circle.is_shuffled
+}
