@@ -4,6 +4,7 @@ import ./meeting { Meeting, Pick, Refusal }
 pub table Page | title: Str {
   members      | "Members"
   poems        | "Poems"
+  picks        | "Picks"
 }
 
 // Where the secretary is. Each position is 0 while its list is empty.
@@ -28,6 +29,8 @@ pub type App {
   pub question: Question? = none,
   // What's been typed in answer to the question.
   pub answer: Text = "",
+  // The digits of a poem's number, as they're typed in the table.
+  pub typed_number: Text = "",
   pub notice: Notice? = none,
   // Why the meeting on the screen isn't on the disk.
   pub save_problem: Text? = none,
@@ -58,5 +61,6 @@ pub fn App.settle(edit self, apply: fn(edit Meeting) fails Refusal) {
 }
 
 pub fn App.turn_page(edit self, by: Int) {
+  @typed_number.clear()
   @cursor.page = Page.all[(Int(@cursor.page) + by).floor_mod(Page.all.size)]
 }

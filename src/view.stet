@@ -3,6 +3,7 @@ import extra/term_ui as ui
 import extra/tui { Style }
 import ./app { App, Page }
 import ./pages/members
+import ./pages/picks
 import ./pages/poems
 import ./pages/widgets
 
@@ -21,6 +22,7 @@ pub fn show(edit state: App) {
   ui.column(height: :fill, padding: (1, 0), () => match state.cursor.page {
     :members => members.show(edit state)
     :poems => poems.show(edit state)
+    :picks => picks.show(edit state)
   })
 
   if ui.is_pressed(:char('q'), help: "quit") { ui.quit() }

@@ -2,15 +2,26 @@
 import extra/term_ui as ui
 import extra/tui { Style }
 import ../app { App, Notice }
+import ../meeting { Meeting, Pick }
 
 pub const muted = Style { dim: true }
 pub const strong = Style { bold: true }
+pub const good = Style { color: :green }
 pub const caution = Style { color: :yellow }
 pub const alarm = Style { color: :red, bold: true }
 
+pub table mark(kind: Pick) -> Str {
+  :ordinary => "○"
+  :special  => "★"
+}
+
+pub fn numbered_poem(circle: Meeting, poem: Size) -> Text {
+  "No. {poem + 1}  {circle.poems[poem].text}"
+}
+
 pub fn show_notice(notice: Notice) {
   match notice {
-    :news(text) => ui.text(text, style: Style { color: :green })
+    :news(text) => ui.text(text, style: good)
     :problem(text) => ui.text(text, style: alarm)
   }
 }
