@@ -28,9 +28,12 @@ fn ranked(poem_count: Size, readers: [Member]) -> List<Size> {
   poems
 }
 
-// Returns the first poem in the order that's still to be discussed.
+// Returns the first poem in the order that's still to be revealed. But a poem whose discussion has
+// begun is finished first, even if a corrected pick has moved another ahead of it.
 pub fn next_poem(circle: Meeting) -> Size? {
-  order(circle).first_where(poem => not circle.is_revealed(poem))
+  pending = order(circle).filter(poem => not circle.is_revealed(poem))
+  pending.first_where(poem => circle.members.any(member => member.turns.has(poem)))
+    else pending.first()
 }
 
 // Two meetings that differ only in their poems' words and authors have the same order.

@@ -18,3 +18,10 @@ test "nothing is next once every poem is revealed, or if there are none" {
   circle.reveal_author(0, :unclaimed)
   expect next_poem(circle) is none and next_poem(Meeting.new()) is none
 }
+
+test "a corrected pick doesn't interrupt a poem's discussion" {
+  var circle = with_picks(["o.", "o."])
+  circle.record_turn(0, 0, :spoke)
+  circle.set_pick(1, 1, :special)
+  expect order(circle) == [1, 0] and next_poem(circle) == 0
+}

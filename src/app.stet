@@ -1,14 +1,22 @@
 // The state of the interface. This module knows nothing about the screen or the disk.
+import ./agenda
 import ./meeting { Meeting, Pick, Refusal }
 
 pub table Page | title: Str {
   members      | "Members"
   poems        | "Poems"
   picks        | "Picks"
+  discussion   | "Discussion"
 }
 
 // Where the secretary is. Each position is 0 while its list is empty.
-pub data Cursor { page: Page = :members, member: Size = 0, poem: Size = 0 }
+pub data Cursor {
+  page: Page = :members,
+  member: Size = 0,
+  poem: Size = 0,
+  // A row in the list of those who are waiting to speak.
+  speaker: Size = 0,
+}
 
 // A question that's open in a dialog.
 pub type Question =
@@ -63,4 +71,10 @@ pub fn App.settle(edit self, apply: fn(edit Meeting) fails Refusal) {
 pub fn App.turn_page(edit self, by: Int) {
   @typed_number.clear()
   @cursor.page = Page.all[(Int(@cursor.page) + by).floor_mod(Page.all.size)]
+  if @cursor.page == :discussion { @discuss(agenda.next_poem(@circle) else @cursor.poem) }
+}
+
+pub fn App.discuss(edit self, poem: Size) {
+  @cursor.poem = poem
+  @cursor.speaker = 0
 }

@@ -1,7 +1,7 @@
 // Runs the view with no terminal, for tests to type into.
 import extra/term_ui as ui
 import extra/tui { Frame }
-import ./app { App }
+import ./app { App, Page }
 import ./meeting { Meeting }
 import ./view
 
@@ -26,4 +26,11 @@ pub fn Desk.frame(edit self) -> Frame {
 pub fn Desk.press(edit self, keys: Str) -> ignorable Text {
   @session.send_keys(keys, uses_alt: false)
   @frame().text()
+}
+
+// Starts on this page, having reached it with Tab.
+pub fn Desk.on_page(page: Page, take circle: Meeting, size: (Int, Int) = (80, 24)) -> Desk {
+  var user = Desk(circle, size)
+  while user.state.cursor.page != page { user.press("\t") }
+  user
 }

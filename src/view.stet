@@ -2,6 +2,7 @@
 import extra/term_ui as ui
 import extra/tui { Style }
 import ./app { App, Page }
+import ./pages/discussion
 import ./pages/members
 import ./pages/picks
 import ./pages/poems
@@ -23,6 +24,7 @@ pub fn show(edit state: App) {
     :members => members.show(edit state)
     :poems => poems.show(edit state)
     :picks => picks.show(edit state)
+    :discussion => discussion.show(edit state)
   })
 
   if ui.is_pressed(:char('q'), help: "quit") { ui.quit() }

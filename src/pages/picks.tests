@@ -1,14 +1,8 @@
 import ../desk { Desk, down, left, right, up }
 import ../samples { with_picks }
 
-fn at_table(take circle: Meeting, size: (Int, Int) = (80, 24)) -> Desk {
-  var user = Desk(circle, size)
-  user.state.cursor.page = :picks
-  user
-}
-
 test "picks are entered by number or with the arrows" {
-  var user = at_table(with_picks(["..", "..", ".."]))
+  var user = Desk.on_page(:picks, with_picks(["..", "..", ".."]))
   user.press("3s1o2o\r{down}s{down}{down}o{left}{up}x")
   expect user.state.circle == with_picks(["o.", ".s", "so"])
 }
@@ -16,7 +10,7 @@ test "picks are entered by number or with the arrows" {
 test "the table shows picks, totals and allowances" {
   var circle = with_picks(["so.", ".oo"])
   circle.reveal_author(1, :member(2))
-  var user = at_table(circle, (50, 13))
+  var user = Desk.on_page(:picks, circle, (50, 13))
   expect user.press("").lines()[2..10].map(line => line.trim()).join("\n") == """
     Poems 1-2 of 2           Pts   Ann   Ben   Cho
     1 poem 1                   3    ★     ○     ·
@@ -30,20 +24,20 @@ test "the table shows picks, totals and allowances" {
 }
 
 test "a pick beyond the allowance is refused, with the reason" {
-  var user = at_table(with_picks(["s", "."]))
+  var user = Desk.on_page(:picks, with_picks(["s", "."]))
   expect user.press("2s").contains("no pick of that kind left")
   expect user.state.circle == with_picks(["s", "."])
 }
 
 test "a number that isn't a poem's enters nothing" {
-  var user = at_table(with_picks([".", "."]))
+  var user = Desk.on_page(:picks, with_picks([".", "."]))
   number = each("0", "3", "21", "99999999999999999999")
   expect user.press("{number}o").contains("There's no poem {number}, so nothing was entered.")
   expect user.state.circle == with_picks([".", "."])
 }
 
 test "the table follows the cursor down and across" {
-  var user = at_table(with_picks(List.filled(30, ".....")), (40, 14))
+  var user = Desk.on_page(:picks, with_picks(List.filled(30, ".....")), (40, 14))
   expect not user.press("").contains("Eli")
   screen = user.press("{right}{right}{right}{right}27s")
   expect screen.contains("27 poem 27") and screen.contains("Eli") and not screen.contains("Ann")
@@ -53,10 +47,10 @@ test "the table follows the cursor down and across" {
 test "there's no table until there are numbers and readers" {
   var circle = Meeting.new()
   circle.add_poem("frog")
-  var early = at_table(circle)
+  var early = Desk.on_page(:picks, circle)
   expect early.press("o").contains("Shuffle the poems first")
 
   circle.shuffle(1)
-  var alone = at_table(circle)
+  var alone = Desk.on_page(:picks, circle)
   expect alone.press("o").contains("Add the readers first")
 }

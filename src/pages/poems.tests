@@ -19,12 +19,10 @@ test "poems get their numbers from the shuffle" {
 }
 
 test "reopening asks first, and is refused once there are picks" {
-  var user = Desk(with_picks(["."]))
-  user.state.cursor.page = :poems
+  var user = Desk.on_page(:poems, with_picks(["."]))
   expect user.press("r{escape}").contains("1. poem 1")
   expect user.press("ry").contains("· poem 1")
 
-  user = Desk(with_picks(["o"]))
-  user.state.cursor.page = :poems
+  user = Desk.on_page(:poems, with_picks(["o"]))
   expect user.press("ry").contains("Picks have been entered") and user.state.circle.is_shuffled
 }

@@ -1,0 +1,35 @@
+import ../desk { Desk, down, left, right }
+import ../samples { with_picks }
+
+test "the discussion begins with the favorite, and the arrows follow the order" {
+  var user = Desk.on_page(:discussion, with_picks(["..", "so", "o."]))
+  expect user.press(left).contains("No. 2, 3 points")
+  expect user.press(right).contains("No. 3, 1 point")
+  expect user.press("{right}{right}").contains("No. 1, 0 points")
+}
+
+test "admirers are invited in turn, and then the others" {
+  var user = Desk.on_page(:discussion, with_picks([".os"]))
+  expect user.press("").contains("Invite Cho")
+  expect user.press("s").contains("Invite Ben")
+  screen = user.press("p")
+  expect screen.contains("Invite Ann") and screen.contains("Not yet heard (2): Ann, Ben")
+  expect user.press("ss").contains("Everyone has had a turn")
+}
+
+test "someone who speaks out of turn doesn't take the next invitation away" {
+  var user = Desk.on_page(:discussion, with_picks(["ooo"]))
+  expect user.press("{down}{down}s").contains("Invite Ann")
+  user.press("s")
+  expect user.state.circle.members.map(member => member.times_spoken()) == [1, 0, 1]
+}
+
+test "the page names those who have picks left" {
+  var user = Desk.on_page(:discussion, with_picks(["so.", "o.."]))
+  expect user.press("").contains("Picks left (2): Ben, Cho")
+}
+
+test "there's no discussion before the shuffle" {
+  var user = Desk.on_page(:discussion, Meeting.new())
+  expect user.press("s").contains("Shuffle the poems first")
+}
