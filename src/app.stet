@@ -27,6 +27,7 @@ pub type Question =
   | new_poem
   | poem_text
   | reopen
+  | author
 
 // A message that stays until the next key.
 pub type Notice = news(Text) | problem(Text)
@@ -37,6 +38,8 @@ pub type App {
   pub question: Question? = none,
   // What's been typed in answer to the question.
   pub answer: Text = "",
+  // The selected row, if the question has a list.
+  pub choice: Size = 0,
   // The digits of a poem's number, as they're typed in the table.
   pub typed_number: Text = "",
   pub notice: Notice? = none,
@@ -61,6 +64,7 @@ pub fn App.change(edit self, apply: fn(edit Meeting) fails Refusal) -> ignorable
 pub fn App.ask(edit self, question: Question, take answer: Text = "") {
   @question = question
   @answer = answer
+  @choice = 0
 }
 
 // Makes the change that answers the open question. If it's refused, the question stays open.

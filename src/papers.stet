@@ -63,12 +63,17 @@ fn entry(circle: Meeting, poem: Size) -> Text {
   text.add("No. {poem + 1}, {circle.points(poem).with_noun("point", "points")}\n\n")
   for line in circle.poems[poem].lines() { text.add("    {line}\n") }
   text.add("        — {circle.author_name(author)}\n")
+  lines = credits(circle, poem)
+  if lines.is_empty() { text } else { "{text}\n{lines.join("\n")}\n" }
+}
 
-  var credits = ""
+// Returns a line for each kind of pick that the poem has, naming its selectors.
+pub fn credits(circle: Meeting, poem: Size) -> List<Text> {
+  var lines = List<Text>()
   for (kind, label) in [(Pick.special, "Special pick of"), (Pick.ordinary, "Picked by")] {
     names = selectors(circle, poem, kind).map(reader => "{circle.members[reader].name}")
-    if not names.is_empty() { credits.add("{label} {names.join(", ")}\n") }
+    if not names.is_empty() { lines.push("{label} {names.join(", ")}") }
   }
 
-  if credits.is_empty() { text } else { "{text}\n{credits}" }
+  lines
 }

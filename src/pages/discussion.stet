@@ -1,10 +1,12 @@
-// The page for discussing the poems one at a time.
+// The page for discussing the poems one at a time, and revealing their authors.
 import extra/term_ui as ui
 import extra/tui { Style }
 import ../agenda
 import ../app { App }
 import ../invitations
 import ../meeting { Meeting, Member, Turn }
+import ../papers
+import ./author_dialog
 import ./widgets
 
 pub fn show(edit state: App) {
@@ -19,7 +21,11 @@ pub fn show(edit state: App) {
     order_panel(state.circle, order, place)
     ui.column(width: :fill, () => {
       poem_panel(state.circle, poem)
-      floor(edit state, poem)
+      if state.circle.is_revealed(poem) {
+        outcome(edit state, poem)
+      } else {
+        floor(edit state, poem)
+      }
     })
   })
 
@@ -28,6 +34,8 @@ pub fn show(edit state: App) {
   if ui.is_pressed(:right, help: "another poem") and place + 1 < order.size {
     state.discuss(order[place + 1])
   }
+
+  if state.question is some(:author) { author_dialog.show(edit state, poem) }
 }
 
 fn order_panel(circle: Meeting, order: [Size], place: Size) {
@@ -72,6 +80,8 @@ fn floor(edit state: App, poem: Size) {
     if ui.is_pressed(:char('s'), help: "spoke") { record(edit state, member, :spoke) }
     if ui.is_pressed(:char('p'), help: "passed") { record(edit state, member, :passed) }
   }
+
+  if ui.is_pressed(:char('r'), help: "reveal") { state.ask(:author) }
 }
 
 fn waiting_row(member: Member, poem: Size) {
@@ -88,6 +98,26 @@ fn record(edit state: App, member: Size, turn: Turn) {
   poem = state.cursor.poem
   state.change((edit circle) => circle.record_turn(poem, member, turn))
   state.cursor.speaker = 0
+}
+
+fn outcome(edit state: App, poem: Size) {
+  next = agenda.next_poem(state.circle)
+  ui.panel("Revealed", height: :fill, padding: (1, 0), () => {
+    for line in papers.credits(state.circle, poem) { ui.text(line) }
+    if state.circle.own_pick(poem) is some(kind) {
+      ui.text("The author's own {kind.name} pick is removed.", style: widgets.caution)
+    }
+
+    if next is none { ui.text("Every poem is revealed.", style: widgets.good) }
+  })
+
+  if next is some(following) and ui.is_pressed(:char('n'), help: "next poem") {
+    state.discuss(following)
+  }
+
+  if ui.is_pressed(:char('b'), help: "take back the reveal") {
+    state.change((edit circle) => circle.take_back_reveal(poem))
+  }
 }
 
 fn reminders(circle: Meeting) {

@@ -1,0 +1,32 @@
+import ../desk { Desk, down, escape }
+import ../samples { with_picks }
+
+test "a reveal names the author, removes their pick, and leads to the next poem" {
+  var user = Desk.on_page(:discussion, with_picks(["oso", "o.."]))
+  expect user.press("sr").contains("2 admirers haven't had a turn yet.")
+
+  screen = user.press("b\r")
+  expect screen.contains("— Ben") and screen.contains("No. 1, 2 points")
+  expect screen.contains("Picked by Ann, Cho") and screen.contains("own special pick is removed")
+  expect user.press("n").contains("No. 2, 1 point")
+}
+
+test "the wrong name can be taken back" {
+  var user = Desk.on_page(:discussion, with_picks(["s."]))
+  expect user.press("r\r").contains("— Ann")
+  expect user.press("b").contains("— ?") and user.state.circle == with_picks(["s."])
+  expect user.press("r{down}{down}\r").contains("— (unclaimed)")
+}
+
+test "a whole name is preferred to a longer one that contains it" {
+  var circle = with_picks(["..."])
+  for id, name in ["Joanne", "Anna", "Ann"] { circle.rename_member(id, name) }
+  expect matching_authors(circle, "ann") == [:member(2), :member(1), :member(0)]
+}
+
+test "nothing is revealed by a name that nobody has, or by Esc" {
+  var user = Desk.on_page(:discussion, with_picks(["s."]))
+  expect user.press("rzed\r").contains("Nobody has that name.")
+  user.press(escape)
+  expect user.state.question is none and user.state.circle == with_picks(["s."])
+}
