@@ -1,12 +1,14 @@
 // The state of the interface. This module knows nothing about the screen or the disk.
 import ./agenda
 import ./meeting { Meeting, Pick, Refusal }
+import ./papers { Paper }
 
 pub table Page | title: Str {
   members      | "Members"
   poems        | "Poems"
   picks        | "Picks"
   discussion   | "Discussion"
+  booklet      | "Booklet"
 }
 
 // Where the secretary is. Each position is 0 while its list is empty.
@@ -43,6 +45,8 @@ pub type App {
   // The digits of a poem's number, as they're typed in the table.
   pub typed_number: Text = "",
   pub notice: Notice? = none,
+  // A page sets this, and main takes it and writes the file.
+  pub paper_to_write: Paper? = none,
   // Why the meeting on the screen isn't on the disk.
   pub save_problem: Text? = none,
 }

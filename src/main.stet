@@ -9,7 +9,7 @@ import screen_io { ScreenIo }
 import terminal
 import extra/term_ui as ui
 import ./app { App }
-import ./meeting { Meeting }
+import ./meeting { Meeting, Refusal }
 import ./storage
 import ./view
 
@@ -46,12 +46,24 @@ fn autosave(folder: Path, edit state: State) {
   save_changes(folder, edit state) catch e { state.app.save_problem = "{e.unquoted()}" }
 }
 
+fn write_requested_paper(folder: Path, edit state: App) {
+  paper = state.paper_to_write.take() else return
+  state.notice = :news("Wrote {paper.name}.txt in the meeting's folder.")
+  storage.write_paper(folder, paper, state.circle) catch e {
+    state.notice = :problem(match e {
+      Refusal(refusal) => refusal.message
+      io.Error(problem) => "Can't write {problem.unquoted()}"
+    })
+  }
+}
+
 // Takes over the terminal, runs the view until it ends, and then puts the terminal back.
 fn run_on_screen(folder: Path, edit state: State) -> ui.Ending {
   (ending, received) = terminal.full_screen(time_to_stop, screen => with ScreenIo = screen.io() {
     ui.run(edit state, screen_options, (edit draft, edit provider) => with ui.View = edit provider {
       // This comes first, so that a change is on the disk before it's on the screen.
       autosave(folder, edit draft)
+      write_requested_paper(folder, edit draft.app)
       view.show(edit draft.app)
     })
   })

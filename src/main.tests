@@ -71,3 +71,21 @@ test "a file that's damaged, or that breaks the rules, is left alone" {
   expect main() == 1 and Log.lines.any(line => line.contains("can't read meeting.json"))
   expect Fs.files["may/meeting.json"] == contents
 }
+
+test "a whole meeting leaves a sheet and a booklet" {
+  run_as_written()
+  Stdin.after(1s, "aAnn\rBen\r\r\taold pond / a frog\r\rsw\t1s\r1o\tssrAnn\r\twq")
+  expect main() == 0
+  expect Fs.files["may/sheet.txt"].ends_with("1. old pond / a frog\n")
+  expect Fs.files["may/booklet.txt"].ends_with(
+    "No. 1, 1 point\n\n    old pond\n    a frog\n        — Ann\n\nPicked by Ben\n"
+  )
+}
+
+test "it says so if the sheet can't be written" {
+  run_as_written()
+  Fs.files["may/sheet.txt/in the way"] = []
+  Stdin.after(1s, "\tafrog\r\rsw")
+  Stdin.after(2s, "q")
+  expect main() == 0 and Stdout.out.contains("Can't write") and not Stdout.out.contains("Wrote")
+}

@@ -2,8 +2,17 @@
 import ./agenda
 import ./meeting { Meeting, Pick, Refusal }
 
+pub type Paper = sheet | booklet
+
+pub fn Paper.text(self, circle: Meeting) -> Text {
+  match self {
+    :sheet => sheet(circle)
+    :booklet => booklet(circle)
+  }
+}
+
 // Returns the shuffled poems, numbered and unsigned.
-pub fn sheet(circle: Meeting) -> Text {
+fn sheet(circle: Meeting) -> Text {
   if not circle.is_shuffled { fail Refusal.not_shuffled }
 
   var page = "{circle.title}\n\n"

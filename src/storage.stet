@@ -2,6 +2,7 @@
 import io
 import json
 import ./meeting { Meeting }
+import ./papers { Paper }
 
 // Creates the folder if it's new, and keeps other runs out of it until the result is dropped. Two
 // runs would overwrite each other's picks.
@@ -19,3 +20,7 @@ pub fn load(folder: Path) -> Meeting {
 }
 
 pub fn save(folder: Path, circle: Meeting) { io.save("{folder}/meeting.json", json.encode(circle)) }
+
+pub fn write_paper(folder: Path, paper: Paper, circle: Meeting) {
+  io.save("{folder}/{paper.name}.txt", paper.text(circle))
+}

@@ -2,6 +2,7 @@
 import extra/term_ui as ui
 import extra/tui { Style }
 import ./app { App, Page }
+import ./pages/booklet
 import ./pages/discussion
 import ./pages/members
 import ./pages/picks
@@ -25,6 +26,7 @@ pub fn show(edit state: App) {
     :poems => poems.show(edit state)
     :picks => picks.show(edit state)
     :discussion => discussion.show(edit state)
+    :booklet => booklet.show(edit state)
   })
 
   if ui.is_pressed(:char('q'), help: "quit") { ui.quit() }

@@ -6,7 +6,7 @@ import ./widgets
 pub fn show(edit state: App) {
   ui.text(
     if state.circle.is_shuffled {
-      "The poems are shuffled and numbered, and the members can choose."
+      "The poems are shuffled and numbered. Write the sheet for members to choose from."
     } else {
       "Type in the poems, with no names. When they're all in, shuffle them."
     }
@@ -30,7 +30,8 @@ pub fn show(edit state: App) {
 
 fn handle_keys(edit state: App) {
   if state.circle.is_shuffled {
-    if ui.is_pressed(:char('r'), help: "reopen for more poems") { state.ask(:reopen) }
+    if ui.is_pressed(:char('w'), help: "write sheet.txt") { state.paper_to_write = :sheet }
+    if ui.is_pressed(:char('r'), help: "reopen") { state.ask(:reopen) }
   } else {
     if ui.is_pressed(:char('a'), help: "add") { state.ask(:new_poem) }
     if ui.is_pressed(:char('s'), help: "shuffle") { shuffle(edit state) }
