@@ -34,8 +34,13 @@ pub type Question =
 // A message that stays until the next key.
 pub type Notice = news(Text) | problem(Text)
 
+// The meeting before a change, and where that change was made. It's frozen because the App is
+// copied for every key.
+type Snapshot { circle: Frozen<Meeting>, cursor: Cursor }
+
 pub type App {
   pub readonly circle: Meeting,
+  past: List<Snapshot> = [],
   pub cursor: Cursor = Cursor {},
   pub question: Question? = none,
   // What's been typed in answer to the question.
@@ -61,8 +66,26 @@ pub fn App.change(edit self, apply: fn(edit Meeting) fails Refusal) -> ignorable
     return false
   }
 
-  @circle = changed
+  if changed != @circle {
+    @past.push(Snapshot { circle: Frozen.of(replace(edit @circle, changed)), cursor: @cursor })
+  }
+
   true
+}
+
+// Takes back the last change, and goes to where it was made, so that the secretary sees it.
+pub fn App.undo(edit self) {
+  last = @past.pop() else {
+    @notice = :problem("There's nothing to undo.")
+    return
+  }
+
+  loses_numbers = @circle.is_shuffled and not last.circle.is_shuffled
+  @notice =
+    :news(if loses_numbers { "The shuffle is undone, so take back any sheets." } else { "Undone." })
+  @cursor = last.cursor
+  @circle = last.circle.into_owned()
+  @typed_number.clear()
 }
 
 pub fn App.ask(edit self, question: Question, take answer: Text = "") {

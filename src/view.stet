@@ -29,6 +29,7 @@ pub fn show(edit state: App) {
     :booklet => booklet.show(edit state)
   })
 
+  if ui.is_pressed(:char('u'), help: "undo") { state.undo() }
   if ui.is_pressed(:char('q'), help: "quit") { ui.quit() }
   footer(state)
 }

@@ -1,5 +1,6 @@
 import ./desk { Desk, back_tab }
 import ./meeting { Meeting }
+import ./samples { with_picks }
 
 test "q quits" {
   var user = Desk(Meeting.new())
@@ -13,4 +14,22 @@ test "Tab and Shift-Tab turn the page, unless a dialog is open" {
   expect user.press("\t").contains("Poems (0)")
   expect user.press(back_tab).contains("Members (0)")
   expect user.press("a\t").contains("Members (0)")
+}
+
+test "u takes back one change at a time, on the page where it was made" {
+  var user = Desk.on_page(:picks, with_picks(["..", ".."]))
+  user.press("2s2s1s\tsrAnn\r\t")
+  expect user.press("u").contains("— ?") and user.state.cursor.page == :discussion
+  user.press("u")
+  expect user.state.circle == with_picks(["..", "s."])
+
+  // Neither the repeated pick nor the refused one was a change.
+  user.press("u")
+  expect user.state.circle == with_picks(["..", ".."]) and user.state.cursor.page == :picks
+  expect user.press("u").contains("There's nothing to undo.")
+}
+
+test "undoing the shuffle warns that the sheets are out of date" {
+  var user = Desk.on_page(:poems, Meeting.new())
+  expect user.press("afrog\r\rsu").contains("take back any sheets")
 }
