@@ -56,7 +56,21 @@ pub type App {
   pub save_problem: Text? = none,
 }
 
-pub fn App.new(take circle: Meeting) -> App { App { circle } }
+// Opens on the page for the stage that the meeting has reached.
+pub fn App.new(take circle: Meeting) -> App {
+  var opened = App { circle }
+  opened.open_page(current_stage(opened.circle))
+  opened
+}
+
+fn current_stage(circle: Meeting) -> Page {
+  if circle.poems.is_empty() { return :members }
+  if not circle.is_shuffled { return :poems }
+  if circle.revealed_count() == circle.poems.size { return :booklet }
+  is_discussing =
+    circle.revealed_count() > 0 or circle.members.any(member => not member.turns.is_empty())
+  if is_discussing { :discussion } else { :picks }
+}
 
 // Every change to the meeting goes through here. Returns false, and says why, if it's refused.
 pub fn App.change(edit self, apply: fn(edit Meeting) fails Refusal) -> ignorable Bool {
@@ -100,9 +114,13 @@ pub fn App.settle(edit self, apply: fn(edit Meeting) fails Refusal) {
 }
 
 pub fn App.turn_page(edit self, by: Int) {
+  @open_page(Page.all[(Int(@cursor.page) + by).floor_mod(Page.all.size)])
+}
+
+fn App.open_page(edit self, page: Page) {
   @typed_number.clear()
-  @cursor.page = Page.all[(Int(@cursor.page) + by).floor_mod(Page.all.size)]
-  if @cursor.page == :discussion { @discuss(agenda.next_poem(@circle) else @cursor.poem) }
+  @cursor.page = page
+  if page == :discussion { @discuss(agenda.next_poem(@circle) else @cursor.poem) }
 }
 
 pub fn App.discuss(edit self, poem: Size) {
