@@ -120,6 +120,10 @@ pub fn App.turn_page(edit self, by: Int) {
 fn App.open_page(edit self, page: Page) {
   @typed_number.clear()
   @cursor.page = page
+  if page == :picks {
+    @cursor.member = @circle.members.find_where(member => member.picks.is_empty()) else 0
+  }
+
   if page == :discussion { @discuss(agenda.next_poem(@circle) else @cursor.poem) }
 }
 

@@ -7,6 +7,7 @@ import ./widgets
 
 pub fn show(edit state: App, poem: Size) {
   widgets.dialog(edit state, "Who wrote No. {poem + 1}?", (edit inner) => {
+    ui.label(inner.circle.poems[poem].text, style: widgets.strong)
     uninvited =
       inner.circle.members.count(member => member.picks.has(poem) and not member.turns.has(poem))
     if uninvited > 0 {

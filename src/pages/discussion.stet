@@ -31,15 +31,13 @@ pub fn show(edit state: App) {
 
   reminders(state.circle)
   if ui.is_pressed(:left) and place > 0 { state.discuss(order[place - 1]) }
-  if ui.is_pressed(:right, help: "another poem") and place + 1 < order.size {
-    state.discuss(order[place + 1])
-  }
+  if ui.is_pressed(:right) and place + 1 < order.size { state.discuss(order[place + 1]) }
 
   if state.question is some(:author) { author_dialog.show(edit state, poem) }
 }
 
 fn order_panel(circle: Meeting, order: [Size], place: Size) {
-  ui.panel("Order", width: :fixed(19), padding: (1, 0), () => ui.canvas((edit frame) => {
+  ui.panel("Order ← →", width: :fixed(19), padding: (1, 0), () => ui.canvas((edit frame) => {
     first = max(min(place - frame.rows / 2, order.size - frame.rows), 0)
     for row, poem in order[first..].first_items(frame.rows) {
       is_done = circle.is_revealed(poem)

@@ -7,7 +7,7 @@ import ./widgets
 pub fn show(edit state: App) {
   allowance = state.circle.allowance
   ui.text(
-    "Each member may make {allowance.ordinary} ordinary and {allowance.special} special picks."
+    "Picks allowed for each member: {allowance.ordinary} ordinary and {allowance.special} special."
   )
   ui.panel("Members ({state.circle.members.size})", height: :fill, padding: (1, 0), () => {
     if state.circle.members.is_empty() {

@@ -15,7 +15,7 @@ type Span { start: Int, end: Int }
 // Turns a whole screenful at a time, so that the table stays still while the cursor moves in it.
 fn span_around(cursor: Size, count: Size, room: Int) -> Span {
   size = max(room, 1)
-  start = cursor / size * size
+  start = min(cursor / size * size, max(count - size, 0))
   Span { start, end: min(start + size, count) }
 }
 
@@ -30,7 +30,7 @@ pub fn draw(edit frame: Frame, circle: Meeting, cursor: Cursor) {
     max(frame.columns - points_width - 2 - cell_width * min(max(room, 1), circle.members.size), 0)
   first_cell = text_width + points_width + 1
 
-  frame.put(0, 0, "Poems {poems.start + 1}-{poems.end} of {circle.poems.size}", widgets.muted)
+  frame.put(0, 0, "{poems.start + 1}-{poems.end} of {circle.poems.size}", widgets.muted)
   frame.put(text_width, 0, "Pts".pad_start(points_width), widgets.muted)
   if readers.start > 0 { frame.put(first_cell - 1, 0, "‹", widgets.strong) }
   if readers.end < circle.members.size { frame.put(frame.columns - 1, 0, "›", widgets.strong) }

@@ -16,6 +16,7 @@ pub fn show(edit state: App) {
     return ui.text("Add the readers first, on the Members page.")
   }
 
+  ui.text("Type a poem's number or use the arrows, and then press o or s.")
   ui.canvas((edit frame) => pick_table.draw(edit frame, state.circle, state.cursor))
   ui.separator()
   if state.typed_number.is_empty() {
@@ -49,7 +50,7 @@ fn handle_keys(edit state: App) {
   if ui.is_pressed(:char('o'), help: "ordinary") { enter(edit state, :ordinary) }
   if ui.is_pressed(:char('s'), help: "special") { enter(edit state, :special) }
   if ui.is_pressed(:char('x'), help: "clear") or ui.is_pressed(:delete) { enter(edit state, none) }
-  if ui.is_pressed(:enter, help: "next reader") { move(edit state, -state.cursor.poem, 1) }
+  if ui.is_pressed(:enter, help: "next reader") { next_reader(edit state) }
   if ui.is_pressed(:up) { move(edit state, -1, 0) }
   if ui.is_pressed(:down) { move(edit state, 1, 0) }
   if ui.is_pressed(:left) { move(edit state, 0, -1) }
@@ -75,6 +76,14 @@ fn move(edit state: App, down: Int, right: Int) {
   state.typed_number.clear()
   state.cursor.poem = (state.cursor.poem + down).clamp(0, state.circle.poems.size - 1)
   state.cursor.member = (state.cursor.member + right).clamp(0, state.circle.members.size - 1)
+}
+
+fn next_reader(edit state: App) {
+  if state.cursor.member == state.circle.members.size - 1 {
+    state.notice = :news("That was the last reader.")
+  }
+
+  move(edit state, -state.cursor.poem, 1)
 }
 
 fn enter(edit state: App, pick: Pick?) {

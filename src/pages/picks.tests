@@ -1,4 +1,4 @@
-import ../desk { Desk, down, left, right, up }
+import ../desk { Desk, back_tab, down, left, right, up }
 import ../samples { with_picks }
 
 test "picks are entered by number or with the arrows" {
@@ -7,12 +7,20 @@ test "picks are entered by number or with the arrows" {
   expect user.state.circle == with_picks(["o.", ".s", "so"])
 }
 
+test "the table opens at the first reader who has no picks, and says when there are no more" {
+  var user = Desk(Meeting.new())
+  user.press("aAnn\rBen\rCho\r\r\tafrog\r\rs\t")
+  expect user.press("").contains("Ann:")
+  expect user.press("o\t{back_tab}").contains("Ben:")
+  expect user.press("\r\r").contains("That was the last reader.")
+}
+
 test "the table shows picks, totals and allowances" {
   var circle = with_picks(["so.", ".oo"])
   circle.reveal_author(1, :member(2))
-  var user = Desk.on_page(:picks, circle, (50, 13))
-  expect user.press("").lines()[2..10].map(line => line.trim()).join("\n") == """
-    Poems 1-2 of 2           Pts   Ann   Ben   Cho
+  var user = Desk.on_page(:picks, circle, (50, 15))
+  expect user.press("").lines()[4..12].map(line => line.trim()).join("\n") == """
+    1-2 of 2                 Pts   Ann   Ben   Cho
     1 poem 1                   3    ★     ○     ·
     2 poem 2                   1    ·     ○     ×
     ○ ordinary picks               0/4   2/4   1/4

@@ -6,7 +6,7 @@ import ./widgets
 pub fn show(edit state: App) {
   ui.text(
     if state.circle.is_shuffled {
-      "The poems are shuffled and numbered. Write the sheet for members to choose from."
+      "The poems are shuffled. Write the sheet for members to choose from."
     } else {
       "Type in the poems, with no names. When they're all in, shuffle them."
     }
