@@ -1,4 +1,4 @@
-import ./desk { Desk, back_tab }
+import ./desk { Desk, back_tab, down, escape, left, right, up }
 import ./meeting { Meeting }
 import ./samples { with_picks }
 
@@ -32,4 +32,56 @@ test "u takes back one change at a time, on the page where it was made" {
 test "undoing the shuffle warns that the sheets are out of date" {
   var user = Desk.on_page(:poems, Meeting.new())
   expect user.press("afrog\r\rsu").contains("take back any sheets")
+}
+
+type Extent = Int where 1 <= it <= 100
+
+const any_keys = [
+  "\t",
+  back_tab,
+  up,
+  down,
+  left,
+  right,
+  escape,
+  "\r",
+  "\x7f",
+  "\x1b[6~",
+  "Ann\r",
+  "句\r",
+  "0",
+  "1",
+  "2",
+  "9",
+  "a",
+  "b",
+  "e",
+  "n",
+  "o",
+  "p",
+  "r",
+  "s",
+  "t",
+  "u",
+  "w",
+  "x",
+  "y",
+]
+
+// It may start on any page of a meeting in progress, since random keys seldom get far from an empty
+// meeting.
+test "no keys at any window size cause a panic, and every change can be undone" (
+  page: Page,
+  is_new: Bool,
+  columns: Extent,
+  rows: Extent,
+  choices: List<u8>,
+) {
+  start = if is_new { Meeting.new() } else { with_picks(["so.", "o..", "..."]) }
+  var user = Desk.on_page(page, start, (columns, rows))
+  for choice in choices { user.press(any_keys[choice % any_keys.size]) }
+
+  user.press(escape)
+  for _ in choices { user.press("u") }
+  expect user.state.circle == start
 }

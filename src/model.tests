@@ -1,0 +1,99 @@
+// Plays generated meetings on the real code and on a plain model of SPEC.md, and compares them.
+import json
+import ./agenda
+import ./invitations
+import ./meeting { Meeting, Pick }
+import ./papers
+import ./samples { with_picks }
+
+type Id = Int where 0 <= it < 3
+type Step = pick(Id, Id, Pick?) | speak(Id, Id) | name_author(Id, Id) | take_back(Id)
+
+// The rows of each grid are poems, and its columns members. Everyone has one pick of each kind.
+type Model {
+  points: [[Int; 3]; 3] = [[0; 3]; 3],
+  has_spoken: [[Bool; 3]; 3] = [[false; 3]; 3],
+  authors: [Id?; 3] = [none; 3],
+}
+
+// Returns false if the step isn't allowed.
+fn Model.apply(edit self, step: Step) -> Bool {
+  match step {
+    :pick(poem, reader, pick) => {
+      worth = match pick {
+        none => 0
+        some(:ordinary) => 1
+        some(:special) => 2
+      }
+
+      is_spent = [0, 1, 2].any(other => other != poem and @points[other][reader] == worth)
+      if @authors[poem] is not none or (worth > 0 and is_spent) { return false }
+      @points[poem][reader] = worth
+    }
+    :speak(poem, member) => {
+      if @authors[poem] is not none or @has_spoken[poem][member] { return false }
+      @has_spoken[poem][member] = true
+    }
+    :name_author(poem, member) => {
+      if @authors[poem] is not none { return false }
+      @authors[poem] = member
+    }
+    :take_back(poem) => @authors[poem] = none
+  }
+
+  true
+}
+
+fn Model.worth(self, poem: Int, reader: Int) -> Int {
+  if @authors[poem] is some(author) and author == reader { 0 } else { @points[poem][reader] }
+}
+
+fn Model.times_spoken(self, member: Int) -> Int { @has_spoken.count(row => row[member]) }
+
+fn apply(edit circle: Meeting, step: Step) -> Bool {
+  {
+    match step {
+      :pick(poem, reader, pick) => circle.set_pick(poem, reader, pick)
+      :speak(poem, member) => circle.record_turn(poem, member, :spoke)
+      :name_author(poem, member) => circle.reveal_author(poem, :member(member))
+      :take_back(poem) => circle.take_back_reveal(poem)
+    }
+  } catch _ {
+    return false
+  }
+
+  true
+}
+
+fn compare_poem(circle: Meeting, model: Model, poem: Size) {
+  expect circle.points(poem) == [0, 1, 2].sum(reader => model.worth(poem, reader))
+
+  admirers = [0, 1, 2].filter(id => model.points[poem][id] > 0 and not model.has_spoken[poem][id])
+  if admirers.map(id => model.times_spoken(id)).min() is some(least) {
+    first = invitations.queue(circle, poem)[0]
+    expect admirers.has(first) and model.times_spoken(first) == least
+  }
+
+  booklet = papers.booklet(circle) catch _ { "" }
+  entries = booklet.split_text("\nNo. ").filter(entry => entry.contains("poem {poem + 1}\n"))
+  expect entries.size == if model.authors[poem] is none { 0 } else { 1 }
+  author = model.authors[poem] else return
+  for id, name in ["Ann", "Ben", "Cho"] {
+    naming = entries[0].lines().filter(line => line.contains(name))
+    role = if id == author { "—" } else { ["", "Picked by", "Special"][model.worth(poem, id)] }
+    expect naming.size == if role == "" { 0 } else { 1 }
+    expect naming.all(line => line.contains(role))
+  }
+}
+
+test "a meeting agrees with the model after every step" (steps: List<Step>) {
+  var circle = with_picks(["...", "...", "..."]), model = Model {}
+  circle.set_allowance(:ordinary, 1)
+  for step in steps {
+    expect apply(edit circle, step) == model.apply(step)
+    expect agenda.order(circle).map(poem => -model.points[poem].sum()).is_sorted()
+    for poem in 0..3 { compare_poem(circle, model, poem) }
+  }
+
+  expect json.decode_saved<Meeting>(json.encode(circle)) == circle
+}
