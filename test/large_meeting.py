@@ -1,0 +1,81 @@
+#!/usr/bin/env python3
+"""Types a meeting of 60 members and 300 poems into the built program, and checks its booklet."""
+import fcntl
+import os
+import pty
+import random
+import re
+import struct
+import subprocess
+import termios
+import threading
+
+MEMBERS, POEMS = 60, 300
+
+
+def run(keys):
+    """Starts the program on a terminal of its own, types the keys, and quits."""
+    keyboard, terminal = pty.openpty()
+    fcntl.ioctl(terminal, termios.TIOCSWINSZ, struct.pack("4H", 24, 80, 0, 0))
+    program = subprocess.Popen([os.environ["PROGRAM"], "may"], stdin=terminal, stdout=terminal)
+    os.close(terminal)
+    screen = b""
+    while b"Members" not in screen:
+        screen += os.read(keyboard, 4096)
+
+    def discard_output():
+        try:
+            while os.read(keyboard, 65536):
+                pass
+        except OSError:
+            pass  # This is how Linux says that the program has closed the terminal.
+
+    threading.Thread(target=discard_output, daemon=True).start()
+    try:
+        unsent = (keys + "q").encode()
+        while unsent:
+            unsent = unsent[os.write(keyboard, unsent):]
+        assert program.wait(timeout=300) == 0
+    finally:
+        program.kill()
+
+
+names = [f"M{member:02}" for member in range(MEMBERS)]
+verses = [f"v{poem}" for poem in range(POEMS)]
+run("a" + "\r".join(names) + "\r\r\ta" + "\r".join(verses) + "\r\rsw")
+
+with open("may/sheet.txt") as file:
+    sheet = {int(number): verse for number, verse in re.findall(r"(\d+)\. (v\d+)", file.read())}
+assert sorted(sheet.values()) == sorted(verses) and list(sheet.values()) != verses
+
+# Everyone picks five poems, the first as their special pick. Every other member picks one of their own.
+dice = random.Random(1)
+author = {number: names[int(verse[1:]) % MEMBERS] for number, verse in sheet.items()}
+worth = {number: {} for number in sheet}
+keys = ""
+for member, name in enumerate(names):
+    own = [number for number in sheet if author[number] == name][: member % 2]
+    chosen = own + dice.sample([number for number in sheet if author[number] != name], 5 - len(own))
+    dice.shuffle(chosen)
+    for place, number in enumerate(chosen):
+        worth[number][name] = 2 if place == 0 else 1
+        keys += f"{number}{'s' if place == 0 else 'o'}"
+    keys += "\r"
+run(keys + "\t")
+
+# The authors are named in the order that the discussion should take, so another would miscredit them.
+order = sorted(sheet, key=lambda n: (-sum(worth[n].values()), -list(worth[n].values()).count(2), n))
+run("\t" + "".join(f"sr{author[number]}\rn" for number in order) + "\tw")
+
+with open("may/booklet.txt") as file:
+    entries = file.read().split("\nNo. ")[1:]
+assert len(entries) == POEMS
+totals = []
+for entry in entries:
+    number, points = map(int, re.match(r"(\d+), (\d+) point", entry).groups())
+    counted = {name: value for name, value in worth[number].items() if name != author[number]}
+    assert f"    {sheet[number]}\n        — {author[number]}\n" in entry, entry
+    assert sorted(re.findall(r"M\d\d", entry)[1:]) == sorted(counted), entry
+    assert points == sum(counted.values()), entry
+    totals.append(points)
+assert totals == sorted(totals, reverse=True)
