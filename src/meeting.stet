@@ -52,6 +52,12 @@ pub type Meeting {
     if poem.author is some(:member(id)) { id < @members.size }
   }
 
+  // The only way to tell the program who wrote a poem is to reveal it.
+  claim every method except [reveal_author] {
+    @poems.count(poem => poem.author is not none)
+      <= (old @poems).count(poem => poem.author is not none)
+  }
+
 pub Meeting is Json { is_saved = true }
 
 pub table Refusal  | message: Str {

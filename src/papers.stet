@@ -32,6 +32,11 @@ fn sheet(circle: Meeting) -> Text {
 fn contents(circle: Meeting) -> List<Size> {
   claim every poem in result { poem < circle.poems.size }
   claim every id, poem in circle.poems { result.has(id) == (poem.author is not none) }
+  claim every later in 0..result.size {
+    every earlier in 0..later {
+      circle.points(result[earlier]) >= circle.points(result[later])
+    }
+  }
 
   var poems = agenda.order(circle).filter(poem => circle.is_revealed(poem))
   poems.sort_by(poem => -circle.points(poem))

@@ -16,7 +16,11 @@ pub fn Allowance.limit(self, kind: Pick) -> Size {
   }
 }
 
-pub fn Member.used(self, kind: Pick) -> Size { @picks.values().count(pick => pick == kind) }
+pub fn Member.used(self, kind: Pick) -> Size {
+  claim result == @picks.count((_, pick) => pick == kind)
+
+  @picks.values().count(pick => pick == kind)
+}
 
 pub fn Meeting.picks_left(self, reader: Size, kind: Pick) -> Size {
   require reader < @members.size
@@ -26,10 +30,24 @@ pub fn Meeting.picks_left(self, reader: Size, kind: Pick) -> Size {
 
 // Returns the readers who could still make a pick.
 pub fn Meeting.readers_with_picks_left(self) -> List<Member> {
-  @members.filter(member => {
-    member.picks.size < @poems.size
-      and Pick.all.any(kind => member.used(kind) < @allowance.limit(kind))
+  with_picks_left(@members, @allowance, @poems.size)
+}
+
+// This is given the number of poems and not the poems, so it can't see an author.
+fn with_picks_left(readers: [Member], allowance: Allowance, poem_count: Size) -> List<Member> {
+  readers.filter(reader => {
+    reader.picks.size < poem_count
+      and Pick.all.any(kind => reader.used(kind) < allowance.limit(kind))
   })
+}
+
+// The warnings about allowances are the same whoever wrote the poems, revealed or not.
+pub proof fn warnings_ignore_authors(a: Meeting, b: Meeting, reader: Size, kind: Pick) {
+  require identical(a.members, b.members), a.poems.size == b.poems.size, a.allowance == b.allowance
+  require reader < a.members.size
+
+  claim a.picks_left(reader, kind) == b.picks_left(reader, kind)
+  claim identical(a.readers_with_picks_left(), b.readers_with_picks_left())
 }
 
 pub fn Meeting.set_allowance(edit self, kind: Pick, limit: Size) {
