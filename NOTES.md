@@ -21,3 +21,30 @@
 6. The booklet credits each revealed poem to its author and to just those who picked it.
 7. What the secretary has entered isn't lost, even if the program is killed. If it can't be saved,
    the screen says so.
+
+## Other rules
+- A pick beyond the allowance is refused, and an allowance can't go below what someone has used.
+  Unused picks only get a warning, which the Discussion page shows until the first reveal.
+- A member has at most one pick for each poem. One that's removed at a reveal still uses up the
+  allowance, and isn't mentioned in the booklet.
+- The discussion goes by the points as they were handed in, so a reveal never reorders it. A tie goes
+  to more special picks, and then to the lower number. The booklet goes by the points that remain,
+  with ties in the order of the discussion.
+- A poem's picks can be corrected until its reveal. That may reorder the discussion, but a poem on
+  which someone has had a turn stays the next one. To correct a revealed poem's picks or author,
+  take its reveal back.
+- Of admirers who have spoken equally often, the one who picked the fewest unrevealed poems is invited
+  first, then a special pick, and then by the list of members. After the admirers, the others are
+  invited in the same way.
+- Each member has one turn on a poem. A pass doesn't count as speaking. The secretary can record
+  someone who speaks out of turn, and can reveal a poem before everyone has had a turn.
+- An author is a member, so one who's absent has to be added. A poem that nobody claims is revealed as
+  unclaimed, and keeps all its picks.
+- Names have to differ by more than capitals. A member can be added at any time, but removed only if
+  they have no picks and no poem is revealed.
+- Poems can be added or removed only before the shuffle, but corrected at any time. The list can be
+  reopened only while there are no picks or reveals, and that forgets any turns.
+- sheet.txt and booklet.txt change only at `w`, which replaces them.
+- Undo goes back as far as the start of this run. There's no redo.
+- Only one run can have a meeting open. A failed save is tried again every 2 seconds. If it still
+  fails at the end, the program prints the contents for meeting.json, and exits with 1.
