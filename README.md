@@ -23,10 +23,10 @@ Tab and Shift-Tab turn the page, `u` undoes a change, Esc closes a dialog and `q
 NOTES.md has the finer rules, such as how ties are broken.
 
 ## What's proved
-- Only a reveal records an author. The discussion order, the order of invitations and the warnings
+- Only a reveal adds an author. The discussion order, the order of invitations and the warnings
   about picks left are the same whoever wrote the poems.
 - Until a poem's reveal, its total counts every pick. Afterward it counts every pick but the
-  author's, and the reveal changes nothing else.
+  author's, and the reveal changes no other poem or pick.
 - Nobody has more picks of either kind than the allowance. Between the shuffle and a poem's reveal, a
   pick within the allowance is always accepted, and changes no other pick.
 - The shuffle loses no poem. The discussion order has each poem once, and none comes after a poem that
