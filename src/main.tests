@@ -66,7 +66,16 @@ test "a file that's damaged, or that breaks the rules, is left alone" {
     `{"members":[{"name":"Ann","picks":[[0,"special"]]}],"is_shuffled":true}`,
     `{"poems":[{"text":"frog","author":{"member":0}}],"is_shuffled":true}`,
     `{"members":[{"name":"Ann","picks":[[0,"special"],[1,"special"]]}],"poems":[{"text":"a"},{"text":"b"}],"is_shuffled":true}`,
+    "",
+    `{"is_shuffled":true}`,
+    `{"members":[{"name":"Ann"},{"name":"Ann"}]}`,
+    `{"members":[{"name":"Ann"},{"name":"Ben"},{"name":" ANN"}]}`,
+    `{"members":[{"name":"Ann"}],"members":[]}`,
+    `{"members":[{"name":"Ann","turns":[[1,"spoke"]]}],"poems":[{"text":"a"}],"is_shuffled":true}`,
+    `{"members":[{"name":"Ann","turns":[[0,"spoke"]]}],"poems":[{"text":"a"}]}`,
+    `{"members":[{"name":"Ann","picks":[[0,"special"],[0,"ordinary"]]}],"poems":[{"text":"a"}],"is_shuffled":true}`,
   )
+  Stdin.after(1s, "q")
   Fs.files["may/meeting.json"] = copy contents.bytes
   expect main() == 1 and Log.lines.any(line => line.contains("can't read meeting.json"))
   expect Fs.files["may/meeting.json"] == contents

@@ -30,6 +30,7 @@ pub fn Poem.lines(self) -> List<Text> {
   @text.split('/').map(line => Text(unicode.trim(line))).filter(line => not line.is_empty())
 }
 
+// A saved meeting is tested against the claims about its fields as it's read.
 pub type Meeting {
   pub readonly title: Line = "Haiku Circle",
   pub readonly allowance: Allowance = Allowance { ordinary: 4, special: 1 },
@@ -43,8 +44,21 @@ pub type Meeting {
     member.used(:ordinary) <= @allowance.ordinary and member.used(:special) <= @allowance.special
   }
 
+  // No two members have the same name.
+  // allow(slow-guard): this runs once, as a meeting is opened, and its members fit in one room.
+  claim every member in @members {
+    @members.count(other => unicode.name_key(other.name) == unicode.name_key(member.name)) == 1
+  }
+
+  claim not @is_shuffled or not @poems.is_empty()
+
+  // Picks, turns and authors belong to poems that have numbers.
   claim every member in @members {
     every poem, _ in member.picks { @is_shuffled and poem < @poems.size }
+  }
+
+  claim every member in @members {
+    every poem, _ in member.turns { @is_shuffled and poem < @poems.size }
   }
 
   claim every poem in @poems { poem.author is none or @is_shuffled }

@@ -1,0 +1,57 @@
+// Reads files that the program didn't write, and checks which of them are opened.
+import json { Json }
+import ./desk { Desk }
+import ./meeting { Author, Meeting, Pick, Turn }
+
+// These have the form of a saved meeting, and none of its rules.
+data LooseMember { name: Text, picks: Map<Size, Pick> = Map(), turns: Map<Size, Turn> = Map() }
+data LoosePoem { text: Text = "frog", author: Author? = none }
+data LooseMeeting { members: List<LooseMember>, poems: List<LoosePoem>, is_shuffled: Bool }
+
+LooseMeeting is Json
+
+test "a file is opened just if it keeps the rules, and then every page can show it" {
+  for is_shuffled in [false, true] {
+    for poem_count in 0..3 { try_meetings(is_shuffled, poem_count) }
+  }
+}
+
+fn try_meetings(is_shuffled: Bool, poem_count: Size) {
+  plain = LooseMeeting {
+    members: [LooseMember { name: "Ann" }, LooseMember { name: "Ben" }],
+    poems: List.filled(poem_count, LoosePoem {}),
+    is_shuffled,
+  }
+
+  is_sound = poem_count > 0 or not is_shuffled
+  expect opens(plain) == is_sound
+  expect opens(LooseMeeting { ..plain, members: [] }) == is_sound
+  for name in ["Ann", "ANN", " ann", "Anna"] {
+    var renamed = copy plain
+    renamed.members[1].name = name
+    expect opens(renamed) == (is_sound and name == "Anna")
+  }
+
+  for poem in 0..3 {
+    has_number = is_shuffled and poem < poem_count
+    var picked = copy plain, discussed = copy plain
+    picked.members[1].picks[poem] = :special
+    discussed.members[1].turns[poem] = :spoke
+    expect opens(picked) == has_number and opens(discussed) == has_number
+  }
+
+  if poem_count == 0 { return }
+  for author in [Author.member(1), :member(2), :unclaimed] {
+    var revealed = copy plain
+    revealed.poems[0].author = author
+    expect opens(revealed) == (is_shuffled and author != :member(2))
+  }
+}
+
+// A page that can't show the meeting panics, which fails the test.
+fn opens(file: LooseMeeting) -> Bool {
+  circle = json.decode_saved<Meeting>(json.encode(file)) catch _ { return false }
+  var user = Desk(circle)
+  for _ in 0..5 { user.press("\t") }
+  true
+}
