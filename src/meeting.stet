@@ -1,6 +1,6 @@
 // All that's known about one meeting, and the only ways to change it. Members and poems are
 // identified by their positions, which start at 0. A change that's refused changes nothing.
-part picks, reveals, turns
+part picks, reveals, turns, unchanged
 
 import json { Json }
 import random
@@ -66,11 +66,13 @@ pub type Meeting {
     if poem.author is some(:member(id)) { id < @members.size }
   }
 
-  // The only way to tell the program who wrote a poem is to reveal it.
-  claim every method except [reveal_author] {
-    @poems.count(poem => poem.author is not none)
-      <= (old @poems).count(poem => poem.author is not none)
-  }
+  // Each thing that has been entered can be changed only by the methods that are listed for it,
+  // whose own claims say how. A new method has to leave them all alone, or else be listed.
+  claim every method except [reveal_author, take_back_reveal] { keeps_authors(old self, self) }
+  claim every method except [set_pick, remove_member] { keeps_picks(old self, self) }
+  claim every method except [record_turn, remove_member, reopen] { keeps_turns(old self, self) }
+  claim every method except [rename_member, remove_member] { keeps_names(old self, self) }
+  claim every method except [correct_poem] { keeps_numbered_poems(old self, self) }
 
 pub Meeting is Json { is_saved = true }
 
@@ -94,7 +96,20 @@ pub fn Meeting.new() -> Meeting { Meeting {} }
 
 fn to_line(typed: Str) -> Line { Line.of(unicode.trim(typed)) else fail Refusal.not_a_line }
 
-pub fn Meeting.set_title(edit self, typed: Str) { @title = to_line(typed) }
+spec fn is_line(typed: Str) -> Bool { Line.of(unicode.trim(typed)) is not none }
+
+pub fn Meeting.set_title(edit self, typed: Str) {
+  claim succeeds == is_line(typed)
+  claim if fails { identical(self, old self) }
+  claim if succeeds { @title == unicode.trim(typed) }
+  claim identical(self, Meeting { ..old self, title: @title })
+
+  @title = to_line(typed)
+}
+
+spec fn is_named(member: Member, typed: Str) -> Bool {
+  unicode.name_key(member.name) == unicode.name_key(unicode.trim(typed))
+}
 
 fn Meeting.find_member(self, name: Str) -> Size? {
   key = unicode.name_key(name)
@@ -102,6 +117,16 @@ fn Meeting.find_member(self, name: Str) -> Size? {
 }
 
 pub fn Meeting.add_member(edit self, typed: Str) {
+  claim succeeds
+    == (is_line(typed) and every member in old @members { not is_named(member, typed) })
+  claim if fails { identical(self, old self) }
+  claim if succeeds {
+    @members.size == old @members.size + 1
+      and @members[@members.size - 1].name == unicode.trim(typed)
+  }
+
+  claim identical(self, Meeting { ..old self, members: @members })
+
   name = to_line(typed)
   if @find_member(name) is not none { fail Refusal.name_taken }
   @members.push(Member { name })
@@ -110,6 +135,15 @@ pub fn Meeting.add_member(edit self, typed: Str) {
 pub fn Meeting.rename_member(edit self, member: Size, typed: Str) {
   require member < @members.size
 
+  claim succeeds
+    == (is_line(typed)
+      and every id, other in old @members { id == member or not is_named(other, typed) })
+  claim if fails { identical(self, old self) }
+  claim @members.size == old @members.size
+  claim if succeeds { @members[member].name == unicode.trim(typed) }
+  claim every id, other in old @members { id == member or @members[id].name == other.name }
+  claim identical(self, Meeting { ..old self, members: @members })
+
   name = to_line(typed)
   if @find_member(name) is some(holder) and holder != member { fail Refusal.name_taken }
   @members[member].name = name
@@ -117,6 +151,14 @@ pub fn Meeting.rename_member(edit self, member: Size, typed: Str) {
 
 pub fn Meeting.remove_member(edit self, member: Size) {
   require member < @members.size
+
+  claim succeeds == ((old self).has_no_authors() and (old @members)[member].picks.is_empty())
+  claim if fails { identical(self, old self) }
+  claim if succeeds {
+    identical(@members[..], (old @members)[..member] + (old @members)[member + 1..])
+  }
+
+  claim identical(self, Meeting { ..old self, members: @members })
 
   // A reveal names its author by position, which a removal would shift.
   if @revealed_count() > 0 { fail Refusal.reveals_begun }
@@ -127,6 +169,16 @@ pub fn Meeting.remove_member(edit self, member: Size) {
 // A poem that came after the shuffle would have the last number, and everyone would know whose it
 // was.
 pub fn Meeting.add_poem(edit self, typed: Str) {
+  claim succeeds == (not @is_shuffled and is_line(typed))
+  claim if fails { identical(self, old self) }
+  claim if succeeds {
+    @poems.size == old @poems.size + 1
+      and @poems[..old @poems.size] == old @poems
+      and @poems[old @poems.size].text == unicode.trim(typed)
+  }
+
+  claim identical(self, Meeting { ..old self, poems: @poems })
+
   if @is_shuffled { fail Refusal.already_shuffled }
   @poems.push(Poem { text: to_line(typed) })
 }
@@ -134,11 +186,23 @@ pub fn Meeting.add_poem(edit self, typed: Str) {
 pub fn Meeting.correct_poem(edit self, poem: Size, typed: Str) {
   require poem < @poems.size
 
+  claim succeeds == is_line(typed)
+  claim if fails { identical(self, old self) }
+  claim @poems.size == old @poems.size
+  claim if succeeds { @poems[poem].text == unicode.trim(typed) }
+  claim every id, other in old @poems { id == poem or @poems[id] == other }
+  claim identical(self, Meeting { ..old self, poems: @poems })
+
   @poems[poem].text = to_line(typed)
 }
 
 pub fn Meeting.remove_poem(edit self, poem: Size) {
   require poem < @poems.size
+
+  claim succeeds == not @is_shuffled
+  claim if fails { identical(self, old self) }
+  claim if succeeds { @poems == (old @poems)[..poem] + (old @poems)[poem + 1..] }
+  claim identical(self, Meeting { ..old self, poems: @poems })
 
   if @is_shuffled { fail Refusal.already_shuffled }
   @poems.remove(poem)
@@ -146,7 +210,10 @@ pub fn Meeting.remove_poem(edit self, poem: Size) {
 
 // The order in which the poems were handed in hints at who wrote them, so it isn't kept.
 pub fn Meeting.shuffle(edit self, seed: Int) {
+  claim succeeds == (not old @is_shuffled and old @poems.size > 0)
+  claim if fails { identical(self, old self) } else { @is_shuffled }
   claim is_permutation(@poems, old @poems)
+  claim identical(self, Meeting { ..old self, poems: @poems, is_shuffled: @is_shuffled })
 
   if @is_shuffled { fail Refusal.already_shuffled }
   if @poems.is_empty() { fail Refusal.no_poems }
@@ -157,6 +224,12 @@ pub fn Meeting.shuffle(edit self, seed: Int) {
 
 // Takes the poems' numbers away, so that poems can be added or removed before another shuffle.
 pub fn Meeting.reopen(edit self) {
+  claim succeeds
+    == ((old self).has_no_authors() and every member in old @members { member.picks.is_empty() })
+  claim if fails { identical(self, old self) } else { not @is_shuffled }
+  claim @members.size == old @members.size
+  claim identical(self, Meeting { ..old self, members: @members, is_shuffled: @is_shuffled })
+
   if @revealed_count() > 0 { fail Refusal.reveals_begun }
   if @members.any(member => not member.picks.is_empty()) { fail Refusal.picks_entered }
   for edit member in @members { member.turns.clear() }

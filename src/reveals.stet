@@ -12,6 +12,10 @@ pub fn Meeting.is_revealed(self, poem: Size) -> Bool {
 
 pub fn Meeting.revealed_count(self) -> Size { @poems.count(poem => poem.author is not none) }
 
+spec fn Meeting.has_no_authors(self) -> Bool {
+  every poem in @poems { poem.author is none }
+}
+
 pub fn Meeting.author_name(self, author: Author) -> Str {
   match author {
     :member(id) => @members[id].name
@@ -77,7 +81,7 @@ pub fn Meeting.reveal_author(edit self, poem: Size, author: Author) {
     @poems == (old @poems).with_item_at(poem, Poem { text: (old @poems)[poem].text, author })
   }
 
-  claim identical(@members, old @members) and @allowance == old @allowance
+  claim identical(self, Meeting { ..old self, poems: @poems })
 
   if not @is_shuffled { fail Refusal.not_shuffled }
   if @is_revealed(poem) { fail Refusal.already_revealed }
@@ -89,7 +93,7 @@ pub fn Meeting.take_back_reveal(edit self, poem: Size) {
   require poem < @poems.size
 
   claim @poems == (old @poems).with_item_at(poem, Poem { text: (old @poems)[poem].text })
-  claim identical(@members, old @members)
+  claim identical(self, Meeting { ..old self, poems: @poems })
 
   @poems[poem].author = none
 }
