@@ -10,6 +10,8 @@ pub table Pick | points: Size {
 pub data Allowance { ordinary: Size, special: Size }
 
 pub fn Allowance.limit(self, kind: Pick) -> Size {
+  claim result == if kind is :special { @special } else { @ordinary }
+
   match kind {
     :ordinary => @ordinary
     :special => @special
@@ -24,6 +26,8 @@ pub fn Member.used(self, kind: Pick) -> Size {
 
 pub fn Meeting.picks_left(self, reader: Size, kind: Pick) -> Size {
   require reader < @members.size
+
+  claim result + @members[reader].used(kind) == @allowance.limit(kind)
 
   @allowance.limit(kind) - @members[reader].used(kind)
 }
@@ -53,7 +57,12 @@ pub proof fn warnings_ignore_authors(a: Meeting, b: Meeting, reader: Size, kind:
 pub fn Meeting.set_allowance(edit self, kind: Pick, limit: Size) {
   claim succeeds == every member in @members { member.used(kind) <= limit }
   claim if succeeds { @allowance.limit(kind) == limit }
-  claim identical(@members, old @members)
+  claim if fails { identical(self, old self) }
+  claim every other: Pick {
+    other == kind or @allowance.limit(other) == (old @allowance).limit(other)
+  }
+
+  claim identical(self, Meeting { ..old self, allowance: @allowance })
 
   if @members.any(member => member.used(kind) > limit) { fail Refusal.allowance_in_use }
   match kind {
@@ -79,13 +88,14 @@ pub fn Meeting.set_pick(edit self, poem: Size, reader: Size, pick: Pick?) {
       and @poems[poem].author is none
       and (old self).has_room_for(poem, reader, pick))
   claim if fails { identical(self, old self) }
-  claim @members.size == old @members.size and @poems == old @poems
-  claim if succeeds { @entered_pick(poem, reader) == pick }
+  claim @members.size == old @members.size
+  claim identical(self, Meeting { ..old self, members: @members })
+  claim if succeeds { @members[reader].picks.get(poem) == pick }
   claim every other_poem in 0..@poems.size {
     every other_reader in 0..@members.size {
       (other_poem == poem and other_reader == reader)
-        or @entered_pick(other_poem, other_reader)
-          == (old self).entered_pick(other_poem, other_reader)
+        or @members[other_reader].picks.get(other_poem)
+          == (old @members)[other_reader].picks.get(other_poem)
     }
   }
 

@@ -4,17 +4,30 @@ part of meeting
 // Someone who passes isn't asked again about that poem, but hasn't spoken.
 pub type Turn = spoke | passed
 
-pub fn Member.times_spoken(self) -> Size { @turns.values().count(turn => turn == :spoke) }
+pub fn Member.times_spoken(self) -> Size {
+  claim result == @turns.count((_, turn) => turn is :spoke)
+
+  @turns.values().count(turn => turn == :spoke)
+}
 
 pub fn Meeting.record_turn(edit self, poem: Size, member: Size, turn: Turn) {
   require poem < @poems.size, member < @members.size
 
+  // Between the shuffle and the poem's reveal, a member's first turn on it is always accepted.
+  claim succeeds
+    == (@is_shuffled and @poems[poem].author is none and not (old @members)[member].turns.has(poem))
   claim if fails { identical(self, old self) }
   claim @members.size == old @members.size
+  claim identical(self, Meeting { ..old self, members: @members })
   claim if succeeds {
     @members[member].turns.get(poem) == turn
       and @members[member].times_spoken()
         == (old @members)[member].times_spoken() + if turn == :spoke { 1 } else { 0 }
+  }
+
+  claim every other_poem in 0..@poems.size {
+    other_poem == poem
+      or @members[member].turns.get(other_poem) == (old @members)[member].turns.get(other_poem)
   }
 
   claim every other in 0..@members.size {
