@@ -58,6 +58,9 @@ pub type App {
 
 // Opens on the page for the stage that the meeting has reached.
 pub fn App.new(take circle: Meeting) -> App {
+  claim identical(result.circle, old circle)
+  claim result.is_at_next_poem()
+
   var opened = App { circle }
   opened.open_page(current_stage(opened.circle))
   opened
@@ -114,7 +117,16 @@ pub fn App.settle(edit self, apply: fn(edit Meeting) fails Refusal) {
 }
 
 pub fn App.turn_page(edit self, by: Int) {
+  claim identical(@circle, old @circle)
+  claim @is_at_next_poem()
+
   @open_page(Page.all[(Int(@cursor.page) + by).floor_mod(Page.all.size)])
+}
+
+// The Discussion page opens at the poem that's next, if there is one.
+spec fn App.is_at_next_poem(self) -> Bool {
+  next = agenda.next_poem(@circle) else return true
+  @cursor.page != :discussion or @cursor.poem == next
 }
 
 fn App.open_page(edit self, page: Page) {

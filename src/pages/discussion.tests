@@ -33,3 +33,12 @@ test "there's no discussion before the shuffle" {
   var user = Desk.on_page(:discussion, Meeting.new())
   expect user.press("s").contains("Shuffle the poems first")
 }
+
+test "n takes the secretary to each poem once, and back to one that was skipped" {
+  var user = Desk.on_page(:discussion, with_picks(["..", "so", "o.", ".s"]))
+  expect user.press("{right}{right}{left}").contains("No. 4, 2 points")
+  expect user.press("rAnn\rn").contains("No. 2, 3 points")
+  expect user.press("rAnn\rn").contains("No. 3, 1 point")
+  expect user.press("rAnn\rn").contains("No. 1, 0 points")
+  expect user.press("rAnn\rn").contains("Every poem is revealed.")
+}
