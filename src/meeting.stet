@@ -224,8 +224,14 @@ pub fn Meeting.shuffle(edit self, seed: Int) {
 
 // Takes the poems' numbers away, so that poems can be added or removed before another shuffle.
 pub fn Meeting.reopen(edit self) {
-  claim succeeds
-    == ((old self).has_no_authors() and every member in old @members { member.picks.is_empty() })
+  claim if not (old self).has_no_authors() {
+    fails :reveals_begun
+  } else if any member in old @members { not member.picks.is_empty() } {
+    fails :picks_entered
+  } else {
+    succeeds
+  }
+
   claim if fails { identical(self, old self) } else { not @is_shuffled }
   claim @members.size == old @members.size
   claim identical(self, Meeting { ..old self, members: @members, is_shuffled: @is_shuffled })
