@@ -2,7 +2,7 @@
 // revealed. Otherwise a refusal could hint at who wrote the rest. The program doesn't call this.
 import ./meeting { Author, Meeting, Pick, Refusal, Turn }
 
-// Every change that the secretary can make. Tests generate these too.
+// Every change that the secretary can make. A new one has to be added here by hand.
 pub type Change =
   | set_title(Text)
   | set_allowance(Pick, Size)

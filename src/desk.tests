@@ -12,6 +12,39 @@ pub const left = "\x1b[D"
 pub const back_tab = "\x1b[Z"
 pub const escape = "\x1b"
 
+// What generated tests choose their keys from.
+pub const any_keys = [
+  "\t",
+  back_tab,
+  up,
+  down,
+  left,
+  right,
+  escape,
+  "\r",
+  "\x7f",
+  "\x1b[6~",
+  "Ann\r",
+  "句\r",
+  "0",
+  "1",
+  "2",
+  "9",
+  "a",
+  "b",
+  "e",
+  "n",
+  "o",
+  "p",
+  "r",
+  "s",
+  "t",
+  "u",
+  "w",
+  "x",
+  "y",
+]
+
 pub type Desk { pub state: App, pub session: ui.Session }
 
 pub fn Desk.new(take circle: Meeting, size: (Int, Int) = (80, 24)) -> Desk {

@@ -1,4 +1,4 @@
-import ./desk { Desk, back_tab, down, escape, left, right, up }
+import ./desk { Desk, any_keys, back_tab, escape }
 import ./meeting { Meeting }
 import ./samples { with_picks }
 
@@ -35,38 +35,6 @@ test "undoing the shuffle warns that the sheets are out of date" {
 }
 
 type Extent = Int where 1 <= it <= 100
-
-const any_keys = [
-  "\t",
-  back_tab,
-  up,
-  down,
-  left,
-  right,
-  escape,
-  "\r",
-  "\x7f",
-  "\x1b[6~",
-  "Ann\r",
-  "句\r",
-  "0",
-  "1",
-  "2",
-  "9",
-  "a",
-  "b",
-  "e",
-  "n",
-  "o",
-  "p",
-  "r",
-  "s",
-  "t",
-  "u",
-  "w",
-  "x",
-  "y",
-]
 
 // It may start on any page of a meeting in progress, since random keys seldom get far from an empty
 // meeting.

@@ -1,0 +1,198 @@
+// Types the same keys into two meetings that differ only in who wrote the revealed poems, and
+// compares their screens cell by cell, with the colors.
+import clock { FakeRandom }
+import extra/tui { Frame, Run, Style }
+import ./app { Page }
+import ./desk { Desk, any_keys, back_tab, down, escape, left, right, up }
+import ./papers { Paper }
+import ./samples { with_picks }
+
+// This is wide enough that no line of credits wraps.
+const window = (120, 24)
+
+type Twins { first: Desk, second: Desk }
+
+fn Twins.new(page: Page, first: Meeting, second: Meeting) -> Twins {
+  var twins = Twins {
+    first: Desk.on_page(page, first, window),
+    second: Desk.on_page(page, second, window),
+  }
+
+  twins.compare()
+  twins
+}
+
+// Both get the same luck, in case the keys shuffle the poems.
+fn Twins.press_each(edit self, first_keys: Str, second_keys: Str) {
+  with Random = FakeRandom.new() { @first.press(first_keys) }
+  with Random = FakeRandom.new() { @second.press(second_keys) }
+  @compare()
+}
+
+fn Twins.press(edit self, keys: Str) { @press_each(keys, keys) }
+
+fn Twins.compare(edit self) {
+  expect @first.state.cursor == @second.state.cursor
+  expect @first.state.notice == @second.state.notice
+  expect without_reveals(edit @first) == without_reveals(edit @second)
+  expect sheet(@first.state.circle) == sheet(@second.state.circle)
+}
+
+fn sheet(circle: Meeting) -> Text {
+  Paper.sheet.text(circle) catch refusal { "{refusal.message}" }
+}
+
+// Returns the screen, but for what a reveal is meant to change: that poem's author, its points and
+// the picks that count for it.
+fn without_reveals(edit user: Desk) -> List<List<Run>> {
+  var frame = user.frame()
+  circle = user.state.circle
+  for row, line in frame.text().lines() {
+    match user.state.cursor.page {
+      :members | :poems => {}
+      :picks => if is_revealed_row(circle, line) { blank(edit frame, row, 0, frame.columns) }
+      :discussion => {
+        if line.contains("✓ No.") { blank(edit frame, row, 12, 15) }
+        is_revealed = circle.is_shuffled and circle.is_revealed(user.state.cursor.poem)
+        if is_revealed and outcome_words.any(words => line.contains(words)) {
+          blank(edit frame, row, 22, frame.columns - 2)
+        }
+      }
+      // The booklet is all about revealed poems, so it only has to leave the others out.
+      :booklet => {
+        expect circle.poems.all(
+          poem => poem.author is not none or not line.contains("    {poem.text} ")
+        )
+        if circle.revealed_count() > 0 and line.starts_with(" │") {
+          blank(edit frame, row, 0, frame.columns)
+        }
+      }
+    }
+  }
+
+  frame.runs()
+}
+
+const outcome_words = [
+  " point",
+  " — ",
+  "Special pick of",
+  "Picked by",
+  "author's own",
+  "Every poem is revealed",
+]
+
+// A row of the table begins with its poem's number.
+fn is_revealed_row(circle: Meeting, line: Str) -> Bool {
+  number = line.trim().cut(' ').0.to_int() else return false
+  1 <= number <= circle.poems.size and circle.is_revealed(number - 1)
+}
+
+fn blank(edit frame: Frame, row: Int, from: Int, to: Int) {
+  frame.put(from, row, " ".repeat(to - from), Style {})
+}
+
+const authors = [Author.member(0), :member(1), :member(2), :unclaimed]
+
+// Ann and Ben have used up their special picks, and each of them picked the first poem.
+fn in_progress(first_author: Author, second_author: Author) -> Meeting {
+  var circle = with_picks(["so.", "o.o", ".so", "oo."])
+  circle.record_turn(0, 1, :spoke)
+  circle.reveal_author(0, first_author)
+  circle.reveal_author(1, second_author)
+  circle
+}
+
+test "the comparison sees everything but the reveals" {
+  circle = in_progress(:member(0), :member(0))
+  page = each(Page.picks, Page.discussion)
+  var user = Desk.on_page(page, circle, window)
+  var other_authors = Desk.on_page(page, in_progress(:member(2), :unclaimed), window)
+  expect user.press("") != other_authors.press("")
+
+  var changed = copy circle
+  changed.set_pick(3, 0, none)
+  var other_pick = Desk.on_page(page, changed, window)
+  expect without_reveals(edit user) != without_reveals(edit other_pick)
+}
+
+test "every page and refusal is the same, whoever wrote the revealed poems" {
+  other = in_progress(each(authors), each(authors))
+  var twins = Twins(:members, in_progress(:unclaimed, :unclaimed), other)
+
+  // Each of these is refused for the reason beside it, or else accepted.
+  tour: List<(Text, Text)> = [
+    ("x", "authors have been revealed"),
+    ("aann\r", "Another member has that name"),
+    ("{escape}o1\r", "already has more picks"),
+    ("{escape}\try", "authors have been revealed"),
+    ("{escape}\t1o", "author is known"),
+    ("3s", "no pick of that kind left"),
+    ("{right}2o", "author is known"),
+    ("4s", "no pick of that kind left"),
+    ("{right}1o", "author is known"),
+    ("4s", ""),
+    ("\t", ""),
+    ("s", ""),
+    ("p", ""),
+    ("r", ""),
+    ("zed\r", "Nobody has that name"),
+    ("{escape}{right}", ""),
+    (right, ""),
+    (right, ""),
+    ("n", ""),
+    ("\t", ""),
+    (back_tab, ""),
+  ]
+
+  for (keys, reason) in tour {
+    twins.press(keys)
+    expect if twins.first.state.notice is some(:problem(message)) {
+      reason != "" and message.contains(reason)
+    } else {
+      reason == ""
+    }
+  }
+}
+
+type Poem = Int where 0 <= it < 4
+type Reader = Int where 0 <= it < 3
+
+// A position in `authors`, which is also a row of the dialog that asks for one.
+type Choice = Int where 0 <= it < 4
+type Step = key(u8) | reveal_as(Choice, Choice)
+type Steps = List<Step> where it.size <= 40
+
+test "generated keys show the same screens, whoever wrote the revealed poems" (
+  picks: List<(Poem, Reader, Pick)>,
+  reveals: [(Choice, Choice)?; 3],
+  page: Page,
+  steps: Steps,
+) {
+  var first = with_picks(List.filled(4, "..."))
+  for (poem, reader, kind) in picks {
+    first.set_pick(poem, reader, kind) catch :none_left {}
+  }
+
+  var second = copy first
+  for poem, choices in reveals {
+    (first_choice, second_choice) = choices else continue
+    first.reveal_author(poem, authors[first_choice])
+    second.reveal_author(poem, authors[second_choice])
+  }
+
+  var twins = Twins(page, first, second)
+  for step in steps {
+    match step {
+      :key(choice) => twins.press(any_keys[choice % any_keys.size])
+      :reveal_as(first_choice, second_choice) => {
+        twins.press(escape)
+        while twins.first.state.cursor.page != :discussion { twins.press("\t") }
+        twins.press("r")
+        if twins.first.state.question is some(:author) {
+          twins.press_each("{down.repeat(first_choice)}\r", "{down.repeat(second_choice)}\r")
+        }
+      }
+    }
+  }
+}
