@@ -7,6 +7,10 @@ pub fn queue(circle: Meeting, poem: Size) -> List<Size> {
   claim every member in result { member < circle.members.size }
   claim every id, member in circle.members { result.has(id) == not member.turns.has(poem) }
   claim every later in 0..result.size {
+    every earlier in 0..later { result[earlier] != result[later] }
+  }
+
+  claim every later in 0..result.size {
     every earlier in 0..later {
       may_precede(circle.members[result[earlier]], circle.members[result[later]], poem)
     }

@@ -33,6 +33,10 @@ fn contents(circle: Meeting) -> List<Size> {
   claim every poem in result { poem < circle.poems.size }
   claim every id, poem in circle.poems { result.has(id) == (poem.author is not none) }
   claim every later in 0..result.size {
+    every earlier in 0..later { result[earlier] != result[later] }
+  }
+
+  claim every later in 0..result.size {
     every earlier in 0..later {
       circle.points(result[earlier]) >= circle.points(result[later])
     }
@@ -47,6 +51,10 @@ fn selectors(circle: Meeting, poem: Size, kind: Pick) -> List<Size> {
   require poem < circle.poems.size
 
   claim every reader in result { reader < circle.members.size }
+  claim every later in 0..result.size {
+    every earlier in 0..later { result[earlier] < result[later] }
+  }
+
   claim every id, member in circle.members {
     result.has(id)
       == (member.picks.get(poem) == some(kind) and circle.poems[poem].author != some(:member(id)))
@@ -58,11 +66,21 @@ fn selectors(circle: Meeting, poem: Size, kind: Pick) -> List<Size> {
 }
 
 pub fn booklet(circle: Meeting) -> Text {
+  claim succeeds == any poem in circle.poems { poem.author is not none }
+  claim if succeeds {
+    every id, poem in circle.poems { poem.author is none or result.contains(entry(circle, id)) }
+  }
+
   poems = contents(circle)
   if poems.is_empty() { fail Refusal.nothing_revealed }
 
   var page = "{circle.title}\n"
-  for poem in poems { page.add(entry(circle, poem)) }
+  for done, poem in poems {
+    invariant every earlier in 0..done { page.contains(entry(circle, poems[earlier])) }
+
+    page.add(entry(circle, poem))
+  }
+
   left_out = circle.poems.size - poems.size
   if left_out > 0 {
     page.add("\n{left_out.with_noun("poem is", "poems are")} still to be revealed.\n")
@@ -72,6 +90,12 @@ pub fn booklet(circle: Meeting) -> Text {
 }
 
 fn entry(circle: Meeting, poem: Size) -> Text {
+  claim if circle.poems[poem].author is some(:member(id)) {
+    result.contains("        — {circle.members[id].name}\n")
+  }
+
+  claim every line in credits(circle, poem) { result.contains(line) }
+
   author = circle.poems[poem].author else panic("the booklet has only revealed poems")
   var text = "\n{"-".repeat(40)}\n"
   text.add("No. {poem + 1}, {circle.points(poem).with_noun("point", "points")}\n\n")
@@ -83,6 +107,12 @@ fn entry(circle: Meeting, poem: Size) -> Text {
 
 // Returns a line for each kind of pick that the poem has, naming its selectors.
 pub fn credits(circle: Meeting, poem: Size) -> List<Text> {
+  claim every id, member in circle.members {
+    if circle.counted_pick(poem, id) is not none {
+      any line in result { line.contains(member.name) }
+    }
+  }
+
   var lines = List<Text>()
   for (kind, label) in [(Pick.special, "Special pick of"), (Pick.ordinary, "Picked by")] {
     names = selectors(circle, poem, kind).map(reader => "{circle.members[reader].name}")

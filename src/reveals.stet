@@ -56,6 +56,11 @@ pub fn Meeting.entered_points(self, poem: Size) -> Size {
 pub fn Meeting.own_pick(self, poem: Size) -> Pick? {
   require poem < @poems.size
 
+  claim result == match @poems[poem].author {
+    some(:member(id)) => @members[id].picks.get(poem)
+    else => none
+  }
+
   some(:member(author)) = @poems[poem].author else return none
   @entered_pick(poem, author)
 }
