@@ -77,6 +77,11 @@ fn current_stage(circle: Meeting) -> Page {
 
 // Every change to the meeting goes through here. Returns false, and says why, if it's refused.
 pub fn App.change(edit self, apply: fn(edit Meeting) fails Refusal) -> ignorable Bool {
+  // A refused change leaves the meeting alone, and says why. Any other can be undone.
+  claim result or (identical(@circle, old @circle) and @notice is some(:problem(_)))
+  claim @circle == old @circle
+    or (@past.size == old @past.size + 1 and identical(@past[old @past.size].circle, old @circle))
+
   var changed = copy @circle
   apply(edit changed) catch refusal {
     @notice = :problem(refusal.message)

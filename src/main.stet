@@ -31,6 +31,16 @@ type Failure { message: LogLine }
 type State { app: App, saved: Meeting? }
 
 fn save_changes(folder: Path, edit state: State) {
+  claim identical(state.app, old state.app)
+  claim if succeeds { state.saved == some(state.app.circle) }
+  claim if state.saved is some(saved) {
+    if storage.save called {
+      last storage.save(_, written) returned _ and written == saved
+    } else {
+      old state.saved == some(saved)
+    }
+  }
+
   if state.saved == some(state.app.circle) { return }
   state.saved = none
   storage.save(folder, state.app.circle)
@@ -39,6 +49,10 @@ fn save_changes(folder: Path, edit state: State) {
 
 // A full disk doesn't stop the meeting. The screen says so until a later try succeeds.
 fn autosave(folder: Path, edit state: State) {
+  // The screen never shows an unsaved meeting without saying so.
+  claim state.saved == some(state.app.circle) or state.app.save_problem is not none
+  claim identical(state.app.circle, old state.app.circle)
+
   // The timer always runs, since a save can fail in the last pass before the view waits for a key.
   is_retry_due = ui.every("retry", retry_interval)
   if state.app.save_problem is not none and not is_retry_due { return }
@@ -73,7 +87,23 @@ fn run_on_screen(folder: Path, edit state: State) -> ui.Ending {
   ending
 }
 
+// This is the last chance to keep what the secretary has entered.
+fn save_or_print(folder: Path, edit state: State) {
+  save_changes(folder, edit state) catch e {
+    Console.print(json.encode(state.app.circle))
+    fail Failure { message: "can't save meeting.json, so it's printed above: {e}" }
+  }
+}
+
 fn run(folder: Path) -> ui.Ending {
+  // Nothing is written over a meeting that couldn't be read, or that's open in another window.
+  claim before run_on_screen(_, _) { storage.reserve returned _ and storage.load returned _ }
+  claim before save_changes(_, _) { storage.reserve returned _ and storage.load returned _ }
+
+  // However the screen ends, there's a last try at saving.
+  claim after run_on_screen(_, _) returned _ { save_changes called }
+  claim after run_on_screen(_, _) failed _ { save_changes called }
+
   _lock = storage.reserve(folder) catch e {
     if e.reason is :busy {
       fail Failure { message: "that meeting is open in another window" }
@@ -86,14 +116,11 @@ fn run(folder: Path) -> ui.Ending {
 
   var state = State { app: App.new(circle), saved: circle }
   ending = run_on_screen(folder, edit state) catch e {
+    save_or_print(folder, edit state)
     fail Failure { message: "can't use the terminal: {e}" }
   }
 
-  save_changes(folder, edit state) catch e {
-    Console.print(json.encode(state.app.circle))
-    fail Failure { message: "can't save meeting.json, so it's printed above: {e}" }
-  }
-
+  save_or_print(folder, edit state)
   ending
 }
 

@@ -12,6 +12,13 @@ pub fn reserve(folder: Path) -> io.Lock {
 }
 
 pub fn load(folder: Path) -> Meeting {
+  // A file that's there but can't be read isn't taken for a new meeting, and then written over.
+  claim if succeeds {
+    io.read returned _ or io.read failed io.Error { reason: :missing, .. }
+  }
+
+  claim never uses files except [files.read]
+
   saved = io.read("{folder}/meeting.json") catch io.Error { reason: :missing, .. } {
     return Meeting.new()
   }
@@ -19,7 +26,13 @@ pub fn load(folder: Path) -> Meeting {
   json.decode_saved<Meeting>(saved)
 }
 
-pub fn save(folder: Path, circle: Meeting) { io.save("{folder}/meeting.json", json.encode(circle)) }
+pub fn save(folder: Path, circle: Meeting) {
+  claim if succeeds {
+    any io.save(_, contents, is_durable) returned _ { is_durable and json.spells(contents, circle) }
+  }
+
+  io.save("{folder}/meeting.json", json.encode(circle))
+}
 
 pub fn write_paper(folder: Path, paper: Paper, circle: Meeting) {
   io.save("{folder}/{paper.name}.txt", paper.text(circle))

@@ -54,3 +54,32 @@ test "a save is tried again once the disk has room" with scenarios {
     press(start(), "", "Ann")
   })
 }
+
+type Ending = quit | ctrl_c | term | hangup | closed_input | closed_terminal
+
+fn end(program: HostProcess, ending: Ending) {
+  match ending {
+    :quit => program.type_text("q")
+    :ctrl_c => program.type_text("\x03")
+    :term => program.signal(:term)
+    :hangup => program.signal(:hup)
+    :closed_input => program.close_input()
+    :closed_terminal => {
+      program.close_output()
+      program.close_input()
+    }
+  }
+}
+
+test "however the program ends, it tries a failed save once more" with scenarios {
+  ending = each(Ending.all)
+  scenarios.run(main.main, autostart: false, () => {
+    first = start()
+    main_host().edit_disk(disk => disk.free_bytes = 0)
+    press(first, "aAnn\r\r", "NOT SAVED")
+    main_host().edit_disk(disk => disk.free_bytes = 1 << 20)
+    end(first, ending)
+    expect first.wait_for_exit(1s) is not none
+    press(start(), "", "Ann")
+  })
+}
