@@ -81,6 +81,13 @@ test "a file that's damaged, or that breaks the rules, is left alone" {
   expect Fs.files["may/meeting.json"] == contents
 }
 
+test "a file that can't be read isn't taken for a new meeting" {
+  run_as_written()
+  Fs.files["may/meeting.json/in the way"] = []
+  Stdin.after(1s, "q")
+  expect main() == 1 and Log.lines.any(line => line.contains("can't read meeting.json"))
+}
+
 test "a whole meeting leaves a sheet and a booklet" {
   run_as_written()
   Stdin.after(1s, "aAnn\rBen\r\r\taold pond / a frog\r\rsw\t1s\r1o\tssrAnn\r\twq")

@@ -1,7 +1,8 @@
-// Reads files that the program didn't write, and checks which of them are opened.
+// Checks which files are opened as meetings, and that a saved one comes back whole.
 import json { Json }
 import ./desk { Desk }
 import ./meeting { Author, Meeting, Pick, Turn }
+import ./samples { with_picks }
 
 // These have the form of a saved meeting, and none of its rules.
 data LooseMember { name: Text, picks: Map<Size, Pick> = Map(), turns: Map<Size, Turn> = Map() }
@@ -54,4 +55,29 @@ fn opens(file: LooseMeeting) -> Bool {
   var user = Desk(circle)
   for _ in 0..5 { user.press("\t") }
   true
+}
+
+test "whatever is typed comes back as it was saved" (
+  title: Text,
+  name: Text,
+  verse: Text,
+  limit: Size,
+  turn: Turn,
+) {
+  var circle = with_picks(["so", ".o"])
+  circle.set_title(title) catch :not_a_line {}
+  circle.add_member(name) catch _ {}
+  circle.correct_poem(0, verse) catch :not_a_line {}
+  circle.set_allowance(:special, limit) catch :allowance_in_use {}
+  circle.record_turn(1, 1, turn)
+  circle.reveal_author(0, :member(circle.members.size - 1))
+  circle.reveal_author(1, :unclaimed)
+  expect json.decode_saved<Meeting>(json.encode(circle)) == circle
+}
+
+test "a saved meeting that's cut short anywhere is refused" {
+  saved = json.encode(with_picks(["so", ".o"]))
+  for size in 0..saved.size {
+    expect json.decode_saved<Meeting>(saved.bytes[..size]) fails _
+  }
 }

@@ -1,6 +1,9 @@
 // These tests run several copies of the real main on a simulated machine.
 import extra/tui
-import server/scenarios { HostProcess, becomes_true, main_host, start_command }
+import server/scenarios {
+  DiskFault, HostProcess, becomes_true, main_host, power_loss, read_file, set_disk_fault,
+  start_command,
+}
 import ./main
 
 fn screen(program: HostProcess) -> Text {
@@ -80,6 +83,44 @@ test "however the program ends, it tries a failed save once more" with scenarios
     main_host().edit_disk(disk => disk.free_bytes = 1 << 20)
     end(first, ending)
     expect first.wait_for_exit(1s) is not none
+    press(start(), "", "Ann")
+  })
+}
+
+// The keys of a short meeting, each with what the screen then shows and what the file then holds.
+const changes: List<(Text, Text, Text)> = [
+  ("aAnn\rBen\r\r", "Members (2)", `"name":"Ben"`),
+  ("t, May\r", "Circle, May", `"title":"Haiku Circle, May"`),
+  ("\tafrog\r\r", "Poems (1)", `"text":"frog"`),
+  ("s", "1. frog", `"is_shuffled":true`),
+  ("\ts", "★ 1", `"picks":[[0,"special"]]`),
+  ("\ts", "Invite Ben", `"turns":[[0,"spoke"]]`),
+  ("rBen\r", "— Ben", `"author":{"member":1}`),
+  ("u", "— ?", `{"text":"frog"}`),
+]
+
+test "each kind of change survives a power cut, once the screen has shown it" with scenarios {
+  last = each(0..changes.size)
+  scenarios.run(main.main, autostart: false, () => {
+    first = start()
+    for (keys, shown, _) in changes[..=last] { press(first, keys, shown) }
+    power_loss()
+    expect (read_file("may/meeting.json") else "").contains(changes[last].2)
+    _ = start()
+  })
+}
+
+test "on a failing disk, a change is saved or the screen says that it isn't" with scenarios {
+  fault = each(DiskFault.full, DiskFault.error, DiskFault.error_after(1), DiskFault.error_after(2))
+  scenarios.run(main.main, autostart: false, () => {
+    first = start()
+    press(first, "aAnn\r", "Members (1)")
+    set_disk_fault(fault)
+    press(first, "Ben\rCho\r", "Members (3)")
+    expect screen(first).contains("NOT SAVED")
+
+    power_loss()
+    set_disk_fault(:ok)
     press(start(), "", "Ann")
   })
 }

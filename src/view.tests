@@ -34,6 +34,19 @@ test "undoing the shuffle warns that the sheets are out of date" {
   expect user.press("afrog\r\rsu").contains("take back any sheets")
 }
 
+test "no page or dialog hides that the meeting isn't saved" {
+  (page, keys) = each(
+    (Page.members, "aAnn\r"),
+    (Page.poems, "r"),
+    (Page.picks, ""),
+    (Page.discussion, "rzed\r"),
+    (Page.booklet, ""),
+  )
+  var user = Desk.on_page(page, with_picks(["so."]))
+  user.state.save_problem = "the disk is full"
+  expect user.press(keys).contains("NOT SAVED: the disk is full")
+}
+
 type Extent = Int where 1 <= it <= 100
 
 // It may start on any page of a meeting in progress, since random keys seldom get far from an empty
