@@ -9,6 +9,9 @@
   1 point and a special pick 2.
 - **Is there one reveal, or one for each poem?** SPEC.md speaks of both. Each poem has its own, and
   the booklet holds the poems that have had theirs.
+- **Does rule 4 give way to a discussion that has begun?** If a corrected pick puts another poem
+  ahead, or the secretary skips ahead and records a turn, the poem that's begun is finished first,
+  though it has fewer points. The order itself always keeps rule 4.
 
 ## What must always hold
 1. Nothing gives me away. Before my poem's reveal, no warning, total or ordering depends on who
@@ -47,4 +50,5 @@
 - sheet.txt and booklet.txt change only at `w`, which replaces them.
 - Undo goes back as far as the start of this run. There's no redo.
 - Only one run can have a meeting open. A failed save is tried again every 2 seconds. If it still
-  fails at the end, the program prints the contents for meeting.json, and exits with 1.
+  fails at the end, the program prints the contents for meeting.json, and exits with 1, or by the
+  signal that stopped it.

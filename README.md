@@ -23,23 +23,58 @@ Tab and Shift-Tab turn the page, `u` undoes a change, Esc closes a dialog and `q
 NOTES.md has the finer rules, such as how ties are broken.
 
 ## What's proved
-- Only a reveal adds an author. The discussion order, the order of invitations and the warnings
-  about picks left are the same whoever wrote the poems.
-- Until a poem's reveal, its total counts every pick. Afterward it counts every pick but the
-  author's, and the reveal changes no other poem or pick.
-- Nobody has more picks of either kind than the allowance. Between the shuffle and a poem's reveal, a
-  pick within the allowance is always accepted, and changes no other pick.
-- The shuffle loses no poem. The discussion order has each poem once, and none comes after a poem that
-  was handed fewer points.
-- The invitations for a poem include everyone who hasn't had a turn on it. Admirers come first, and
-  none comes after an admirer who has spoken more.
-- The poems chosen for the booklet are just the revealed ones, with the most points first. The
-  selectors chosen for each are just those who picked it, apart from its author.
+The proofs are about the meeting and what's worked out from it, and cover the calls that return. They
+stop short of the screen: that a key makes the right change, and that a page shows the right answer,
+is only tested.
+
+- **Nothing gives an author away.** Only a reveal adds an author. The discussion order, the next
+  poem, the order of invitations and the warnings about picks left are the same whoever wrote the
+  revealed poems. So is whether a change is refused, and why. That's proved for the changes that
+  src/anonymity.stet lists, which today is all of them.
+- **A change alters just what it's about.** Adding, renaming or removing a member, or correcting a
+  poem, leaves every author and everyone else's picks and turns as they were, and a renamed member
+  keeps their own. A numbered poem keeps its number until the list is reopened. A refused change
+  alters nothing.
+- **Own picks.** Until a poem's reveal, its total counts every pick. Afterward it counts every pick
+  but the author's, and the reveal changes no other poem or pick.
+- **Allowances.** Nobody has more picks of either kind than the allowance. Between the shuffle and a
+  poem's reveal, a pick within the allowance is always accepted, and changes no other pick.
+- **The discussion.** The shuffle loses no poem. The order has each poem once, by the points that were
+  handed in, then by special picks, then by number. The next poem is the first unrevealed one in that
+  order on which someone has had a turn, or if there's none, the first unrevealed one. The Discussion
+  page opens at it. That `n` goes to it is only tested.
+- **Invitations.** They list, once each, just those who haven't had a turn on the poem. Admirers come
+  first, and none comes after an admirer who has spoken more. Between the shuffle and the reveal, a
+  member's first turn on a poem is always accepted, counts once if they spoke, and changes no pick
+  and no other turn.
+- **The booklet.** The poems chosen for it are just the revealed ones, once each, with the most points
+  first. The selectors chosen for each are just those who picked it, apart from its author. Its text
+  has an entry for each of those poems, which is signed with the author's name and contains each
+  selector's. That it names nobody else, and puts each name under the right kind of pick, is only
+  tested.
+- **Saving.** After each autosave, the meeting has been saved or else there's a warning for the screen
+  to show. However the screen closes, there's one more try. Nothing is saved unless the folder was
+  locked and its meeting was read, or it had none. That the autosave comes before a change is
+  shown, and that the file reads back the same, are only tested.
+
+## What's checked as a meeting is opened
+meeting.json is refused, and left as it is, if it can't be read, is cut short, has a field that's
+unknown or repeated, or breaks one of these rules. It's proved that no change can break them.
+- Names, poems and the title are each one line of text, and no two members have the same name.
+- Nobody has more picks than the allowance.
+- Picks, turns and authors come only after the shuffle, and belong to poems and members that exist.
+- A shuffled meeting has a poem.
+
+The file has no checksum, so damage that leaves a possible meeting, such as a changed word or a missing
+pick, isn't noticed.
 
 ## What's only tested
-The screens and keys, which poem is opened next, how ties are broken, that the shuffle is even, the
-text of the sheet and the booklet, and saving and loading. The tests include a model of the rules, a
-kill, a full disk, and a meeting of 60 members and 300 poems typed into the built program.
+- The screens and keys, and undo. Two meetings that differ only in who wrote the revealed poems are
+  given the same keys, and their screens and refusals are compared cell by cell. That leaves out only
+  the booklet and the revealed poems' own rows, authors, points and selectors.
+- Who is named as having picks left, how ties are broken in the invitations and the booklet, that the
+  shuffle is even, and the layout of the sheet and the booklet.
+- Saving through a kill, a power cut, a full or failing disk, and a second window.
 
-A saved meeting is checked against the allowances as it's read. One that's damaged is refused, and
-left as it is.
+The tests also include a model of the rules, and a meeting of 60 members and 300 poems typed into the
+built program.

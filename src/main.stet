@@ -49,7 +49,7 @@ fn save_changes(folder: Path, edit state: State) {
 
 // A full disk doesn't stop the meeting. The screen says so until a later try succeeds.
 fn autosave(folder: Path, edit state: State) {
-  // The screen never shows an unsaved meeting without saying so.
+  // Afterward the meeting is saved, or else the screen has a problem to show.
   claim state.saved == some(state.app.circle) or state.app.save_problem is not none
   claim identical(state.app.circle, old state.app.circle)
 
