@@ -34,6 +34,14 @@ test "undoing the shuffle warns that the sheets are out of date" {
   expect user.press("afrog\r\rsu").contains("take back any sheets")
 }
 
+test "one u too many doesn't lose the numbers that are on the members' sheets" {
+  var user = Desk(Meeting.new())
+  user.press("aAnn\r\r\tafrog\rmoon\rsnow\r\rsw")
+  numbered = copy user.state.circle
+  user.press("\t3ouuu{escape}")
+  expect user.state.circle == numbered and user.state.question is none
+}
+
 test "no page or dialog hides that the meeting isn't saved" {
   (page, keys) = each(
     (Page.members, "aAnn\r"),
