@@ -97,6 +97,9 @@ pub fn App.change(edit self, apply: fn(edit Meeting) fails Refusal) -> ignorable
 
 // Takes back the last change, and goes to where it was made, so that the secretary sees it.
 pub fn App.undo(edit self) {
+  // The members' sheets go by the poems' numbers, and there's no redo to bring those back.
+  claim if old @circle.is_shuffled { @circle.is_shuffled }
+
   last = @past.pop() else {
     @notice = :problem("There's nothing to undo.")
     return

@@ -74,3 +74,17 @@ test "no keys at any window size cause a panic, and every change can be undone" 
   for _ in choices { user.press("u") }
   expect user.state.circle == start
 }
+
+// The meeting is shuffled in this run, so that undo can reach the shuffle.
+test "the poems lose their numbers only by a y, to a question about the sheets" {
+  var user = Desk(Meeting.new())
+  user.press("aAnn\r\r\tafrog\rmoon\r\rs" + "\t".repeat(each(0..Page.all.size)))
+  screen = user.press(each(any_keys))
+  expect user.state.circle.is_shuffled
+  if user.state.question is none { return }
+
+  answer = each(any_keys)
+  user.press(answer)
+  expect user.state.circle.is_shuffled
+    != (screen.contains("take back any sheets") and answer == "y")
+}
