@@ -48,7 +48,8 @@
 - Poems can be added or removed only before the shuffle, but corrected at any time. The list can be
   reopened only while there are no picks or reveals, and that forgets any turns.
 - sheet.txt and booklet.txt change only at `w`, which replaces them.
-- Undo goes back as far as the start of this run. There's no redo.
+- Undo goes back as far as the start of this run. There's no redo, so it asks before it takes back
+  the shuffle.
 - Only one run can have a meeting open. A failed save is tried again every 2 seconds. If it still
   fails at the end, the program prints the contents for meeting.json, and exits with 1, or by the
   signal that stopped it.

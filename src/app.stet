@@ -29,6 +29,7 @@ pub type Question =
   | new_poem
   | poem_text
   | reopen
+  | undo_shuffle
   | author
 
 // A message that stays until the next key.
@@ -95,19 +96,27 @@ pub fn App.change(edit self, apply: fn(edit Meeting) fails Refusal) -> ignorable
   true
 }
 
-// Takes back the last change, and goes to where it was made, so that the secretary sees it.
+// Takes back the last change, and goes to where it was made, so that the secretary sees it. If
+// that change was the shuffle, it asks first.
 pub fn App.undo(edit self) {
   // The members' sheets go by the poems' numbers, and there's no redo to bring those back.
   claim if old @circle.is_shuffled { @circle.is_shuffled }
 
-  last = @past.pop() else {
+  last = @past.last() else {
     @notice = :problem("There's nothing to undo.")
     return
   }
 
-  loses_numbers = @circle.is_shuffled and not last.circle.is_shuffled
-  @notice =
-    :news(if loses_numbers { "The shuffle is undone, so take back any sheets." } else { "Undone." })
+  if @circle.is_shuffled and not last.circle.is_shuffled { return @ask(:undo_shuffle) }
+  @undo_without_asking()
+}
+
+pub fn App.undo_without_asking(edit self) {
+  claim identical(@circle, (old @past)[old @past.size - 1].circle)
+
+  last = @past.pop() else panic("there's a change to undo")
+  @notice = :news("Undone.")
+  @question = none
   @cursor = last.cursor
   @circle = last.circle.into_owned()
   @typed_number.clear()

@@ -31,7 +31,15 @@ pub fn show(edit state: App) {
 
   if ui.is_pressed(:char('u'), help: "undo") { state.undo() }
   if ui.is_pressed(:char('q'), help: "quit") { ui.quit() }
+  if state.question is some(:undo_shuffle) { confirm_undoing_shuffle(edit state) }
   footer(state)
+}
+
+fn confirm_undoing_shuffle(edit state: App) {
+  widgets.dialog(edit state, "Undo the shuffle?", (edit inner) => {
+    ui.text("The poems will lose their numbers for good.\nYou'll have to take back any sheets.")
+    if ui.is_pressed(:char('y'), help: "undo the shuffle") { inner.undo_without_asking() }
+  })
 }
 
 fn header(state: App) {

@@ -29,9 +29,11 @@ test "u takes back one change at a time, on the page where it was made" {
   expect user.press("u").contains("There's nothing to undo.")
 }
 
-test "undoing the shuffle warns that the sheets are out of date" {
+test "undoing the shuffle warns about the sheets, and waits for a y" {
   var user = Desk.on_page(:poems, Meeting.new())
   expect user.press("afrog\r\rsu").contains("take back any sheets")
+  expect user.press("y").contains("· frog") and user.state.question is none
+  expect user.press("u").contains("Poems (0)")
 }
 
 test "one u too many doesn't lose the numbers that are on the members' sheets" {
@@ -71,7 +73,7 @@ test "no keys at any window size cause a panic, and every change can be undone" 
   for choice in choices { user.press(any_keys[choice % any_keys.size]) }
 
   user.press(escape)
-  for _ in choices { user.press("u") }
+  for _ in choices { user.press("uy") }
   expect user.state.circle == start
 }
 
