@@ -105,3 +105,13 @@ test "it says so if the sheet can't be written" {
   Stdin.after(2s, "q")
   expect main() == 0 and Stdout.out.contains("Can't write") and not Stdout.out.contains("Wrote")
 }
+
+test "Alt-Backspace in a dialog deletes a word, and what's typed next isn't taken for commands" {
+  run_as_written()
+  Stdin.after(1s, "\tafrog\rold pnod\x1b\x7fpond / six crows\r\r")
+  Stdin.after(2s, "\x03")
+  expect main() == 130
+  circle = storage.load("may")
+  expect circle.poems.map(poem => "{poem.text}") == ["frog", "old pond / six crows"]
+  expect not circle.is_shuffled
+}
