@@ -115,3 +115,18 @@ test "Alt-Backspace in a dialog deletes a word, and what's typed next isn't take
   expect circle.poems.map(poem => "{poem.text}") == ["frog", "old pond / six crows"]
   expect not circle.is_shuffled
 }
+
+// Each of these opens a dialog, once there's a member and a shuffled poem.
+const dialogs = ["a", "e", "t", "o", "u", "\te", "\tr", "\trya", "\t\t\tr"]
+
+test "Esc closes any dialog, and no key with Alt does" {
+  run_as_written()
+  key = each("abcdefghijklmnopqrstuvwxyz09\x7f".char_list().map(char => "{char}") + [""])
+  Stdin.after(1s, "aAnn\r\r\tafrog\r\rs\x1b[Z{each(dialogs)}")
+  Stdin.after(2s, "\x1b{key}")
+
+  // A q quits unless a dialog is open, and Ctrl-C ends the program even then.
+  Stdin.after(3s, "q")
+  Stdin.after(4s, "\x03")
+  expect main() == if key == "" { 0 } else { 130 }
+}
