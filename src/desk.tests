@@ -55,7 +55,8 @@ pub fn Desk.frame(edit self) -> Frame {
   @session.render((edit provider) => with ui.View = edit provider { view.show(edit @state) })
 }
 
-// Returns the text on the screen after these keys.
+// Returns the text on the screen after these keys. An Esc among them is a key of its own, as it is
+// at a person's speed, and not the Alt of the next one.
 pub fn Desk.press(edit self, keys: Str) -> ignorable Text {
   @session.send_keys(keys, uses_alt: false)
   @frame().text()

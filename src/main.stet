@@ -23,7 +23,7 @@ const time_to_stop = 5s
 const retry_interval = 2s
 
 // With the mouse off, a poem can be selected and copied as usual.
-const screen_options = ui.Options { uses_mouse: false, uses_alt: false }
+const screen_options = ui.Options { uses_mouse: false }
 
 type Failure { message: LogLine }
 
