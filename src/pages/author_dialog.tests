@@ -30,3 +30,20 @@ test "nothing is revealed by a name that nobody has, or by Esc" {
   user.press(escape)
   expect user.state.question is none and user.state.circle == with_picks(["s."])
 }
+
+test "a first name or a surname credits the member who has it" {
+  var circle = with_picks(["oooo"])
+  for id, name in ["Anna Smith", "Kathleen Roy", "Ann Ito", "Bruce Lee"] {
+    circle.rename_member(id, name)
+  }
+
+  (typed, author) = each(("Ann", "Ann Ito"), ("Lee", "Bruce Lee"))
+  var user = Desk.on_page(:discussion, circle)
+  expect user.press("r{typed}\r").contains("— {author}")
+}
+
+test "an absent author's name isn't found inside the word unclaimed" {
+  var user = Desk.on_page(:discussion, with_picks(["s."]))
+  expect user.press("r{each("Ed", "Ai")}\r").contains("Nobody has that name.")
+  expect user.state.circle == with_picks(["s."])
+}
