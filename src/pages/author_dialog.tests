@@ -47,3 +47,47 @@ test "an absent author's name isn't found inside the word unclaimed" {
   expect user.press("r{each("Ed", "Ai")}\r").contains("Nobody has that name.")
   expect user.state.circle == with_picks(["s."])
 }
+
+// Each of these is inside another, or inside "unclaimed".
+table Word | spelling: Str {
+  ann      | "Ann"
+  anna     | "Anna"
+  joanne   | "Joanne"
+  lee      | "Lee"
+  kathleen | "Kathleen"
+  ed       | "Ed"
+  ai       | "Ai"
+}
+
+table Gap    | spelling: Str {
+  space      | " "
+  wide_space | "\u{3000}"
+  hyphen     | "-"
+  comma      | ", "
+}
+
+test "whoever is called what was typed comes before anyone whose name only contains it" (
+  roster: List<(Word, Word?)>,
+  gap: Gap,
+) {
+  var circle = Meeting.new(), words_of = List<List<Word>>()
+  for (first, second) in roster {
+    words: List<Word> = if second is some(surname) { [first, surname] } else { [first] }
+    circle.add_member(words.map(word => word.spelling).join(gap.spelling)) catch :name_taken {
+      continue
+    }
+
+    words_of.push(words)
+  }
+
+  for id, member in circle.members {
+    expect matching_authors(circle, member.name)[0] == :member(id)
+  }
+
+  for typed in Word.all {
+    offered = matching_authors(circle, typed.spelling)
+    called = List.filled_by(words_of.size, id => Size(id)).filter(id => words_of[id].has(typed))
+    expect called.all(id => offered.first_items(called.size).has(:member(id)))
+    expect not offered.has(:unclaimed)
+  }
+}
