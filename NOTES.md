@@ -43,6 +43,8 @@
   someone who speaks out of turn, and can reveal a poem before everyone has had a turn.
 - An author is a member, so one who's absent has to be added. A poem that nobody claims is revealed as
   unclaimed, and keeps all its picks.
+- At a reveal, Enter takes the selected name, which is the closest to what was typed: the whole name,
+  then whole words of it, then its beginning, then any part. Ties go by the list of members.
 - Names have to differ by more than capitals. A member can be added at any time, but removed only if
   they have no picks and no poem is revealed.
 - Poems can be added or removed only before the shuffle, but corrected at any time. The list can be

@@ -38,14 +38,23 @@ pub fn show(edit state: App, poem: Size) {
 }
 
 // Returns the authors whose names contain what was typed, the closest first, so that typing "Ann"
-// doesn't credit Anna or Joanne.
+// doesn't credit Anna Smith or Joanne when there's an Ann Lee.
 fn matching_authors(circle: Meeting, typed: Str) -> List<Author> {
   wanted = unicode.name_key(typed)
   var authors = List.filled_by(circle.members.size, id => Author.member(id))
-  authors.push(:unclaimed)
+
+  // This is found only by its beginning, since it has names such as Ed inside it.
+  if "unclaimed".starts_with(wanted.trim_prefix("(").trim_suffix(")")) { authors.push(:unclaimed) }
   authors.retain(author => unicode.name_key(circle.author_name(author)).contains(wanted))
   authors.sorted_by(author => {
     name = unicode.name_key(circle.author_name(author))
-    (name != wanted, not name.starts_with(wanted))
+    has_the_words = words(wanted).all(word => words(name).has(word))
+    (name != wanted, not has_the_words, not name.starts_with(wanted))
   })
+}
+
+fn words(name: Str) -> List<Str> {
+  unicode
+    .split_where(name, char => char.is_space() or unicode.is_punctuation_or_symbol(char))
+    .filter(word => not word.is_empty())
 }

@@ -91,3 +91,8 @@ test "whoever is called what was typed comes before anyone whose name only conta
     expect not offered.has(:unclaimed)
   }
 }
+
+test "a poem is left unclaimed by typing the beginning of that word" {
+  typed = each("u", "Uncl", "unclaimed", "(unclaimed)")
+  expect matching_authors(with_picks([".."]), typed) == [:unclaimed]
+}
