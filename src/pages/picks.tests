@@ -44,6 +44,13 @@ test "a number that isn't a poem's enters nothing" {
   expect user.state.circle == with_picks([".", "."])
 }
 
+test "Backspace takes back one digit of a poem's number" {
+  (keys, poem) = each(("12\x7f3o", 12), ("19\x7f2o", 11), ("12\x7fo", 0))
+  var user = Desk.on_page(:picks, with_picks(List.filled(15, ".")))
+  user.press(keys)
+  expect user.state.circle.members[0].picks.keys() == [poem]
+}
+
 test "the table follows the cursor down and across" {
   var user = Desk.on_page(:picks, with_picks(List.filled(30, ".....")), (40, 14))
   expect not user.press("").contains("Eli")
