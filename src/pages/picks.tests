@@ -51,6 +51,20 @@ test "Backspace takes back one digit of a poem's number" {
   expect user.state.circle.members[0].picks.keys() == [poem]
 }
 
+test "however a number is typed and corrected, the pick goes to that poem or to none" {
+  var user = Desk.on_page(:picks, with_picks(List.filled(15, "."))), number = ""
+  for _ in 0..4 {
+    key = each("0", "1", "9", "\x7f")
+    user.press(key)
+    if key == "\x7f" { _ = number.pop() } else { number.add(key) }
+  }
+
+  meant = number.to_int() else return
+  user.press("o")
+  picked = user.state.circle.members[0].picks.keys().map(poem => poem + 1)
+  expect picked == [meant].filter(each => 1 <= each <= 15)
+}
+
 test "the table follows the cursor down and across" {
   var user = Desk.on_page(:picks, with_picks(List.filled(30, ".....")), (40, 14))
   expect not user.press("").contains("Eli")
