@@ -57,13 +57,22 @@ fn handle_keys(edit state: App) {
   if ui.is_pressed(:right) { move(edit state, 0, 1) }
   if ui.is_pressed(:page_up) { move(edit state, -rows_in_a_leap, 0) }
   if ui.is_pressed(:page_down) { move(edit state, rows_in_a_leap, 0) }
-  if ui.is_pressed(:backspace) or ui.is_pressed(:escape) { state.typed_number.clear() }
+  if ui.is_pressed(:escape) { state.typed_number.clear() }
+  if ui.is_pressed(:backspace) {
+    _ = state.typed_number.pop()
+    follow_number(edit state)
+  }
+
   for digit in "0123456789".chars {
     if ui.is_pressed(:char(digit)) {
       state.typed_number.push_char(digit)
-      if typed_poem(state) is some(poem) { state.cursor.poem = poem }
+      follow_number(edit state)
     }
   }
+}
+
+fn follow_number(edit state: App) {
+  if typed_poem(state) is some(poem) { state.cursor.poem = poem }
 }
 
 fn typed_poem(state: App) -> Size? {
