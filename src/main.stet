@@ -100,6 +100,11 @@ fn run(folder: Path) -> ui.Ending {
   claim before run_on_screen(_, _) { storage.reserve returned _ and storage.load returned _ }
   claim before save_changes(_, _) { storage.reserve returned _ and storage.load returned _ }
 
+  // The screen starts with the meeting that was read.
+  claim before run_on_screen(_, start) {
+    any storage.load(_) returned loaded { identical(start.app.circle, loaded) }
+  }
+
   // However the screen ends, there's a last try at saving.
   claim after run_on_screen(_, _) returned _ { save_changes called }
   claim after run_on_screen(_, _) failed _ { save_changes called }

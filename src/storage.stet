@@ -7,14 +7,23 @@ import ./papers { Paper }
 // Creates the folder if it's new, and keeps other runs out of it until the result is dropped. Two
 // runs would overwrite each other's picks.
 pub fn reserve(folder: Path) -> io.Lock {
+  claim if succeeds {
+    any io.lock(_, _, is_shared) returned _ { not is_shared }
+  }
+
   io.make_folders(folder)
   io.lock("{folder}/", 0s)
 }
 
 pub fn load(folder: Path) -> Meeting {
-  // A file that's there but can't be read isn't taken for a new meeting, and then written over.
+  // A file that's there but can't be read, or is damaged, isn't taken for a new meeting, and then
+  // written over.
   claim if succeeds {
-    io.read returned _ or io.read failed io.Error { reason: :missing, .. }
+    io.read failed io.Error { reason: :missing, .. } or any io.read(_) returned contents {
+      any json.decode_saved<Meeting>(source) returned circle {
+        source == contents[..] and identical(circle, result)
+      }
+    }
   }
 
   claim never uses files except [files.read]
