@@ -1,6 +1,6 @@
 // What's printed for the members: the sheet that they choose from, and the booklet.
 import ./agenda
-import ./meeting { Meeting, Pick, Refusal }
+import ./meeting { Meeting, Pick, Poem, Refusal }
 
 pub type Paper = sheet | booklet
 
@@ -94,15 +94,30 @@ fn entry(circle: Meeting, poem: Size) -> Text {
     result.contains("        — {circle.members[id].name}\n")
   }
 
+  claim result.contains(verse(circle.poems[poem]))
   claim every line in credits(circle, poem) { result.contains(line) }
 
   author = circle.poems[poem].author else panic("the booklet has only revealed poems")
   var text = "\n{"-".repeat(40)}\n"
   text.add("No. {poem + 1}, {circle.points(poem).with_noun("point", "points")}\n\n")
-  for line in circle.poems[poem].lines() { text.add("    {line}\n") }
+  text.add(verse(circle.poems[poem]))
   text.add("        — {circle.author_name(author)}\n")
   lines = credits(circle, poem)
   if lines.is_empty() { text } else { "{text}\n{lines.join("\n")}\n" }
+}
+
+fn verse(poem: Poem) -> Text {
+  claim every line in poem.lines() { result.contains(line) }
+
+  lines = poem.lines()
+  var text = ""
+  for done, line in lines {
+    invariant every earlier in 0..done { text.contains(lines[earlier]) }
+
+    text.add("    {line}\n")
+  }
+
+  text
 }
 
 // Returns a line for each kind of pick that the poem has, naming its selectors.
