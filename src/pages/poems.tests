@@ -1,3 +1,4 @@
+import clock { FakeRandom }
 import ../desk { Desk, escape, up }
 import ../meeting { Meeting }
 import ../samples { with_picks }
@@ -16,6 +17,20 @@ test "poems get their numbers from the shuffle" {
   expect user.press("afrog\r\r").contains("· frog")
   expect user.press("s").contains("1. frog")
   expect user.press("xa").contains("1. frog") and user.state.question is none
+}
+
+// With a fixed seed, anyone who saw the poems being handed in could work out their numbers.
+test "the same poems, typed in the same order, can get any numbers" {
+  var orders = Set<Text>()
+  with Random = FakeRandom.new() {
+    for _ in 0..60 {
+      var user = Desk(Meeting.new())
+      user.press("\taa\rb\rc\r\rs")
+      orders.add(user.state.circle.poems.map(poem => "{poem.text}").join(""))
+    }
+  }
+
+  expect orders.size == 6
 }
 
 test "reopening asks first, and is refused once there are picks" {
