@@ -11,7 +11,21 @@
   the booklet holds the poems that have had theirs.
 - **Does rule 4 give way to a discussion that has begun?** If a corrected pick puts another poem
   ahead, or the secretary skips ahead and records a turn, the poem that's begun is finished first,
-  though it has fewer points. The order itself always keeps rule 4.
+  though it has fewer points. The order itself always keeps rule 4. A stray `s` on the Discussion
+  page counts too, even before the picks are in, and can put a poem with no points first. Only undo
+  takes a turn back, along with all that came after it. The alternatives are to go strictly by
+  points, or to have a key that removes a turn.
+- **Should a refused pick stay on the screen?** Its message goes at the next key. So if a sheet has
+  one pick too many and is typed without looking up, the last pick is dropped and no sign of it is
+  left. The alternative is to list refused picks until the secretary dismisses them.
+- **Should an out-of-date sheet.txt or booklet.txt be removed?** After another shuffle, sheet.txt has
+  the old numbers until `w` is pressed, and picks made from it would go to the wrong poems. Likewise
+  booklet.txt keeps an author whose reveal was taken back. Nothing warns of either.
+- **Should the program notice what others do to meeting.json?** It accepts any edit that leaves a
+  possible meeting, even `{}`. If the file is deleted during a run, it's written again only at the
+  next change. The alternative is a checksum, which would rule out mending the file by hand.
+- **Should a repeated poem or a look-alike name be refused?** A poem that's typed twice gets two
+  numbers, which split its picks. Names that differ only in the spaces inside them are two members.
 
 ## What must always hold
 1. Nothing gives me away. Before my poem's reveal, no warning, total or ordering depends on who
@@ -47,6 +61,8 @@
   then whole words of it, then its beginning, then any part. Ties go by the list of members.
 - Names have to differ by more than capitals. A member can be added at any time, but removed only if
   they have no picks and no poem is revealed.
+- The Picks page opens at the first reader who has no picks.
+- Only `/` breaks a poem's lines. Line breaks that are pasted in become spaces.
 - Poems can be added or removed only before the shuffle, but corrected at any time. The list can be
   reopened only while there are no picks or reveals, and that forgets any turns.
 - sheet.txt and booklet.txt change only at `w`, which replaces them.

@@ -25,7 +25,7 @@ NOTES.md has the finer rules, such as how ties are broken.
 ## What's proved
 The proofs are about the meeting and what's worked out from it, and cover the calls that return. They
 stop short of the screen: that a key makes the right change, and that a page shows the right answer,
-is only tested.
+is only tested. Undo puts back an earlier meeting, so it isn't one of the changes below.
 
 - **Nothing gives an author away.** Only a reveal adds an author. The discussion order, the next
   poem, the order of invitations and the warnings about picks left are the same whoever wrote the
@@ -33,8 +33,8 @@ is only tested.
   src/anonymity.stet lists, which today is all of them.
 - **A change alters just what it's about.** Adding, renaming or removing a member, or correcting a
   poem, leaves every author and everyone else's picks and turns as they were, and a renamed member
-  keeps their own. A numbered poem keeps its number until the list is reopened. A refused change
-  alters nothing.
+  keeps their own. A numbered poem keeps its number until the list is reopened or the shuffle is
+  undone, and `u` alone never undoes the shuffle. A refused change alters nothing.
 - **Own picks.** Until a poem's reveal, its total counts every pick. Afterward it counts every pick
   but the author's, and the reveal changes no other poem or pick.
 - **Allowances.** Nobody has more picks of either kind than the allowance. Between the shuffle and a
@@ -49,13 +49,14 @@ is only tested.
   and no other turn.
 - **The booklet.** The poems chosen for it are just the revealed ones, once each, with the most points
   first. The selectors chosen for each are just those who picked it, apart from its author. Its text
-  has an entry for each of those poems, which is signed with the author's name and contains each
-  selector's. That it names nobody else, and puts each name under the right kind of pick, is only
-  tested.
+  has an entry for each of those poems, which has the poem's lines, is signed with the author's name
+  and contains each selector's. That it names nobody else, puts each name under the right kind of
+  pick, and prints the right numbers, points and order, is only tested.
 - **Saving.** After each autosave, the meeting has been saved or else there's a warning for the screen
   to show. However the screen closes, there's one more try. Nothing is saved unless the folder was
-  locked and its meeting was read, or it had none. That the autosave comes before a change is
-  shown, and that the file reads back the same, are only tested.
+  locked, and the screen started with the meeting in its file, or it had none. That the autosave
+  comes before a change is shown, that the lock is kept to the end, and that the file reads back the
+  same, are only tested.
 
 ## What's checked as a meeting is opened
 meeting.json is refused, and left as it is, if it can't be read, is cut short, has a field that's
@@ -73,7 +74,8 @@ pick, isn't noticed.
   given the same keys, and their screens and refusals are compared cell by cell. That leaves out only
   the booklet and the revealed poems' own rows, authors, points and selectors.
 - Who is named as having picks left, how ties are broken in the invitations and the booklet, that the
-  shuffle is even, and the layout of the sheet and the booklet.
+  shuffle is even, which member a typed name finds at a reveal, how a poem is split into lines, and
+  the layout of the sheet and the booklet.
 - Saving through a kill, a power cut, a full or failing disk, and a second window.
 
 The tests also include a model of the rules, and a meeting of 60 members and 300 poems typed into the
