@@ -1,29 +1,12 @@
 # Notes
 
 ## Open questions
-- **When is the program told who wrote a poem?** SPEC.md says that poems are unsigned, so it's told
-  only at the reveal, when the author speaks up. Nothing can leak before then, to the secretary or
-  through the saved file. The price is that it can't check how many poems each member handed in.
-- **How many picks, and what are they worth?** SPEC.md doesn't say. A new meeting allows each member
-  4 ordinary picks and 1 special pick, and the secretary can change both. An ordinary pick is worth
-  1 point and a special pick 2.
-- **Is there one reveal, or one for each poem?** SPEC.md speaks of both. Each poem has its own, and
-  the booklet holds the poems that have had theirs.
-- **Does rule 4 give way to a discussion that has begun?** If a corrected pick puts another poem
-  ahead, or the secretary skips ahead and records a turn, the poem that's begun is finished first,
-  though it has fewer points. The order itself always keeps rule 4. A stray `s` on the Discussion
-  page counts too, even before the picks are in, and can put a poem with no points first. Only undo
-  takes a turn back, along with all that came after it. The alternatives are to go strictly by
-  points, or to have a key that removes a turn.
 - **Should a refused pick stay on the screen?** Its message goes at the next key. So if a sheet has
   one pick too many and is typed without looking up, the last pick is dropped and no sign of it is
   left. The alternative is to list refused picks until the secretary dismisses them.
 - **Should an out-of-date sheet.txt or booklet.txt be removed?** After another shuffle, sheet.txt has
   the old numbers until `w` is pressed, and picks made from it would go to the wrong poems. Likewise
   booklet.txt keeps an author whose reveal was taken back. Nothing warns of either.
-- **Should the program notice what others do to meeting.json?** It accepts any edit that leaves a
-  possible meeting, even `{}`. If the file is deleted during a run, it's written again only at the
-  next change. The alternative is a checksum, which would rule out mending the file by hand.
 - **Should a repeated poem or a look-alike name be refused?** A poem that's typed twice gets two
   numbers, which split its picks. Names that differ only in the spaces inside them are two members.
 
@@ -33,13 +16,16 @@
 2. If I pick my own poem, that pick counts like any other until the poem's reveal. Then it's
    removed, and no other pick is.
 3. Nobody has more ordinary or special picks than the meeting allows.
-4. Every poem comes up for discussion once, and never after a poem that was given fewer points.
+4. Every poem comes up for discussion once. A poem on which someone has had a turn is finished
+   first. Otherwise, none comes up after a poem that was given fewer points.
 5. Among a poem's admirers, whoever has spoken least is invited first, and nobody is left out.
 6. The booklet credits each revealed poem to its author and to just those who picked it.
 7. What the secretary has entered isn't lost, even if the program is killed. If it can't be saved,
    the screen says so.
+8. Taking back a turn changes no pick, author or other turn.
 
 ## Other rules
+- A new meeting allows each member 4 ordinary picks and 1 special pick.
 - A pick beyond the allowance is refused, and an allowance can't go below what someone has used.
   Unused picks only get a warning, which the Discussion page shows until the first reveal.
 - A member has at most one pick for each poem. One that's removed at a reveal still uses up the
@@ -55,6 +41,10 @@
   invited in the same way.
 - Each member has one turn on a poem. A pass doesn't count as speaking. The secretary can record
   someone who speaks out of turn, and can reveal a poem before everyone has had a turn.
+- Until a poem's reveal, any turn on it can be taken back, as if it had never been recorded. Those
+  who have had one are offered in the order of the list of members.
+- Each poem has its own reveal, and the booklet holds the poems that have had theirs. The program
+  learns an author only then, so it can't check how many poems each member handed in.
 - An author is a member, so one who's absent has to be added. A poem that nobody claims is revealed as
   unclaimed, and keeps all its picks.
 - At a reveal, Enter takes the selected name, which is the closest to what was typed: the whole name,
@@ -68,6 +58,7 @@
 - sheet.txt and booklet.txt change only at `w`, which replaces them.
 - Undo goes back as far as the start of this run. There's no redo, so it asks before it takes back
   the shuffle.
+- meeting.json isn't watched during a run. If it's deleted, it's written again at the next change.
 - Only one run can have a meeting open. A failed save is tried again every 2 seconds. If it still
   fails at the end, the program prints the contents for meeting.json, and exits with 1, or by the
   signal that stopped it.
