@@ -30,7 +30,7 @@ is only tested. Undo puts back an earlier meeting, so it isn't one of the change
 - **Nothing gives an author away.** Only a reveal adds an author. The discussion order, the next
   poem, the order of invitations and the warnings about picks left are the same whoever wrote the
   revealed poems. So is whether a change is refused, and why. That's proved for the changes that
-  src/anonymity.stet lists, which today is all of them.
+  src/anonymity.stet lists. The pages can make no others, and a test fails if one is missing.
 - **A change alters just what it's about.** Adding, renaming or removing a member, or correcting a
   poem, leaves every author and everyone else's picks and turns as they were, and a renamed member
   keeps their own. A numbered poem keeps its number until the list is reopened or the shuffle is

@@ -1,8 +1,9 @@
-// The proof that no change, accepted or refused, depends on who wrote the poems that have been
-// revealed. Otherwise a refusal could hint at who wrote the rest. The program doesn't call this.
+// Every change that the secretary can make, and the proof that none, accepted or refused, depends
+// on who wrote the poems that have been revealed. Otherwise a refusal could hint at who wrote the
+// rest.
 import ./meeting { Author, Meeting, Pick, Refusal, Turn }
 
-// Every change that the secretary can make. A new one has to be added here by hand.
+// The App takes a change only in this form, so one that's left off the list can't be made.
 pub type Change =
   | set_title(Text)
   | set_allowance(Pick, Size)
@@ -16,8 +17,27 @@ pub type Change =
   | reopen
   | set_pick(poem: Size, reader: Size, Pick?)
   | record_turn(poem: Size, member: Size, Turn)
-  | reveal_author(poem: Size)
+  | reveal_author(poem: Size, Author)
   | take_back_reveal(poem: Size)
+
+pub fn Change.apply(self, edit circle: Meeting) {
+  match self {
+    :set_title(typed) => circle.set_title(typed)
+    :set_allowance(kind, limit) => circle.set_allowance(kind, limit)
+    :add_member(typed) => circle.add_member(typed)
+    :rename_member(member, typed) => circle.rename_member(member, typed)
+    :remove_member(member) => circle.remove_member(member)
+    :add_poem(typed) => circle.add_poem(typed)
+    :correct_poem(poem, typed) => circle.correct_poem(poem, typed)
+    :remove_poem(poem) => circle.remove_poem(poem)
+    :shuffle(seed) => circle.shuffle(seed)
+    :reopen => circle.reopen()
+    :set_pick(poem, reader, pick) => circle.set_pick(poem, reader, pick)
+    :record_turn(poem, member, turn) => circle.record_turn(poem, member, turn)
+    :reveal_author(poem, author) => circle.reveal_author(poem, author)
+    :take_back_reveal(poem) => circle.take_back_reveal(poem)
+  }
+}
 
 // The two meetings differ at most in who wrote the poems that have been revealed.
 spec fn are_alike(a: Meeting, b: Meeting) -> Bool {
@@ -32,41 +52,27 @@ spec fn are_alike(a: Meeting, b: Meeting) -> Bool {
 }
 
 // Two such meetings give the same answer to a change, and are still alike afterward, even if it's a
-// reveal that names a different author in each.
+// reveal that names a different author in each. The program doesn't call this.
 pub fn changes_ignore_authors(
   edit a: Meeting,
   edit b: Meeting,
   change: Change,
-  authors: (Author, Author),
+  other_author: Author,
 ) -> Bool fails nothing {
   proved require are_alike(a, b)
 
   claim result and are_alike(a, b)
 
-  refusal(edit a, change, authors.0) == refusal(edit b, change, authors.1)
-}
-
-fn refusal(edit circle: Meeting, change: Change, author: Author) -> Refusal? {
-  {
-    match change {
-      :set_title(typed) => circle.set_title(typed)
-      :set_allowance(kind, limit) => circle.set_allowance(kind, limit)
-      :add_member(typed) => circle.add_member(typed)
-      :rename_member(member, typed) => circle.rename_member(member, typed)
-      :remove_member(member) => circle.remove_member(member)
-      :add_poem(typed) => circle.add_poem(typed)
-      :correct_poem(poem, typed) => circle.correct_poem(poem, typed)
-      :remove_poem(poem) => circle.remove_poem(poem)
-      :shuffle(seed) => circle.shuffle(seed)
-      :reopen => circle.reopen()
-      :set_pick(poem, reader, pick) => circle.set_pick(poem, reader, pick)
-      :record_turn(poem, member, turn) => circle.record_turn(poem, member, turn)
-      :reveal_author(poem) => circle.reveal_author(poem, author)
-      :take_back_reveal(poem) => circle.take_back_reveal(poem)
-    }
-  } catch reason {
-    return reason
+  other: Change = if change is :reveal_author(poem, _) {
+    :reveal_author(poem, other_author)
+  } else {
+    change
   }
 
+  refusal(edit a, change) == refusal(edit b, other)
+}
+
+fn refusal(edit circle: Meeting, change: Change) -> Refusal? {
+  change.apply(edit circle) catch reason { return reason }
   none
 }

@@ -1,6 +1,7 @@
 // The state of the interface. This module knows nothing about the screen or the disk.
 import ./agenda
-import ./meeting { Meeting, Pick, Refusal }
+import ./anonymity { Change }
+import ./meeting { Meeting, Pick }
 import ./papers { Paper }
 
 pub table Page | title: Str {
@@ -56,6 +57,10 @@ pub type App {
   // Why the meeting on the screen isn't on the disk.
   pub save_problem: Text? = none,
 }
+  // Apart from undo, the meeting changes only by a Change, which is proved to give no author away.
+  claim every method except [undo, undo_without_asking] {
+    identical(@circle, old @circle) or Change.apply called
+  }
 
 // Opens on the page for the stage that the meeting has reached.
 pub fn App.new(take circle: Meeting) -> App {
@@ -77,14 +82,14 @@ fn current_stage(circle: Meeting) -> Page {
 }
 
 // Every change to the meeting goes through here. Returns false, and says why, if it's refused.
-pub fn App.change(edit self, apply: fn(edit Meeting) fails Refusal) -> ignorable Bool {
+pub fn App.change(edit self, change: Change) -> ignorable Bool {
   // A refused change leaves the meeting alone, and says why. Any other can be undone.
   claim result or (identical(@circle, old @circle) and @notice is some(:problem(_)))
   claim @circle == old @circle
     or (@past.size == old @past.size + 1 and identical(@past[old @past.size].circle, old @circle))
 
   var changed = copy @circle
-  apply(edit changed) catch refusal {
+  change.apply(edit changed) catch refusal {
     @notice = :problem(refusal.message)
     return false
   }
@@ -129,8 +134,8 @@ pub fn App.ask(edit self, question: Question, take answer: Text = "") {
 }
 
 // Makes the change that answers the open question. If it's refused, the question stays open.
-pub fn App.settle(edit self, apply: fn(edit Meeting) fails Refusal) {
-  if @change(apply) { @question = none }
+pub fn App.settle(edit self, change: Change) {
+  if @change(change) { @question = none }
 }
 
 pub fn App.turn_page(edit self, by: Int) {

@@ -30,7 +30,7 @@ pub fn show(edit state: App, poem: Size) {
 
     if not is_entered { return }
     if authors.get(inner.choice) is some(author) {
-      inner.settle((edit circle) => circle.reveal_author(poem, author))
+      inner.settle(:reveal_author(poem, author))
     } else {
       inner.notice = :problem("Nobody has that name. Add an absent author on the Members page.")
     }

@@ -94,7 +94,7 @@ fn waiting_row(member: Member, poem: Size) {
 
 fn record(edit state: App, member: Size, turn: Turn) {
   poem = state.cursor.poem
-  state.change((edit circle) => circle.record_turn(poem, member, turn))
+  state.change(:record_turn(poem, member, turn))
   state.cursor.speaker = 0
 }
 
@@ -114,7 +114,7 @@ fn outcome(edit state: App, poem: Size) {
   }
 
   if ui.is_pressed(:char('b'), help: "take back the reveal") {
-    state.change((edit circle) => circle.take_back_reveal(poem))
+    state.change(:take_back_reveal(poem))
   }
 }
 

@@ -31,9 +31,7 @@ fn handle_keys(edit state: App) {
       state.ask(:member_name, state.circle.members[member].name)
     }
 
-    if ui.is_pressed(:char('x'), help: "remove") {
-      state.change((edit circle) => circle.remove_member(member))
-    }
+    if ui.is_pressed(:char('x'), help: "remove") { state.change(:remove_member(member)) }
   }
 
   if ui.is_pressed(:char('t'), help: "title") { state.ask(:title, state.circle.title) }
@@ -47,11 +45,11 @@ fn show_question(edit state: App) {
   if state.question is some(:member_name)
       and widgets.ask_for_line(edit state, "Rename") is some(name) {
     member = state.cursor.member
-    state.settle((edit circle) => circle.rename_member(member, name))
+    state.settle(:rename_member(member, name))
   }
 
   if state.question is some(:title) and widgets.ask_for_line(edit state, "Title") is some(title) {
-    state.settle((edit circle) => circle.set_title(title))
+    state.settle(:set_title(title))
   }
 }
 
@@ -61,7 +59,7 @@ fn ask_for_new_member(edit state: App) {
   name = widgets.ask_for_line(edit state, title, "A name, or just Enter to finish") else return
   if name.is_empty() {
     state.question = none
-  } else if state.change((edit circle) => circle.add_member(name)) {
+  } else if state.change(:add_member(name)) {
     state.answer.clear()
     state.cursor.member = state.circle.members.size - 1
   }
@@ -72,7 +70,7 @@ fn ask_for_allowance(edit state: App, kind: Pick) {
   typed =
     widgets.ask_for_line(edit state, title, "Now {state.circle.allowance.limit(kind)}") else return
   if typed.trim().to_int() is some(number) and Size.of(number) is some(limit) {
-    state.settle((edit circle) => circle.set_allowance(kind, limit))
+    state.settle(:set_allowance(kind, limit))
   } else {
     state.notice = :problem("Type a number of picks, such as 0, 1 or 5.")
   }

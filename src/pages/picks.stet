@@ -101,7 +101,7 @@ fn enter(edit state: App, pick: Pick?) {
     state.notice = :problem("There's no poem {state.typed_number}, so nothing was entered.")
   } else {
     cursor = state.cursor
-    state.change((edit circle) => circle.set_pick(cursor.poem, cursor.member, pick))
+    state.change(:set_pick(cursor.poem, cursor.member, pick))
   }
 
   state.typed_number.clear()

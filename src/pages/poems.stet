@@ -44,13 +44,13 @@ fn handle_keys(edit state: App) {
   }
 
   if not state.circle.is_shuffled and ui.is_pressed(:char('x'), help: "remove") {
-    state.change((edit circle) => circle.remove_poem(poem))
+    state.change(:remove_poem(poem))
   }
 }
 
 fn shuffle(edit state: App) {
   seed = Random.below(Int.max_value())
-  if state.change((edit circle) => circle.shuffle(seed)) { state.cursor.poem = 0 }
+  if state.change(:shuffle(seed)) { state.cursor.poem = 0 }
 }
 
 fn show_question(edit state: App) {
@@ -65,7 +65,7 @@ fn ask_for_new_poem(edit state: App) {
   text = widgets.ask_for_line(edit state, "New poem", hint) else return
   if text.is_empty() {
     state.question = none
-  } else if state.change((edit circle) => circle.add_poem(text)) {
+  } else if state.change(:add_poem(text)) {
     state.answer.clear()
     state.cursor.poem = state.circle.poems.size - 1
   }
@@ -74,12 +74,12 @@ fn ask_for_new_poem(edit state: App) {
 fn ask_for_correction(edit state: App) {
   text = widgets.ask_for_line(edit state, "Correct the poem") else return
   poem = state.cursor.poem
-  state.settle((edit circle) => circle.correct_poem(poem, text))
+  state.settle(:correct_poem(poem, text))
 }
 
 fn confirm_reopening(edit state: App) {
   widgets.dialog(edit state, "Reopen for more poems?", (edit inner) => {
     ui.text("The poems will get new numbers, so take back any sheets that were handed out.")
-    if ui.is_pressed(:char('y'), help: "reopen") { inner.settle((edit circle) => circle.reopen()) }
+    if ui.is_pressed(:char('y'), help: "reopen") { inner.settle(:reopen) }
   })
 }
