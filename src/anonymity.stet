@@ -17,6 +17,7 @@ pub type Change =
   | reopen
   | set_pick(poem: Size, reader: Size, Pick?)
   | record_turn(poem: Size, member: Size, Turn)
+  | take_back_turn(poem: Size, member: Size)
   | reveal_author(poem: Size, Author)
   | take_back_reveal(poem: Size)
 
@@ -34,6 +35,7 @@ pub fn Change.apply(self, edit circle: Meeting) {
     :reopen => circle.reopen()
     :set_pick(poem, reader, pick) => circle.set_pick(poem, reader, pick)
     :record_turn(poem, member, turn) => circle.record_turn(poem, member, turn)
+    :take_back_turn(poem, member) => circle.take_back_turn(poem, member)
     :reveal_author(poem, author) => circle.reveal_author(poem, author)
     :take_back_reveal(poem) => circle.take_back_reveal(poem)
   }

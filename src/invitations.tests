@@ -1,4 +1,5 @@
 import ./agenda
+import ./meeting { Turn }
 import ./samples { with_picks }
 
 test "the admirer who has spoken least is first, even ahead of a special pick" {
@@ -53,4 +54,24 @@ test "turns don't outlive the numbers that they were recorded under" {
   circle.reopen()
   expect circle.members[0].turns.is_empty()
   expect circle.record_turn(0, 0, :spoke) fails :not_shuffled
+}
+
+test "a turn that's taken back might never have been recorded" {
+  var without = with_picks(["so", "o.", ".."]), mistaken = copy without
+  mistaken.record_turn(2, 0, each(Turn.all))
+  for (poem, member) in [(0, 0), (1, 0), (2, 1)] {
+    without.record_turn(poem, member, :spoke)
+    mistaken.record_turn(poem, member, :spoke)
+  }
+
+  mistaken.take_back_turn(2, 0)
+  expect mistaken == without
+  expect mistaken.take_back_turn(2, 0) fails :no_turn
+}
+
+test "a revealed poem keeps its turns" {
+  var circle = with_picks(["o"])
+  circle.record_turn(0, 0, :spoke)
+  circle.reveal_author(0, :unclaimed)
+  expect circle.take_back_turn(0, 0) fails :already_revealed
 }

@@ -70,7 +70,9 @@ pub type Meeting {
   // whose own claims say how. A new method has to leave them all alone, or else be listed.
   claim every method except [reveal_author, take_back_reveal] { keeps_authors(old self, self) }
   claim every method except [set_pick, remove_member] { keeps_picks(old self, self) }
-  claim every method except [record_turn, remove_member, reopen] { keeps_turns(old self, self) }
+  claim every method except [record_turn, take_back_turn, remove_member, reopen] {
+    keeps_turns(old self, self)
+  }
   claim every method except [rename_member, remove_member] { keeps_names(old self, self) }
   claim every method except [correct_poem] { keeps_numbered_poems(old self, self) }
 
@@ -88,6 +90,7 @@ pub table Refusal  | message: Str {
   already_revealed | "That poem's author is known. Take back its reveal first."
   nothing_revealed | "No author has been revealed yet."
   turn_taken       | "That member has already had a turn on this poem."
+  no_turn          | "That member hasn't had a turn on this poem."
   reveals_begun    | "It's too late for that: authors have been revealed."
   picks_entered    | "Picks have been entered by these numbers. Clear them first."
 }

@@ -7,7 +7,13 @@ import ./papers
 import ./samples { with_picks }
 
 type Id = Int where 0 <= it < 3
-type Step = pick(Id, Id, Pick?) | speak(Id, Id) | name_author(Id, Id) | take_back(Id)
+
+type Step =
+  | pick(Id, Id, Pick?)
+  | speak(Id, Id)
+  | unspeak(Id, Id)
+  | name_author(Id, Id)
+  | take_back(Id)
 
 // The rows of each grid are poems, and its columns members. Everyone has one pick of each kind.
 type Model {
@@ -34,6 +40,10 @@ fn Model.apply(edit self, step: Step) -> Bool {
       if @authors[poem] is not none or @has_spoken[poem][member] { return false }
       @has_spoken[poem][member] = true
     }
+    :unspeak(poem, member) => {
+      if @authors[poem] is not none or not @has_spoken[poem][member] { return false }
+      @has_spoken[poem][member] = false
+    }
     :name_author(poem, member) => {
       if @authors[poem] is not none { return false }
       @authors[poem] = member
@@ -55,6 +65,7 @@ fn apply(edit circle: Meeting, step: Step) -> Bool {
     match step {
       :pick(poem, reader, pick) => circle.set_pick(poem, reader, pick)
       :speak(poem, member) => circle.record_turn(poem, member, :spoke)
+      :unspeak(poem, member) => circle.take_back_turn(poem, member)
       :name_author(poem, member) => circle.reveal_author(poem, :member(member))
       :take_back(poem) => circle.take_back_reveal(poem)
     }

@@ -39,3 +39,32 @@ pub fn Meeting.record_turn(edit self, poem: Size, member: Size, turn: Turn) {
   if @members[member].turns.has(poem) { fail Refusal.turn_taken }
   @members[member].turns[poem] = turn
 }
+
+// Forgets one turn, spoken or passed, for when it was recorded by mistake.
+pub fn Meeting.take_back_turn(edit self, poem: Size, member: Size) {
+  require poem < @poems.size, member < @members.size
+
+  claim succeeds == (@poems[poem].author is none and (old @members)[member].turns.has(poem))
+  claim if fails { identical(self, old self) }
+  claim @members.size == old @members.size
+  claim identical(self, Meeting { ..old self, members: @members })
+  claim if succeeds {
+    not @members[member].turns.has(poem)
+      and @members[member].times_spoken()
+        == (old @members)[member].times_spoken()
+          - if (old @members)[member].turns.get(poem) == :spoke { 1 } else { 0 }
+  }
+
+  claim every other_poem in 0..@poems.size {
+    other_poem == poem
+      or @members[member].turns.get(other_poem) == (old @members)[member].turns.get(other_poem)
+  }
+
+  claim every other in 0..@members.size {
+    other == member or identical(@members[other], (old @members)[other])
+  }
+
+  if @is_revealed(poem) { fail Refusal.already_revealed }
+  if not @members[member].turns.has(poem) { fail Refusal.no_turn }
+  @members[member].turns.swap_remove(poem)
+}
