@@ -17,7 +17,7 @@ Tab and Shift-Tab turn the page, `u` undoes a change, Esc closes a dialog and `q
 | Members | `a` adds names, one after another, until an empty one. `e` renames and `x` removes. `t` sets the title, and `o` and `s` the allowances of ordinary and special picks. |
 | Poems | `a` adds poems, with `/` between their lines. `e` corrects and `x` removes. `s` shuffles and numbers them, and `w` writes sheet.txt for the members to choose from. `r` reopens the list for a late poem. |
 | Picks | Type a poem's number, where Backspace takes back a digit, or use the arrows. Then `o` is an ordinary pick (○, 1 point), `s` a special one (★, 2 points), and `x` clears it. Enter goes to the next reader. So `3o7o12s` and Enter is one member's sheet. |
-| Discussion | Invite the member at the top, and press `s` if they spoke or `p` if they passed. `r` asks who wrote the poem, and removes their own pick (× in the table). Then `n` goes to the next poem, or `b` takes the reveal back. Left and Right go to other poems. |
+| Discussion | Invite the member at the top, and press `s` if they spoke or `p` if they passed. `t` takes back someone's turn on this poem. `r` asks who wrote the poem, and removes their own pick (× in the table). Then `n` goes to the next poem, or `b` takes the reveal back. Left and Right go to other poems. |
 | Booklet | Shows the revealed poems with their authors and selectors. `w` writes booklet.txt. |
 
 NOTES.md has the finer rules, such as how ties are broken.
@@ -46,7 +46,8 @@ is only tested. Undo puts back an earlier meeting, so it isn't one of the change
 - **Invitations.** They list, once each, just those who haven't had a turn on the poem. Admirers come
   first, and none comes after an admirer who has spoken more. Between the shuffle and the reveal, a
   member's first turn on a poem is always accepted, counts once if they spoke, and changes no pick
-  and no other turn.
+  and no other turn. Until the reveal it can always be taken back, which uncounts it and changes no
+  pick, author or other turn.
 - **The booklet.** The poems chosen for it are just the revealed ones, once each, with the most points
   first. The selectors chosen for each are just those who picked it, apart from its author. Its text
   has an entry for each of those poems, which has the poem's lines, is signed with the author's name

@@ -133,8 +133,17 @@ test "every page and refusal is the same, whoever wrote the revealed poems" {
     ("{right}1o", "author is known"),
     ("4s", ""),
     ("\t", ""),
+    ("t", "Nobody has had a turn"),
     ("s", ""),
     ("p", ""),
+    ("s", ""),
+    ("t", ""),
+    ("\r", ""),
+    ("t{down}", ""),
+    ("\r", ""),
+    ("t\r", ""),
+    ("t", "Nobody has had a turn"),
+    ("sp", ""),
     ("r", ""),
     ("zed\r", "Nobody has that name"),
     ("{escape}{right}", ""),

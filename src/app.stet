@@ -32,6 +32,7 @@ pub type Question =
   | reopen
   | undo_shuffle
   | author
+  | mistaken_turn
 
 // A message that stays until the next key.
 pub type Notice = news(Text) | problem(Text)

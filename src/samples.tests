@@ -19,3 +19,11 @@ pub fn with_picks(rows: [Str]) -> Meeting {
 
   circle
 }
+
+// Ann Ito, Ben and Ann Lee, with 12 shuffled poems and no picks.
+pub fn twelve_poems() -> Meeting {
+  var circle = with_picks(List.filled(12, "..."))
+  circle.rename_member(0, "Ann Ito")
+  circle.rename_member(2, "Ann Lee")
+  circle
+}

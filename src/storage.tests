@@ -1,10 +1,12 @@
 // These tests run several copies of the real main on a simulated machine.
+import json
 import extra/tui
 import server/scenarios {
   DiskFault, HostProcess, becomes_true, main_host, power_loss, read_file, set_disk_fault,
-  start_command,
+  start_command, write_file,
 }
 import ./main
+import ./samples { twelve_poems }
 
 fn screen(program: HostProcess) -> Text {
   var pane = tui.Pane.new(80, 24, 0)
@@ -31,6 +33,20 @@ test "what the screen has shown survives a kill" with scenarios {
     first.signal(:kill)
     _ = first.wait_for_exit(1s)
     press(start(), "", "Ann")
+  })
+}
+
+test "a turn that was taken back stays so after a kill" with scenarios {
+  scenarios.run(main.main, autostart: false, () => {
+    write_file("may/meeting.json", json.encode(twelve_poems()))
+    first = start()
+    press(first, "\ts\x1b[Z5s\r5s\t", "Not yet heard (2)")
+    press(first, "t\r", "Not yet heard (3)")
+    first.signal(:kill)
+    _ = first.wait_for_exit(1s)
+    second = start()
+    press(second, "\t", "No. 5, 4 points")
+    expect screen(second).contains("Invite Ann Ito")
   })
 }
 

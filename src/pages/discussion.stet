@@ -7,6 +7,7 @@ import ../invitations
 import ../meeting { Meeting, Member, Turn }
 import ../papers
 import ./author_dialog
+import ./turn_dialog
 import ./widgets
 
 pub fn show(edit state: App) {
@@ -30,10 +31,12 @@ pub fn show(edit state: App) {
   })
 
   reminders(state.circle)
+  if ui.is_pressed(:char('t'), help: "take back a turn") { turn_dialog.open(edit state, poem) }
   if ui.is_pressed(:left) and place > 0 { state.discuss(order[place - 1]) }
   if ui.is_pressed(:right) and place + 1 < order.size { state.discuss(order[place + 1]) }
 
   if state.question is some(:author) { author_dialog.show(edit state, poem) }
+  if state.question is some(:mistaken_turn) { turn_dialog.show(edit state, poem) }
 }
 
 fn order_panel(circle: Meeting, order: [Size], place: Size) {
