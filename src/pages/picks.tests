@@ -1,5 +1,5 @@
 import ../desk { Desk, back_tab, down, left, right, up }
-import ../samples { with_picks }
+import ../samples { twelve_poems, with_picks }
 
 test "picks are entered by number or with the arrows" {
   var user = Desk.on_page(:picks, with_picks(["..", "..", ".."]))
@@ -42,6 +42,24 @@ test "a number that isn't a poem's enters nothing" {
   number = each("0", "3", "21", "99999999999999999999")
   expect user.press("{number}o").contains("There's no poem {number}, so nothing was entered.")
   expect user.state.circle == with_picks([".", "."])
+}
+
+test "entries that fail while nobody is looking stay until they're dismissed" {
+  var user = Desk.on_page(:picks, twelve_poems())
+  first = user.press("1o2o3o4o5o6s\r99o3o7\r")
+  entered = copy user.state.circle
+  expect sheet_summary(entered, 0) == "Ann Ito:  ○ 1 2 3 4  ★ 6"
+  expect sheet_summary(entered, 1) == "Ben:  ○ 3 (3 left)  ★ (1 left)"
+  expect first.contains("3 entries failed") and first.contains(`Ann Ito's "5o"`)
+  expect first.contains("No ordinary pick was left")
+  expect user.press("\t").contains("3 entries failed")
+
+  second = user.press("{back_tab}d")
+  expect second.contains(`Ben's "99o"`) and second.contains("no such poem")
+  third = user.press("d")
+  expect third.contains(`Ben's "7"`) and third.contains("unfinished")
+  expect not user.press("d").contains("failed") and not user.press("\t").contains("failed")
+  expect user.state.circle == entered
 }
 
 test "Backspace takes back one digit of a poem's number" {
