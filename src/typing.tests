@@ -1,0 +1,79 @@
+// Types on the Picks page beside a plain model of its rule: a pick goes to just the poem that was
+// typed, or else the secretary is told until they dismiss it.
+import ./desk { Desk, back_tab, down, escape, right }
+import ./meeting { Meeting, Pick }
+import ./samples { twelve_poems }
+
+const backspace = "\x7f"
+const characters = ["1", "2", "9"]
+const commands = ["o", "s", "x", "d", "u", "\r", backspace, escape, down, right, "\t{back_tab}"]
+const keys = characters.map(key => Text(key)) + commands.map(key => Text(key))
+
+type Typist { user: Desk, entry: Text = "", failed: List<Text> = [] }
+
+// No. 2 is revealed, and Ann Ito has no ordinary pick left.
+fn Typist.new() -> Typist {
+  var circle = twelve_poems()
+  for poem in 3..7 { circle.set_pick(poem, 0, :ordinary) }
+  circle.reveal_author(1, :unclaimed)
+  var user = Desk.on_page(:picks, circle)
+  user.state.cursor.member = 0
+  Typist { user }
+}
+
+fn Typist.press(edit self, key: Str) {
+  var expected = copy @user.state.circle
+  cursor = @user.state.cursor
+  reader = "{expected.members[cursor.member].name}"
+  typed = copy @entry
+  @entry.clear()
+  if characters.has(key) {
+    @entry = typed + key
+  } else if key == backspace {
+    @entry = typed
+    _ = @entry.pop()
+  } else if key is "o" | "s" | "x" {
+    number = if typed == "" { "{cursor.poem + 1}" } else { typed }
+    if not enter(edit expected, number, cursor.member, key) {
+      @failed.push("{reader}'s \"{number}{key}\"")
+    }
+  } else if key != escape {
+    if key == "d" and not @failed.is_empty() { @failed.remove(0) }
+    if typed != "" { @failed.push("{reader}'s \"{typed}\"") }
+  }
+
+  screen = @user.press(key)
+  expect key == "u" or @user.state.circle == expected
+  if @failed.first() is some(oldest) {
+    expect screen.contains(" {@failed.size.with_noun("entry", "entries")} failed")
+    expect screen.contains(oldest.first_bytes(40))
+  } else {
+    expect not screen.contains("failed")
+  }
+}
+
+// Returns false if the pick can't be made.
+fn enter(edit circle: Meeting, number: Str, reader: Size, key: Str) -> Bool {
+  poem = List.filled_by(12, id => Size(id)).first_where(id => {
+    number.ends_with("{id + 1}") and number.trim_suffix("{id + 1}").bytes.all(byte => byte == '0')
+  }) else return false
+
+  pick = Pick.all.first_where(kind => kind.name.starts_with(key))
+  circle.set_pick(poem, reader, pick) catch _ { return false }
+  true
+}
+
+fn type_and_dismiss(typed: [Text]) {
+  var typist = Typist.new()
+  for key in typed { typist.press(key) }
+  typist.press("o")
+  while not typist.failed.is_empty() { typist.press("d") }
+}
+
+test "after any three keys, a pick is entered as typed or kept as failed" {
+  type_and_dismiss([each(keys), each(keys), each(keys)])
+}
+
+test "so it is after any number of keys" (choices: List<u8>) {
+  type_and_dismiss(choices.map(choice => keys[choice % keys.size]))
+}
