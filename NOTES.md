@@ -1,9 +1,9 @@
 # Notes
 
 ## Open questions
-- **Should a refused pick stay on the screen?** Its message goes at the next key. So if a sheet has
-  one pick too many and is typed without looking up, the last pick is dropped and no sign of it is
-  left. The alternative is to list refused picks until the secretary dismisses them.
+- **Is an entry unfinished only at Enter?** The ticket names Enter, and also asks that no typed pick
+  be lost unseen. So an entry that's left by Tab, an arrow, Page Up, Page Down, `u` or `d` is kept
+  as unfinished too. The price is a warning to dismiss after typing a number just to jump to it.
 - **Should an out-of-date sheet.txt or booklet.txt be removed?** After another shuffle, sheet.txt has
   the old numbers until `w` is pressed, and picks made from it would go to the wrong poems. Likewise
   booklet.txt keeps an author whose reveal was taken back. Nothing warns of either.
@@ -23,6 +23,7 @@
 7. What the secretary has entered isn't lost, even if the program is killed. If it can't be saved,
    the screen says so.
 8. Taking back a turn changes no pick, author or other turn.
+9. A pick that I type goes to just the poem that I typed, or else I'm told until I dismiss it.
 
 ## Other rules
 - A new meeting allows each member 4 ordinary picks and 1 special pick.
@@ -51,6 +52,9 @@
   then whole words of it, then its beginning, then any part. Ties go by the list of members.
 - Names have to differ by more than capitals. A member can be added at any time, but removed only if
   they have no picks and no poem is revealed.
+- Failed entries aren't saved, and undo neither removes them nor brings them back. Each has its
+  reader's name as it was then. A refused `x` is kept too, and a pick that was made with the arrows
+  is shown with its poem's number.
 - The Picks page opens at the first reader who has no picks.
 - Only `/` breaks a poem's lines. Line breaks that are pasted in become spaces.
 - Poems can be added or removed only before the shuffle, but corrected at any time. The list can be

@@ -33,6 +33,7 @@ fn Twins.press(edit self, keys: Str) { @press_each(keys, keys) }
 
 fn Twins.compare(edit self) {
   expect @first.state.cursor == @second.state.cursor
+  expect @first.state.failed_entries == @second.state.failed_entries
   expect @first.state.notice == @second.state.notice
   expect without_reveals(edit @first) == without_reveals(edit @second)
   expect sheet(@first.state.circle) == sheet(@second.state.circle)

@@ -1,7 +1,9 @@
 // The state of the interface. This module knows nothing about the screen or the disk.
+part entries
+
 import ./agenda
 import ./anonymity { Change }
-import ./meeting { Meeting, Pick }
+import ./meeting { Meeting, Pick, Refusal }
 import ./papers { Paper }
 
 pub table Page | title: Str {
@@ -50,8 +52,10 @@ pub type App {
   pub answer: Text = "",
   // The selected row, if the question has a list.
   pub choice: Size = 0,
-  // The digits of a poem's number, as they're typed in the table.
-  pub typed_number: Text = "",
+  // A poem's number, as it's being typed in the table.
+  pub readonly entry: Text = "",
+  // The oldest is first.
+  pub readonly failed_entries: List<FailedEntry> = [],
   pub notice: Notice? = none,
   // A page sets this, and main takes it and writes the file.
   pub paper_to_write: Paper? = none,
@@ -61,6 +65,17 @@ pub type App {
   // Apart from undo, the meeting changes only by a Change, which is proved to give no author away.
   claim every method except [undo, undo_without_asking] {
     identical(@circle, old @circle) or Change.apply called
+  }
+
+  // A failed entry stays until it's dismissed.
+  claim every method except [dismiss_failure] {
+    @failed_entries.size >= old @failed_entries.size
+      and @failed_entries[..old @failed_entries.size] == old @failed_entries
+  }
+
+  // An entry is kept as failed unless it's typed on, taken back or entered.
+  claim every method except [extend_entry, shorten_entry, drop_entry, enter_pick] {
+    @entry == old @entry or @failed_entries.size > old @failed_entries.size
   }
 
 // Opens on the page for the stage that the meeting has reached.
@@ -82,24 +97,28 @@ fn current_stage(circle: Meeting) -> Page {
   if is_discussing { :discussion } else { :picks }
 }
 
-// Every change to the meeting goes through here. Returns false, and says why, if it's refused.
+// Returns false, and says why, if it's refused.
 pub fn App.change(edit self, change: Change) -> ignorable Bool {
   // A refused change leaves the meeting alone, and says why. Any other can be undone.
   claim result or (identical(@circle, old @circle) and @notice is some(:problem(_)))
   claim @circle == old @circle
     or (@past.size == old @past.size + 1 and identical(@past[old @past.size].circle, old @circle))
 
-  var changed = copy @circle
-  change.apply(edit changed) catch refusal {
+  @apply(change) catch refusal {
     @notice = :problem(refusal.message)
     return false
   }
 
+  true
+}
+
+// Every change to the meeting goes through here.
+fn App.apply(edit self, change: Change) {
+  var changed = copy @circle
+  change.apply(edit changed)
   if changed != @circle {
     @past.push(Snapshot { circle: Frozen.of(replace(edit @circle, changed)), cursor: @cursor })
   }
-
-  true
 }
 
 // Takes back the last change, and goes to where it was made, so that the secretary sees it. If
@@ -108,6 +127,7 @@ pub fn App.undo(edit self) {
   // The members' sheets go by the poems' numbers, and there's no redo to bring those back.
   claim if old @circle.is_shuffled { @circle.is_shuffled }
 
+  @leave_entry()
   last = @past.last() else {
     @notice = :problem("There's nothing to undo.")
     return
@@ -125,7 +145,6 @@ pub fn App.undo_without_asking(edit self) {
   @question = none
   @cursor = last.cursor
   @circle = last.circle.into_owned()
-  @typed_number.clear()
 }
 
 pub fn App.ask(edit self, question: Question, take answer: Text = "") {
@@ -153,7 +172,7 @@ spec fn App.is_at_next_poem(self) -> Bool {
 }
 
 fn App.open_page(edit self, page: Page) {
-  @typed_number.clear()
+  @leave_entry()
   @cursor.page = page
   if page == :picks {
     @cursor.member = @circle.members.find_where(member => member.picks.is_empty()) else 0

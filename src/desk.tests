@@ -32,6 +32,7 @@ pub const any_keys = [
   "9",
   "a",
   "b",
+  "d",
   "e",
   "n",
   "o",

@@ -11,6 +11,10 @@ import ./turn_dialog
 import ./widgets
 
 pub fn show(edit state: App) {
+  if not state.failed_entries.is_empty() {
+    ui.label("{widgets.failure_count(state)} See the Picks page.", style: widgets.alarm)
+  }
+
   if not state.circle.is_shuffled {
     return ui.text("Shuffle the poems first, on the Poems page.")
   }

@@ -1,6 +1,6 @@
 // The page for entering each reader's picks.
 import extra/term_ui as ui
-import ../app { App }
+import ../app { App, Mishap }
 import ../meeting { Meeting, Pick }
 import ./pick_table
 import ./widgets
@@ -8,23 +8,50 @@ import ./widgets
 const rows_in_a_leap = 10
 
 pub fn show(edit state: App) {
+  oldest_failure(state)
   if not state.circle.is_shuffled {
-    return ui.text("Shuffle the poems first, on the Poems page.")
+    ui.text("Shuffle the poems first, on the Poems page.")
+  } else if state.circle.members.is_empty() {
+    ui.text("Add the readers first, on the Members page.")
+  } else {
+    show_table(edit state)
   }
 
-  if state.circle.members.is_empty() {
-    return ui.text("Add the readers first, on the Members page.")
+  if ui.is_pressed(:char('d'), help: if state.failed_entries.is_empty() { "" } else { "dismiss" }) {
+    state.dismiss_failure()
+    state.leave_entry()
+  }
+}
+
+fn oldest_failure(state: App) {
+  oldest = state.failed_entries.first() else return
+  count = widgets.failure_count(state)
+  ui.label("{count} The oldest is {oldest.reader}'s \"{oldest.typed}\".", style: widgets.alarm)
+  ui.label(explanation(oldest.mishap), style: widgets.alarm)
+}
+
+fn explanation(mishap: Mishap) -> Text {
+  match mishap {
+    :unfinished => "It was left unfinished, with no o or s."
+    :no_such_poem => "There's no such poem."
+    :none_left(kind) => "No {kind.name} pick was left."
+    :refused(refusal) => refusal.message
+  }
+}
+
+fn show_table(edit state: App) {
+  if state.failed_entries.is_empty() {
+    ui.text("Type a poem's number or use the arrows, and then press o or s.")
   }
 
-  ui.text("Type a poem's number or use the arrows, and then press o or s.")
   ui.canvas((edit frame) => pick_table.draw(edit frame, state.circle, state.cursor))
   ui.separator()
-  if state.typed_number.is_empty() {
+  if state.entry.is_empty() {
     ui.label(widgets.numbered_poem(state.circle, state.cursor.poem))
-  } else if typed_poem(state) is some(poem) {
+  } else if state.typed_poem() is some(poem) {
     ui.label(widgets.numbered_poem(state.circle, poem), style: widgets.strong)
   } else {
-    ui.label("There's no poem {state.typed_number}.", style: widgets.alarm)
+    ui.label("There's no poem {state.entry}.", style: widgets.alarm)
   }
 
   ui.label(sheet_summary(state.circle, state.cursor.member))
@@ -47,9 +74,9 @@ fn sheet_summary(circle: Meeting, reader: Size) -> Text {
 }
 
 fn handle_keys(edit state: App) {
-  if ui.is_pressed(:char('o'), help: "ordinary") { enter(edit state, :ordinary) }
-  if ui.is_pressed(:char('s'), help: "special") { enter(edit state, :special) }
-  if ui.is_pressed(:char('x'), help: "clear") or ui.is_pressed(:delete) { enter(edit state, none) }
+  if ui.is_pressed(:char('o'), help: "ordinary") { state.enter_pick(:ordinary) }
+  if ui.is_pressed(:char('s'), help: "special") { state.enter_pick(:special) }
+  if ui.is_pressed(:char('x'), help: "clear") or ui.is_pressed(:delete) { state.enter_pick(none) }
   if ui.is_pressed(:enter, help: "next reader") { next_reader(edit state) }
   if ui.is_pressed(:up) { move(edit state, -1, 0) }
   if ui.is_pressed(:down) { move(edit state, 1, 0) }
@@ -57,32 +84,16 @@ fn handle_keys(edit state: App) {
   if ui.is_pressed(:right) { move(edit state, 0, 1) }
   if ui.is_pressed(:page_up) { move(edit state, -rows_in_a_leap, 0) }
   if ui.is_pressed(:page_down) { move(edit state, rows_in_a_leap, 0) }
-  if ui.is_pressed(:escape) { state.typed_number.clear() }
-  if ui.is_pressed(:backspace) {
-    _ = state.typed_number.pop()
-    follow_number(edit state)
-  }
-
+  if ui.is_pressed(:escape) { state.drop_entry() }
+  if ui.is_pressed(:backspace) { state.shorten_entry() }
   for digit in "0123456789".chars {
-    if ui.is_pressed(:char(digit)) {
-      state.typed_number.push_char(digit)
-      follow_number(edit state)
-    }
+    if ui.is_pressed(:char(digit)) { state.extend_entry("{digit}") }
   }
-}
-
-fn follow_number(edit state: App) {
-  if typed_poem(state) is some(poem) { state.cursor.poem = poem }
-}
-
-fn typed_poem(state: App) -> Size? {
-  number = try state.typed_number.to_int()
-  if 1 <= number <= state.circle.poems.size { number - 1 } else { none }
 }
 
 // The cursor stops at the table's edges.
 fn move(edit state: App, down: Int, right: Int) {
-  state.typed_number.clear()
+  state.leave_entry()
   state.cursor.poem = (state.cursor.poem + down).clamp(0, state.circle.poems.size - 1)
   state.cursor.member = (state.cursor.member + right).clamp(0, state.circle.members.size - 1)
 }
@@ -93,16 +104,4 @@ fn next_reader(edit state: App) {
   }
 
   move(edit state, -state.cursor.poem, 1)
-}
-
-fn enter(edit state: App, pick: Pick?) {
-  // On the way to a wrong number such as 99, the cursor has stopped at 9, which nobody picked.
-  if not state.typed_number.is_empty() and typed_poem(state) is none {
-    state.notice = :problem("There's no poem {state.typed_number}, so nothing was entered.")
-  } else {
-    cursor = state.cursor
-    state.change(:set_pick(cursor.poem, cursor.member, pick))
-  }
-
-  state.typed_number.clear()
 }

@@ -62,6 +62,15 @@ test "entries that fail while nobody is looking stay until they're dismissed" {
   expect user.state.circle == entered
 }
 
+test "a failed entry outlasts undo, its reader and the poems' numbers" {
+  var user = Desk.on_page(:picks, with_picks(["..", ".."]))
+  user.press("1o9ou{back_tab}{back_tab}x\try")
+  expect user.state.circle.members.size == 1 and not user.state.circle.is_shuffled
+  expect user.press("\t\t").contains("1 entry failed")
+  expect user.press(back_tab).contains(`Ann's "9o"`)
+  expect not user.press("d").contains("failed")
+}
+
 test "Backspace takes back one digit of a poem's number" {
   (keys, poem) = each(("12\x7f3o", 12), ("19\x7f2o", 11), ("12\x7fo", 0))
   var user = Desk.on_page(:picks, with_picks(List.filled(15, ".")))

@@ -19,6 +19,10 @@ pub fn numbered_poem(circle: Meeting, poem: Size) -> Text {
   "No. {poem + 1}  {circle.poems[poem].text}"
 }
 
+pub fn failure_count(state: App) -> Text {
+  "{state.failed_entries.size.with_noun("entry", "entries")} failed."
+}
+
 pub fn show_notice(notice: Notice) {
   match notice {
     :news(text) => ui.text(text, style: good)

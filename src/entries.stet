@@ -1,0 +1,98 @@
+// What's typed on the Picks page. Each entry becomes a pick, is taken back by the secretary, or is
+// kept as failed until they dismiss it.
+part of app
+
+pub type Mishap = unfinished | no_such_poem | none_left(Pick) | refused(Refusal)
+
+// `reader` is a name, since members can change places. `typed` ends with its o, s or x, if it has
+// one.
+pub data FailedEntry { reader: Text, typed: Text, mishap: Mishap }
+
+// Returns the poem whose number has been typed.
+pub fn App.typed_poem(self) -> Size? {
+  number = try @entry.to_int()
+  if 1 <= number <= @circle.poems.size { number - 1 } else { none }
+}
+
+pub fn App.extend_entry(edit self, typed: Str) {
+  claim @entry == old @entry + typed
+
+  @entry.add(typed)
+  @follow_entry()
+}
+
+pub fn App.shorten_entry(edit self) {
+  _ = @entry.pop()
+  @follow_entry()
+}
+
+fn App.follow_entry(edit self) {
+  if @typed_poem() is some(poem) { @cursor.poem = poem }
+}
+
+pub fn App.drop_entry(edit self) { @entry.clear() }
+
+// Gives the current reader this pick for the poem that's typed, or else for the one at the cursor.
+pub fn App.enter_pick(edit self, pick: Pick?) {
+  // The pick is in the table, or else nothing has changed and there's one more failed entry.
+  claim if @failed_entries.size == old @failed_entries.size {
+    (old self).meant_poem() is some(poem) and @circle.entered_pick(poem, old @cursor.member) == pick
+  } else {
+    @failed_entries.size == old @failed_entries.size + 1 and identical(@circle, old @circle)
+  }
+
+  // Either way, no other poem or reader is touched.
+  claim @circle.members.size == old @circle.members.size
+  claim every poem in 0..@circle.poems.size {
+    every reader in 0..@circle.members.size {
+      ((old self).meant_poem() == poem and reader == old @cursor.member)
+        or @circle.entered_pick(poem, reader) == (old @circle).entered_pick(poem, reader)
+    }
+  }
+
+  number = if @entry.is_empty() { "{@cursor.poem + 1}" } else { copy @entry }
+  typed = "{number}{key_for(pick)}"
+  poem = @meant_poem() else {
+    @notice = :problem("There's no poem {number}, so nothing was entered.")
+    return @keep_failure(typed, :no_such_poem)
+  }
+
+  @apply(:set_pick(poem, @cursor.member, pick)) catch refusal {
+    @notice = :problem(refusal.message)
+    if refusal is :none_left and pick is some(kind) {
+      return @keep_failure(typed, :none_left(kind))
+    }
+
+    return @keep_failure(typed, :refused(refusal))
+  }
+
+  @entry.clear()
+}
+
+// On the way to a wrong number such as 99, the cursor has stopped at 9, which nobody picked.
+fn App.meant_poem(self) -> Size? {
+  if @entry.is_empty() { @cursor.poem } else { @typed_poem() }
+}
+
+table key_for(pick: Pick?) -> Str {
+  some(:ordinary) => "o"
+  some(:special)  => "s"
+  none            => "x"
+}
+
+// Call this before going elsewhere, so that what's typed next isn't joined to the entry.
+pub fn App.leave_entry(edit self) {
+  if not @entry.is_empty() { @keep_failure(@entry, :unfinished) }
+}
+
+fn App.keep_failure(edit self, typed: Str, mishap: Mishap) {
+  reader = @circle.members[@cursor.member].name
+  @failed_entries.push(FailedEntry { reader, typed, mishap })
+  @entry.clear()
+}
+
+pub fn App.dismiss_failure(edit self) {
+  claim @failed_entries[..] == (old @failed_entries)[min(1, old @failed_entries.size)..]
+
+  if not @failed_entries.is_empty() { @failed_entries.remove(0) }
+}
