@@ -62,6 +62,16 @@ test "entries that fail while nobody is looking stay until they're dismissed" {
   expect user.state.circle == entered
 }
 
+test "a stray character doesn't pick another poem" {
+  var user = Desk.on_page(:picks, twelve_poems())
+  expect user.press("1 2o1,2o1O2o７o").contains("4 entries failed")
+  expect user.state.circle == twelve_poems()
+  expect user.press("3o 7o, 12 s").contains("Ann Ito:  ○ 3 7 (2 left)  ★ 12")
+  expect user.press("1O").contains(`"1O"`)
+  screen = user.press("\x7f0o")
+  expect screen.contains("Ann Ito:  ○ 3 7 10 (1 left)") and screen.contains("4 entries failed")
+}
+
 test "a failed entry outlasts undo, its reader and the poems' numbers" {
   var user = Desk.on_page(:picks, with_picks(["..", ".."]))
   user.press("1o9ou{back_tab}{back_tab}x\try")
