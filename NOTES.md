@@ -52,6 +52,8 @@
   then whole words of it, then its beginning, then any part. Ties go by the list of members.
 - Names have to differ by more than capitals. A member can be added at any time, but removed only if
   they have no picks and no poem is revealed.
+- A poem's number is just the digits 0 to 9, and may begin with zeros. A paste goes into the entry
+  whole, and is never taken for commands. A character with Alt goes in as `?`.
 - Failed entries aren't saved, and undo neither removes them nor brings them back. Each has its
   reader's name as it was then. A refused `x` is kept too, and a pick that was made with the arrows
   is shown with its poem's number.

@@ -1,6 +1,7 @@
 // The state of the interface. This module knows nothing about the screen or the disk.
 part entries
 
+import unicode
 import ./agenda
 import ./anonymity { Change }
 import ./meeting { Meeting, Pick, Refusal }
@@ -52,7 +53,7 @@ pub type App {
   pub answer: Text = "",
   // The selected row, if the question has a list.
   pub choice: Size = 0,
-  // A poem's number, as it's being typed in the table.
+  // What's been typed in the table, which should be a poem's number.
   pub readonly entry: Text = "",
   // The oldest is first.
   pub readonly failed_entries: List<FailedEntry> = [],
@@ -73,9 +74,11 @@ pub type App {
       and @failed_entries[..old @failed_entries.size] == old @failed_entries
   }
 
-  // An entry is kept as failed unless it's typed on, taken back or entered.
+  // An entry is kept as failed, unless it's blank, or is being typed, taken back or entered.
   claim every method except [extend_entry, shorten_entry, drop_entry, enter_pick] {
-    @entry == old @entry or @failed_entries.size > old @failed_entries.size
+    @entry == old @entry
+      or trimmed(old @entry).is_empty()
+      or @failed_entries.size > old @failed_entries.size
   }
 
 // Opens on the page for the stage that the meeting has reached.

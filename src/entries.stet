@@ -8,10 +8,16 @@ pub type Mishap = unfinished | no_such_poem | none_left(Pick) | refused(Refusal)
 // one.
 pub data FailedEntry { reader: Text, typed: Text, mishap: Mishap }
 
-// Returns the poem whose number has been typed.
-pub fn App.typed_poem(self) -> Size? {
-  number = try @entry.to_int()
-  if 1 <= number <= @circle.poems.size { number - 1 } else { none }
+fn trimmed(entry: Str) -> Text {
+  unicode.trim_where(entry, char => char is ',' or char.is_space())
+}
+
+// Returns the poem whose number has been typed, or the one at the cursor if nothing has. On the way
+// to a wrong number such as 99, the cursor has stopped at 9, which nobody picked.
+pub fn App.meant_poem(self) -> Size? {
+  if trimmed(@entry).is_empty() { return @cursor.poem }
+  number = try trimmed(@entry).parse_digits(10)
+  if 1 <= number <= @circle.poems.size { Size(number - 1) } else { none }
 }
 
 pub fn App.extend_entry(edit self, typed: Str) {
@@ -27,7 +33,7 @@ pub fn App.shorten_entry(edit self) {
 }
 
 fn App.follow_entry(edit self) {
-  if @typed_poem() is some(poem) { @cursor.poem = poem }
+  if @meant_poem() is some(poem) { @cursor.poem = poem }
 }
 
 pub fn App.drop_entry(edit self) { @entry.clear() }
@@ -50,7 +56,7 @@ pub fn App.enter_pick(edit self, pick: Pick?) {
     }
   }
 
-  number = if @entry.is_empty() { "{@cursor.poem + 1}" } else { copy @entry }
+  number = if trimmed(@entry).is_empty() { "{@cursor.poem + 1}" } else { trimmed(@entry) }
   typed = "{number}{key_for(pick)}"
   poem = @meant_poem() else {
     @notice = :problem("There's no poem {number}, so nothing was entered.")
@@ -69,11 +75,6 @@ pub fn App.enter_pick(edit self, pick: Pick?) {
   @entry.clear()
 }
 
-// On the way to a wrong number such as 99, the cursor has stopped at 9, which nobody picked.
-fn App.meant_poem(self) -> Size? {
-  if @entry.is_empty() { @cursor.poem } else { @typed_poem() }
-}
-
 table key_for(pick: Pick?) -> Str {
   some(:ordinary) => "o"
   some(:special)  => "s"
@@ -82,7 +83,8 @@ table key_for(pick: Pick?) -> Str {
 
 // Call this before going elsewhere, so that what's typed next isn't joined to the entry.
 pub fn App.leave_entry(edit self) {
-  if not @entry.is_empty() { @keep_failure(@entry, :unfinished) }
+  if not trimmed(@entry).is_empty() { @keep_failure(trimmed(@entry), :unfinished) }
+  @entry.clear()
 }
 
 fn App.keep_failure(edit self, typed: Str, mishap: Mishap) {

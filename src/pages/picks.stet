@@ -48,10 +48,13 @@ fn show_table(edit state: App) {
   ui.separator()
   if state.entry.is_empty() {
     ui.label(widgets.numbered_poem(state.circle, state.cursor.poem))
-  } else if state.typed_poem() is some(poem) {
-    ui.label(widgets.numbered_poem(state.circle, poem), style: widgets.strong)
+  } else if state.meant_poem() is some(poem) {
+    ui.label(
+      "\"{state.entry}\"  {widgets.numbered_poem(state.circle, poem)}",
+      style: widgets.strong,
+    )
   } else {
-    ui.label("There's no poem {state.entry}.", style: widgets.alarm)
+    ui.label("There's no poem \"{state.entry}\".", style: widgets.alarm)
   }
 
   ui.label(sheet_summary(state.circle, state.cursor.member))
@@ -86,9 +89,22 @@ fn handle_keys(edit state: App) {
   if ui.is_pressed(:page_down) { move(edit state, rows_in_a_leap, 0) }
   if ui.is_pressed(:escape) { state.drop_entry() }
   if ui.is_pressed(:backspace) { state.shorten_entry() }
-  for digit in "0123456789".chars {
-    if ui.is_pressed(:char(digit)) { state.extend_entry("{digit}") }
-  }
+}
+
+// Call this after every command's handler, since it takes all the characters that get this far.
+// One that was passed over would join the digits on either side of it.
+pub fn take_other_characters(edit state: App) {
+  if not state.circle.is_shuffled or state.circle.members.is_empty() { return }
+  ui.on_event(event => {
+    match event {
+      :key(:char(char), :plain) => state.extend_entry("{char}")
+      :key(:char(_), mods) if mods.has_alt => state.extend_entry("?")
+      :paste(text) => state.extend_entry(text)
+      else => return false
+    }
+
+    true
+  })
 }
 
 // The cursor stops at the table's edges.
