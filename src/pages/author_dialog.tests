@@ -1,5 +1,5 @@
 import ../desk { Desk, down, escape }
-import ../samples { with_picks }
+import ../samples { twelve_poems, with_picks }
 
 test "a reveal names the author, removes their pick, and leads to the next poem" {
   var user = Desk.on_page(:discussion, with_picks(["oso", "o.."]))
@@ -9,6 +9,19 @@ test "a reveal names the author, removes their pick, and leads to the next poem"
   expect screen.contains("— Ben") and screen.contains("No. 1, 2 points")
   expect screen.contains("Picked by Ann, Cho") and screen.contains("own special pick is removed")
   expect user.press("n").contains("No. 2, 1 point")
+}
+
+test "a reveal doesn't guess between members" {
+  var user = Desk.on_page(:discussion, twelve_poems())
+  for keys in ["r\r", "Ann\r"] {
+    screen = user.press(keys)
+    expect user.state.circle == twelve_poems() and user.state.question is some(:author)
+    expect screen.contains("Type more letters, or choose a name with the arrows.")
+    expect not ui.highlighted_text(user.frame()).contains("Ann")
+  }
+
+  expect user.press("{down}{down}\r").contains("— Ann Lee")
+  expect user.press("brIto\r").contains("— Ann Ito")
 }
 
 test "the wrong name can be taken back" {
