@@ -105,6 +105,42 @@ test "whoever is called what was typed comes before anyone whose name only conta
   }
 }
 
+// These have "Ann" as the whole name, as a word, at the beginning and inside.
+const names = ["Ann", "Ann Ito", "Ann Lee", "Mary Ann", "Anna", "Annie Lee", "Joanne", "Hannah"]
+
+// Returns whom typing this and Enter credits, if anyone.
+fn credited(roster: [Str], typed: Str) -> Text? {
+  var circle = with_picks([".".repeat(roster.size)])
+  for id, name in roster { circle.rename_member(id, "{name}") }
+  var user = Desk.on_page(:discussion, circle)
+  user.press("r{typed}\r")
+  Text(circle.author_name(try user.state.circle.poems[0].author))
+}
+
+test "who is credited never depends on the order of the members" {
+  first = each(0..names.size)
+  second = each(0..names.size)
+  if first >= second { return }
+  for typed in ["", " ", "Ann", "an", "Lee", "e"] {
+    expect credited([names[first], names[second]], typed)
+      == credited([names[second], names[first]], typed)
+  }
+}
+
+test "a name is credited only if it's closer than the other" {
+  closest_first = ["Ann", each("Ann Ito", "Mary Ann"), "Anna", "Joanne"]
+  for place in 1..closest_first.size {
+    closer = closest_first[place - 1]
+    expect credited([closest_first[place], closer], "Ann") == Text(closer)
+  }
+
+  for tied in [["Ann Ito", "Mary Ann"], ["Anna", "Annie Lee"], ["Joanne", "Hannah"]] {
+    expect credited(tied, "Ann") is none
+  }
+
+  expect credited(["Ann"], each("", " ")) is none
+}
+
 test "a poem is left unclaimed by typing the beginning of that word" {
   typed = each("u", "Uncl", "unclaimed", "(unclaimed)")
   expect matching_authors(with_picks([".."]), typed) == [:unclaimed]
