@@ -49,7 +49,8 @@
 - An author is a member, so one who's absent has to be added. A poem that nobody claims is revealed as
   unclaimed, and keeps all its picks.
 - At a reveal, Enter takes the selected name, which is the closest to what was typed: the whole name,
-  then whole words of it, then its beginning, then any part. Ties go by the list of members.
+  then whole words of it, then its beginning, then any part. If nothing is typed, or the closest are
+  equally close, nobody is selected until Down selects the first name, or Up the last.
 - Names have to differ by more than capitals. A member can be added at any time, but removed only if
   they have no picks and no poem is revealed.
 - A poem's number is just the digits 0 to 9, and may begin with zeros. A paste goes into the entry

@@ -17,7 +17,7 @@ Tab and Shift-Tab turn the page, `u` undoes a change, Esc closes a dialog and `q
 | Members | `a` adds names, one after another, until an empty one. `e` renames and `x` removes. `t` sets the title, and `o` and `s` the allowances of ordinary and special picks. |
 | Poems | `a` adds poems, with `/` between their lines. `e` corrects and `x` removes. `s` shuffles and numbers them, and `w` writes sheet.txt for the members to choose from. `r` reopens the list for a late poem. |
 | Picks | Type a poem's number, or use the arrows. Any character that isn't a command is part of the entry, but spaces and commas at its ends are ignored. Backspace takes back a character, and Esc drops the entry. Then `o` is an ordinary pick (○, 1 point), `s` a special one (★, 2 points), and `x` clears it. Enter goes to the next reader. So `3o7o12s` and Enter is one member's sheet. An entry that's refused or left unfinished is counted here and on the Discussion page. The oldest is shown with its reason, until `d` dismisses it. |
-| Discussion | Invite the member at the top, and press `s` if they spoke or `p` if they passed. `t` takes back someone's turn on this poem. `r` asks who wrote the poem, and removes their own pick (× in the table). Then `n` goes to the next poem, or `b` takes the reveal back. Left and Right go to other poems. |
+| Discussion | Invite the member at the top, and press `s` if they spoke or `p` if they passed. `t` takes back someone's turn on this poem. `r` asks who wrote the poem: type enough of the name to tell it from the others, or use the arrows. Enter then removes their own pick (× in the table). Then `n` goes to the next poem, or `b` takes the reveal back. Left and Right go to other poems. |
 | Booklet | Shows the revealed poems with their authors and selectors. `w` writes booklet.txt. |
 
 NOTES.md has the finer rules, such as how ties are broken.

@@ -200,7 +200,10 @@ test "generated keys show the same screens, whoever wrote the revealed poems" (
         while twins.first.state.cursor.page != :discussion { twins.press("\t") }
         twins.press("r")
         if twins.first.state.question is some(:author) {
-          twins.press_each("{down.repeat(first_choice)}\r", "{down.repeat(second_choice)}\r")
+          twins.press_each(
+            "{down.repeat(first_choice + 1)}\r",
+            "{down.repeat(second_choice + 1)}\r",
+          )
         }
       }
     }

@@ -51,8 +51,8 @@ pub type App {
   pub question: Question? = none,
   // What's been typed in answer to the question.
   pub answer: Text = "",
-  // The selected row, if the question has a list.
-  pub choice: Size = 0,
+  // The row that's been selected, if the question has a list.
+  pub choice: Size? = none,
   // What's been typed in the table, which should be a poem's number.
   pub readonly entry: Text = "",
   // The oldest is first.
@@ -153,7 +153,7 @@ pub fn App.undo_without_asking(edit self) {
 pub fn App.ask(edit self, question: Question, take answer: Text = "") {
   @question = question
   @answer = answer
-  @choice = 0
+  @choice = none
 }
 
 // Makes the change that answers the open question. If it's refused, the question stays open.

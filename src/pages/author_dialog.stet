@@ -5,6 +5,8 @@ import ../app { App }
 import ../meeting { Author, Meeting }
 import ./widgets
 
+const visible_names = 8
+
 pub fn show(edit state: App, poem: Size) {
   widgets.dialog(edit state, "Who wrote No. {poem + 1}?", (edit inner) => {
     ui.label(inner.circle.poems[poem].text, style: widgets.strong)
@@ -17,24 +19,51 @@ pub fn show(edit state: App, poem: Size) {
 
     is_entered =
       ui.text_input("answer", edit inner.answer, placeholder: "Part of a name, then Enter")
-    if ui.has_changed("search", inner.answer) { inner.choice = 0 }
     authors = matching_authors(inner.circle, inner.answer)
-    inner.choice = ui.list(
-      "authors",
-      authors.size,
-      inner.choice,
-      takes_focus: false,
-      height: :fixed(8),
-      row => { ui.label(inner.circle.author_name(authors[row])) },
-    )
+    if ui.has_changed("search", inner.answer) {
+      inner.choice = if has_clear_match(inner.circle, authors, inner.answer) { 0 } else { none }
+    }
 
+    inner.choice = author_list(inner.circle, authors, inner.choice)
     if not is_entered { return }
-    if authors.get(inner.choice) is some(author) {
-      inner.settle(:reveal_author(poem, author))
-    } else {
+    if authors.is_empty() {
       inner.notice = :problem("Nobody has that name. Add an absent author on the Members page.")
+    } else if inner.choice is some(row) {
+      inner.settle(:reveal_author(poem, authors[row]))
+    } else {
+      inner.notice = :problem("Type more letters, or choose a name with the arrows.")
     }
   })
+}
+
+// Returns the row that's selected now, if any is.
+fn author_list(circle: Meeting, authors: [Author], choice: Size?) -> Size? {
+  if choice is some(selected) {
+    return ui.list(
+      "authors",
+      authors.size,
+      selected,
+      takes_focus: false,
+      height: :fixed(visible_names),
+      row => { ui.label(circle.author_name(authors[row])) },
+    )
+  }
+
+  // A ui.list always has a row selected.
+  ui.column(height: :fixed(visible_names), () => {
+    for author in authors.first_items(visible_names) { ui.label(circle.author_name(author)) }
+  })
+
+  if authors.is_empty() { return none }
+  if ui.is_pressed(:down) { return 0 }
+  if ui.is_pressed(:up) { authors.size - 1 } else { none }
+}
+
+// Returns true if something was typed, and the first of its matches is closer than the rest.
+fn has_clear_match(circle: Meeting, matches: [Author], typed: Str) -> Bool {
+  wanted = unicode.name_key(typed)
+  if wanted.is_empty() or matches.is_empty() { return false }
+  matches.size == 1 or distance(circle, matches[0], wanted) < distance(circle, matches[1], wanted)
 }
 
 // Returns the authors whose names contain what was typed, the closest first, so that typing "Ann"
@@ -46,11 +75,15 @@ fn matching_authors(circle: Meeting, typed: Str) -> List<Author> {
   // This is found only by its beginning, since it has names such as Ed inside it.
   if "unclaimed".starts_with(wanted.trim_prefix("(").trim_suffix(")")) { authors.push(:unclaimed) }
   authors.retain(author => unicode.name_key(circle.author_name(author)).contains(wanted))
-  authors.sorted_by(author => {
-    name = unicode.name_key(circle.author_name(author))
-    has_the_words = words(wanted).all(word => words(name).has(word))
-    (name != wanted, not has_the_words, not name.starts_with(wanted))
-  })
+  authors.sorted_by(author => distance(circle, author, wanted))
+}
+
+// The whole name is closest, then whole words of it, then its beginning, then any part.
+fn distance(circle: Meeting, author: Author, wanted: Str) -> Int {
+  name = unicode.name_key(circle.author_name(author))
+  if name == wanted { return 0 }
+  if words(wanted).all(word => words(name).has(word)) { return 1 }
+  if name.starts_with(wanted) { 2 } else { 3 }
 }
 
 fn words(name: Str) -> List<Str> {

@@ -1,4 +1,4 @@
-import ../desk { Desk, down, escape }
+import ../desk { Desk, down, escape, up }
 import ../samples { twelve_poems, with_picks }
 
 test "a reveal names the author, removes their pick, and leads to the next poem" {
@@ -24,11 +24,19 @@ test "a reveal doesn't guess between members" {
   expect user.press("brIto\r").contains("— Ann Ito")
 }
 
+test "a choice by the arrows goes when the typed name changes" {
+  var user = Desk.on_page(:discussion, twelve_poems())
+  user.press("r{down}")
+  expect ui.highlighted_text(user.frame()).contains("Ann Ito")
+  expect user.press(each("Ann\r", "I\x7f\r")).contains("Type more letters")
+}
+
 test "the wrong name can be taken back" {
   var user = Desk.on_page(:discussion, with_picks(["s."]))
-  expect user.press("r\r").contains("— Ann")
+  expect user.press("r{down}\r").contains("— Ann")
   expect user.press("b").contains("— ?") and user.state.circle == with_picks(["s."])
-  expect user.press("r{down}{down}\r").contains("— (unclaimed)")
+  expect user.press("r{down}{down}{down}\r").contains("— (unclaimed)")
+  expect user.press("br{up}{up}\r").contains("— Ben")
 }
 
 test "a whole name is preferred to a longer one that contains it" {

@@ -18,7 +18,7 @@ pub fn open(edit state: App, poem: Size) {
 pub fn show(edit state: App, poem: Size) {
   widgets.dialog(edit state, "Take back whose turn on No. {poem + 1}?", (edit inner) => {
     members = members_with_turns(inner.circle, poem)
-    inner.choice = ui.list("turns", members.size, inner.choice, height: :at_most(8), row => {
+    selected = ui.list("turns", members.size, inner.choice else 0, height: :at_most(8), row => {
       member = inner.circle.members[members[row]]
       ui.row(() => {
         ui.label(member.name, width: :fill)
@@ -26,8 +26,9 @@ pub fn show(edit state: App, poem: Size) {
       })
     })
 
+    inner.choice = selected
     if ui.is_pressed(:enter, help: "take it back") {
-      inner.settle(:take_back_turn(poem, members[inner.choice]))
+      inner.settle(:take_back_turn(poem, members[selected]))
       inner.cursor.speaker = 0
     }
   })
