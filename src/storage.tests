@@ -8,7 +8,7 @@ import server/scenarios {
 import ./main
 import ./samples { twelve_poems }
 
-fn screen(program: HostProcess) -> Text {
+pub fn screen(program: HostProcess) -> Text {
   var pane = tui.Pane.new(80, 24, 0)
   _ = pane.push(program.terminal_output().bytes)
   pane.frame(0).text()
@@ -20,7 +20,7 @@ fn press(program: HostProcess, keys: Str, expected: Str) {
   expect becomes_true(5s, () => screen(program).contains(expected))
 }
 
-fn start() -> HostProcess {
+pub fn start() -> HostProcess {
   program = start_command("may", has_terminal: true)
   press(program, "", "Members")
   program

@@ -1,0 +1,90 @@
+// Runs the real main on a simulated machine, and checks when it says that a paper is out of date.
+import json
+import tasks
+import server/scenarios { HostProcess, read_file, write_file }
+import ./app { Page }
+import ./desk { down }
+import ./main
+import ./papers { Paper }
+import ./samples { twelve_poems }
+import ./storage { screen, start }
+
+type Window { program: HostProcess }
+
+fn Window.new() -> Window {
+  write_file("may/meeting.json", json.encode(twelve_poems()))
+  Window { program: start() }
+}
+
+fn Window.restart(edit self) {
+  @program.signal(:kill)
+  _ = @program.wait_for_exit(1s)
+  @program = start()
+}
+
+fn Window.press(self, keys: Str) {
+  @program.type_text(keys)
+  _ = tasks.sleep(1s)
+}
+
+// Goes to the page and types the keys, and closes any dialog that's left open.
+fn Window.on(self, page: Page, keys: Str) {
+  while not screen(@program).contains("Picks allowed") { @press("\t") }
+  @press("\t".repeat(Int(page)) + keys + "\x1b")
+}
+
+// Returns the papers that are said to be out of date, which have to be the same on every page.
+fn Window.warnings(self) -> List<Paper> {
+  var seen = List<List<Paper>>()
+  for _ in Page.all {
+    shown = screen(@program)
+    seen.push(Paper.all.filter(paper => shown.contains("{paper.name}.txt is out of date")))
+    @press("\t")
+  }
+
+  expect seen.all(each => each == seen[0])
+  seen[0]
+}
+
+test "the sheet is out of date from a reopening until it's written again" with scenarios {
+  scenarios.run(main.main, autostart: false, () => {
+    var window = Window()
+    window.on(:poems, "w")
+    written = read_file("may/sheet.txt")
+    expect written is not none and window.warnings() == []
+    for keys in ["ry", "afrog\r\r", "s"] {
+      window.on(:poems, keys)
+      expect window.warnings() == [:sheet]
+      window.restart()
+      expect window.warnings() == [:sheet] and read_file("may/sheet.txt") == written
+    }
+
+    window.on(:poems, "w")
+    expect window.warnings() == []
+    window.on(:poems, "e!\r")
+    expect window.warnings() == [:sheet]
+    window.press("u")
+    expect window.warnings() == []
+    window.on(:picks, "3o")
+    expect window.warnings() == []
+  })
+}
+
+test "the booklet is out of date from a corrected reveal until it's written again" with scenarios {
+  scenarios.run(main.main, autostart: false, () => {
+    var window = Window()
+    window.on(:discussion, "rBen\r")
+    expect window.warnings() == []
+    window.on(:booklet, "w")
+    expect window.warnings() == []
+
+    // The page opens at No. 2, and Left goes back to No. 1.
+    window.on(:discussion, "\x1b[Db")
+    expect window.warnings() == [:booklet]
+    window.on(:discussion, "rAnn{down}{down}\r")
+    expect window.warnings() == [:booklet]
+    window.on(:booklet, "w")
+    expect window.warnings() == []
+    expect (read_file("may/booklet.txt") else "").contains("— Ann Lee")
+  })
+}
