@@ -5,6 +5,7 @@ import server/scenarios { HostProcess, read_file, write_file }
 import ./app { Page }
 import ./desk { down }
 import ./main
+import ./meeting { Meeting }
 import ./papers { Paper }
 import ./samples { twelve_poems }
 import ./storage { screen, start }
@@ -86,5 +87,75 @@ test "the booklet is out of date from a corrected reveal until it's written agai
     window.on(:booklet, "w")
     expect window.warnings() == []
     expect (read_file("may/booklet.txt") else "").contains("— Ann Lee")
+  })
+}
+
+// Between them, these make every kind of change, undo one, and write each paper.
+const actions: List<(Page, Text)> = [
+  (:members, "t!\r"),
+  (:members, "o5\r"),
+  (:members, "aCho\r"),
+  (:members, "e!\r"),
+  (:members, "x"),
+  (:poems, "ry"),
+  (:poems, "afrog\r"),
+  (:poems, "e!\r"),
+  (:poems, "x"),
+  (:poems, "s"),
+  (:poems, "w"),
+  (:picks, "2o"),
+  (:discussion, "s"),
+  (:discussion, "t\r"),
+  (:discussion, "r{down}\r"),
+  (:discussion, "\x1b[Db"),
+  (:booklet, "w"),
+  (:booklet, "uy"),
+]
+
+type Step = act(u8) | restart | overwrite_and_restart(Paper)
+type Steps = List<Step> where it.size <= 12
+
+fn contents(paper: Paper) -> Text? { read_file("may/{paper.name}.txt") }
+
+fn Window.take_step(edit self, step: Step) {
+  match step {
+    :act(choice) => {
+      (page, keys) = actions[choice % actions.size]
+      before = Paper.all.map(paper => contents(paper))
+      @on(page, keys)
+      expect keys == "w" or Paper.all.map(paper => contents(paper)) == before
+    }
+    :restart => @restart()
+    :overwrite_and_restart(paper) => {
+      write_file("may/{paper.name}.txt", "shopping list")
+      @restart()
+    }
+  }
+
+  circle = json.decode_saved<Meeting>(read_file("may/meeting.json") else panic("it's saved"))
+  expect @warnings() == Paper.all.filter(paper => {
+    fresh: Text? = paper.text(circle) catch _ { none }
+    contents(paper) is not none and contents(paper) != fresh
+  })
+}
+
+test "after any change and its undo, the warnings name just the files that w would change"
+    with scenarios {
+  choice = each(0..actions.size)
+  has_booklet = each(false, true)
+  scenarios.run(main.main, autostart: false, () => {
+    var window = Window()
+    window.on(:poems, "w")
+    if has_booklet { window.on(:discussion, "r{down}\r\tw") }
+    for step in [Step.act(u8(choice)), :act(u8(actions.size - 1)), :restart] {
+      window.take_step(step)
+    }
+  })
+}
+
+test "so they do after any changes, restarts and edits from outside" (steps: Steps) with scenarios {
+  scenarios.run(main.main, autostart: false, () => {
+    var window = Window()
+    for step in steps { window.take_step(step) }
   })
 }
