@@ -4,9 +4,6 @@
 - **Is an entry unfinished only at Enter?** The ticket names Enter, and also asks that no typed pick
   be lost unseen. So an entry that's left by Tab, an arrow, Page Up, Page Down, `u` or `d` is kept
   as unfinished too. The price is a warning to dismiss after typing a number just to jump to it.
-- **Should an out-of-date sheet.txt or booklet.txt be removed?** After another shuffle, sheet.txt has
-  the old numbers until `w` is pressed, and picks made from it would go to the wrong poems. Likewise
-  booklet.txt keeps an author whose reveal was taken back. Nothing warns of either.
 - **Should a repeated poem or a look-alike name be refused?** A poem that's typed twice gets two
   numbers, which split its picks. Names that differ only in the spaces inside them are two members.
 
@@ -24,6 +21,7 @@
    the screen says so.
 8. Taking back a turn changes no pick, author or other turn.
 9. A pick that I type goes to just the poem that I typed, or else I'm told until I dismiss it.
+10. While sheet.txt or booklet.txt exists and isn't what `w` would write now, every page says so.
 
 ## Other rules
 - A new meeting allows each member 4 ordinary picks and 1 special pick.
@@ -62,7 +60,9 @@
 - Only `/` breaks a poem's lines. Line breaks that are pasted in become spaces.
 - Poems can be added or removed only before the shuffle, but corrected at any time. The list can be
   reopened only while there are no picks or reveals, and that forgets any turns.
-- sheet.txt and booklet.txt change only at `w`, which replaces them.
+- sheet.txt and booklet.txt change only at `w`, which replaces them. Each is read at the start and
+  after its `w`, so an edit from outside goes unnoticed until then. One that can't be read counts as
+  out of date.
 - Undo goes back as far as the start of this run. There's no redo, so it asks before it takes back
   the shuffle.
 - meeting.json isn't watched during a run. If it's deleted, it's written again at the next change.

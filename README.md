@@ -20,6 +20,8 @@ Tab and Shift-Tab turn the page, `u` undoes a change, Esc closes a dialog and `q
 | Discussion | Invite the member at the top, and press `s` if they spoke or `p` if they passed. `t` takes back someone's turn on this poem. `r` asks who wrote the poem: type enough of the name to tell it from the others, or use the arrows. Enter then removes their own pick (× in the table). Then `n` goes to the next poem, or `b` takes the reveal back. Left and Right go to other poems. |
 | Booklet | Shows the revealed poems with their authors and selectors. `w` writes booklet.txt. |
 
+Every page says so while sheet.txt or booklet.txt isn't what `w` would write now.
+
 NOTES.md has the finer rules, such as how ties are broken.
 
 ## What's proved
@@ -57,6 +59,10 @@ is only tested. Undo puts back an earlier meeting, so it isn't one of the change
   has an entry for each of those poems, which has the poem's lines, is signed with the author's name
   and contains each selector's. That it names nobody else, puts each name under the right kind of
   pick, and prints the right numbers, points and order, is only tested.
+- **Out-of-date papers.** The list of them is always up to date with the meeting and with the files as
+  they were last read. How a file is compared, and when it's read, are only tested. The booklet's
+  warning depends on the revealed authors that it prints, and it's only tested that it tells nothing
+  of a poem whose reveal was taken back.
 - **Saving.** After each autosave, the meeting has been saved or else there's a warning for the screen
   to show. However the screen closes, there's one more try. Nothing is saved unless the folder was
   locked, and the screen started with the meeting in its file, or it had none. That the autosave

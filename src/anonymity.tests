@@ -165,6 +165,25 @@ test "every page and refusal is the same, whoever wrote the revealed poems" {
   }
 }
 
+test "the warnings about papers don't tell who wrote a poem whose reveal is taken back" {
+  var twins = Twins(
+    :discussion,
+    in_progress(:unclaimed, :unclaimed),
+    in_progress(each(authors), each(authors)),
+  )
+  write_papers(edit twins.first)
+  write_papers(edit twins.second)
+  for keys in ["{left}{left}{left}b", "{right}b", "{right}b", "{right}b"] { twins.press(keys) }
+  expect twins.first.state.circle.revealed_count() == 0
+  expect twins.first.state.stale_papers == [:booklet]
+}
+
+fn write_papers(edit user: Desk) {
+  for paper in Paper.all {
+    user.state.note_file(paper, :holding(Frozen.of(paper.text(user.state.circle).into_bytes())))
+  }
+}
+
 type Poem = Int where 0 <= it < 4
 type Reader = Int where 0 <= it < 3
 

@@ -5,7 +5,7 @@ import unicode
 import ./agenda
 import ./anonymity { Change }
 import ./meeting { Meeting, Pick, Refusal }
-import ./papers { Paper }
+import ./papers { Paper, PaperFile }
 
 pub table Page | title: Str {
   members      | "Members"
@@ -60,9 +60,15 @@ pub type App {
   pub notice: Notice? = none,
   // A page sets this, and main takes it and writes the file.
   pub paper_to_write: Paper? = none,
+  // The papers' files, as they were last read.
+  paper_files: Map<Paper, PaperFile> = Map(),
+  // This is kept because a long booklet is too slow to work out for every key.
+  pub readonly stale_papers: List<Paper> = [],
   // Why the meeting on the screen isn't on the disk.
   pub save_problem: Text? = none,
 }
+  claim @stale_papers == papers.stale(@circle, @paper_files)
+
   // Apart from undo, the meeting changes only by a Change, which is proved to give no author away.
   claim every method except [undo, undo_without_asking] {
     identical(@circle, old @circle) or Change.apply called
@@ -121,6 +127,7 @@ fn App.apply(edit self, change: Change) {
   change.apply(edit changed)
   if changed != @circle {
     @past.push(Snapshot { circle: Frozen.of(replace(edit @circle, changed)), cursor: @cursor })
+    @stale_papers = papers.stale(@circle, @paper_files)
   }
 }
 
@@ -148,6 +155,12 @@ pub fn App.undo_without_asking(edit self) {
   @question = none
   @cursor = last.cursor
   @circle = last.circle.into_owned()
+  @stale_papers = papers.stale(@circle, @paper_files)
+}
+
+pub fn App.note_file(edit self, paper: Paper, take file: PaperFile) {
+  @paper_files[paper] = file
+  @stale_papers = papers.stale(@circle, @paper_files)
 }
 
 pub fn App.ask(edit self, question: Question, take answer: Text = "") {

@@ -10,6 +10,7 @@ import terminal
 import extra/term_ui as ui
 import ./app { App }
 import ./meeting { Meeting, Refusal }
+import ./papers { Paper }
 import ./storage
 import ./view
 
@@ -69,6 +70,9 @@ fn write_requested_paper(folder: Path, edit state: App) {
       io.Error(problem) => "Can't write {problem.unquoted()}"
     })
   }
+
+  // Even a write that failed may have replaced the file.
+  state.note_file(paper, storage.read_paper(folder, paper))
 }
 
 // Takes over the terminal, runs the view until it ends, and then puts the terminal back.
@@ -120,6 +124,10 @@ fn run(folder: Path) -> ui.Ending {
   circle = storage.load(folder) catch e { fail Failure { message: "can't read meeting.json: {e}" } }
 
   var state = State { app: App.new(circle), saved: circle }
+  for paper in Paper.all {
+    state.app.note_file(paper, storage.read_paper(folder, paper))
+  }
+
   ending = run_on_screen(folder, edit state) catch e {
     save_or_print(folder, edit state)
     fail Failure { message: "can't use the terminal: {e}" }

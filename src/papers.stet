@@ -11,6 +11,20 @@ pub fn Paper.text(self, circle: Meeting) -> Text {
   }
 }
 
+// What the folder has under a paper's name. It's frozen because the App is copied for every key.
+pub type PaperFile = missing | unreadable | holding(Frozen<List<u8>>)
+
+// Returns the papers whose files exist, and aren't known to be what would be written now.
+pub fn stale(circle: Meeting, files: Map<Paper, PaperFile>) -> List<Paper> {
+  Paper.all.filter(paper => files.get(paper) is some(file) and paper.is_stale(circle, file))
+}
+
+fn Paper.is_stale(self, circle: Meeting, file: PaperFile) -> Bool {
+  :holding(written) = file else return file is :unreadable
+  fresh = @text(circle) catch _ { return true }
+  fresh.bytes != written[..]
+}
+
 // Returns the shuffled poems, numbered and unsigned.
 fn sheet(circle: Meeting) -> Text {
   if not circle.is_shuffled { fail Refusal.not_shuffled }

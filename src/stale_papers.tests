@@ -1,7 +1,7 @@
 // Runs the real main on a simulated machine, and checks when it says that a paper is out of date.
 import json
 import tasks
-import server/scenarios { HostProcess, read_file, write_file }
+import server/scenarios { HostProcess, main_host, read_file, write_file }
 import ./app { Page }
 import ./desk { down }
 import ./main
@@ -87,6 +87,16 @@ test "the booklet is out of date from a corrected reveal until it's written agai
     window.on(:booklet, "w")
     expect window.warnings() == []
     expect (read_file("may/booklet.txt") else "").contains("— Ann Lee")
+  })
+}
+
+test "a w that fails doesn't end the warning" with scenarios {
+  scenarios.run(main.main, autostart: false, () => {
+    window = Window()
+    window.on(:poems, "we!\r")
+    main_host().edit_disk(disk => disk.free_bytes = 0)
+    window.on(:poems, "w")
+    expect window.warnings() == [:sheet]
   })
 }
 

@@ -2,7 +2,7 @@
 import io
 import json
 import ./meeting { Meeting }
-import ./papers { Paper }
+import ./papers { Paper, PaperFile }
 
 // Creates the folder if it's new, and keeps other runs out of it until the result is dropped. Two
 // runs would overwrite each other's picks.
@@ -45,4 +45,15 @@ pub fn save(folder: Path, circle: Meeting) {
 
 pub fn write_paper(folder: Path, paper: Paper, circle: Meeting) {
   io.save("{folder}/{paper.name}.txt", paper.text(circle))
+}
+
+// A paper that can't be read doesn't stop the meeting.
+pub fn read_paper(folder: Path, paper: Paper) -> PaperFile {
+  claim never uses files except [files.read]
+
+  contents = io.read("{folder}/{paper.name}.txt") catch e {
+    return if e.reason is :missing { :missing } else { :unreadable }
+  }
+
+  :holding(Frozen.of(contents))
 }

@@ -72,5 +72,11 @@ fn footer(state: App) {
     }
 
     if state.question is none { ui.key_help() } else { ui.label("") }
+
+    // This is at the bottom, where no dialog covers it.
+    if not state.stale_papers.is_empty() {
+      warnings = state.stale_papers.map(paper => "{paper.name}.txt is out of date.")
+      ui.label(warnings.join(" "), style: widgets.alarm)
+    }
   })
 }

@@ -1,5 +1,6 @@
 import ./desk { Desk, any_keys, back_tab, escape }
 import ./meeting { Meeting }
+import ./papers { Paper }
 import ./samples { with_picks }
 
 test "q quits" {
@@ -55,6 +56,13 @@ test "no page or dialog hides that the meeting isn't saved" {
   var user = Desk.on_page(page, with_picks(["so."]))
   user.state.save_problem = "the disk is full"
   expect user.press(keys).contains("NOT SAVED: the disk is full")
+}
+
+test "no dialog hides that the papers are out of date" {
+  var user = Desk.on_page(:discussion, with_picks(["so."]))
+  for paper in Paper.all { user.state.note_file(paper, :unreadable) }
+  if each(false, true) { user.state.save_problem = "the disk is full" }
+  expect user.press("r\r").contains("sheet.txt is out of date. booklet.txt is out of date.")
 }
 
 type Extent = Int where 1 <= it <= 100
