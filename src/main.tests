@@ -81,6 +81,16 @@ test "a file that's damaged, or that breaks the rules, is left alone" {
   expect Fs.files["may/meeting.json"] == contents
 }
 
+test "a file that already has twins still opens, and they can be told apart" {
+  run_as_written()
+  contents =
+    `{"members":[{"name":"Ann Lee"},{"name":"Ann  Lee"}],"poems":[{"text":"a"},{"text":"a"}]}`
+  Fs.files["may/meeting.json"] = copy contents.bytes
+  Stdin.after(1s, "eb\r\x1b[ZaBen\r\rq")
+  expect main() == 0 and saved_names() == ["Ann Lee", "Ann  Lee", "Ben"]
+  expect storage.load("may").poems.map(poem => "{poem.text}") == ["ab", "a"]
+}
+
 test "a file that can't be read isn't taken for a new meeting" {
   run_as_written()
   Fs.files["may/meeting.json/in the way"] = []

@@ -1,5 +1,6 @@
 import ../desk { Desk, escape, up }
 import ../meeting { Meeting }
+import ../samples { twelve_poems }
 
 fn names(user: Desk) -> List<Text> { user.state.circle.members.map(member => "{member.name}") }
 
@@ -15,6 +16,12 @@ test "a name that's refused stays in the dialog, with the reason" {
   expect user.press("aAnn\rann\r").contains("Another member has that name.")
   expect not user.press(" B\r{escape}").contains("Another member")
   expect names(user) == ["Ann", "ann B"] and user.state.question is none
+}
+
+test "a name that differs from another only in its spaces is refused" {
+  var user = Desk.on_page(:members, twelve_poems())
+  screen = user.press("{each("a", "e\x15")}{each("Ann  Lee", "annlee")}\r")
+  expect screen.contains("Another member has that name.") and user.state.circle == twelve_poems()
 }
 
 test "the title and the allowances can be changed" {

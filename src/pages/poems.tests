@@ -1,7 +1,7 @@
 import clock { FakeRandom }
 import ../desk { Desk, escape, up }
 import ../meeting { Meeting }
-import ../samples { with_picks }
+import ../samples { twelve_poems, with_picks }
 
 test "poems are typed one after another, and then corrected or removed" {
   var user = Desk(Meeting.new())
@@ -31,6 +31,17 @@ test "the same poems, typed in the same order, can get any numbers" {
   }
 
   expect orders.size == 6
+}
+
+test "a poem that's typed twice is refused" {
+  var user = Desk.on_page(:poems, twelve_poems())
+  user.press("ryaold pond / a frog / splash\r")
+  expect user.press("Old pond/a frog/splash\r").contains("Another poem has those words")
+  expect user.press("\x15old pond / a frog / plop\r\r").contains("Poems (14)")
+
+  user.press("{up}e\x15Old pond / a frog / splash\r")
+  expect user.state.circle.poems[12].text == "Old pond / a frog / splash"
+  expect user.press("e\x15old pond/a frog/plop\r").contains("Another poem has those words")
 }
 
 test "reopening asks first, and is refused once there are picks" {
