@@ -110,9 +110,9 @@ pub fn Meeting.set_title(edit self, typed: Str) {
   @title = to_line(typed)
 }
 
-spec fn is_named(member: Member, typed: Str) -> Bool {
-  unicode.name_key(member.name) == unicode.name_key(unicode.trim(typed))
-}
+// Two names or poems are twins, and have the same key, if they differ only in capitals or spaces.
+// No change makes twins, but that isn't a claim on Meeting, since a saved one may have some.
+fn twin_key(text: Str) -> Text { unicode.words(unicode.name_key(text)).join("") }
 
 fn Meeting.find_member(self, name: Str) -> Size? {
   key = unicode.name_key(name)
@@ -121,7 +121,8 @@ fn Meeting.find_member(self, name: Str) -> Size? {
 
 pub fn Meeting.add_member(edit self, typed: Str) {
   claim succeeds
-    == (is_line(typed) and every member in old @members { not is_named(member, typed) })
+    == (is_line(typed)
+      and every member in old @members { twin_key(member.name) != twin_key(unicode.trim(typed)) })
   claim if fails { identical(self, old self) }
   claim if succeeds {
     @members.size == old @members.size + 1
@@ -139,8 +140,10 @@ pub fn Meeting.rename_member(edit self, member: Size, typed: Str) {
   require member < @members.size
 
   claim succeeds
-    == (is_line(typed)
-      and every id, other in old @members { id == member or not is_named(other, typed) })
+    == (is_line(typed) and every id, other in old @members {
+      id == member or twin_key(other.name) != twin_key(unicode.trim(typed))
+    })
+
   claim if fails { identical(self, old self) }
   claim @members.size == old @members.size
   claim if succeeds { @members[member].name == unicode.trim(typed) }
@@ -172,7 +175,10 @@ pub fn Meeting.remove_member(edit self, member: Size) {
 // A poem that came after the shuffle would have the last number, and everyone would know whose it
 // was.
 pub fn Meeting.add_poem(edit self, typed: Str) {
-  claim succeeds == (not @is_shuffled and is_line(typed))
+  claim succeeds
+    == (not @is_shuffled
+      and is_line(typed)
+      and every poem in old @poems { twin_key(poem.text) != twin_key(unicode.trim(typed)) })
   claim if fails { identical(self, old self) }
   claim if succeeds {
     @poems.size == old @poems.size + 1
@@ -189,7 +195,11 @@ pub fn Meeting.add_poem(edit self, typed: Str) {
 pub fn Meeting.correct_poem(edit self, poem: Size, typed: Str) {
   require poem < @poems.size
 
-  claim succeeds == is_line(typed)
+  claim succeeds
+    == (is_line(typed) and every id, other in old @poems {
+      id == poem or twin_key(other.text) != twin_key(unicode.trim(typed))
+    })
+
   claim if fails { identical(self, old self) }
   claim @poems.size == old @poems.size
   claim if succeeds { @poems[poem].text == unicode.trim(typed) }

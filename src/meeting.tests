@@ -16,6 +16,16 @@ test "a name is trimmed, and has to differ from the others" {
   expect circle.members.map(member => "{member.name}") == ["Ann", "BEN"]
 }
 
+const gaps = ["", " ", "  ", "\u{a0}", "\u{3000}"]
+
+test "capitals and spaces make no difference to twins, and anything else does" {
+  respelled = "{each("É", "é", "e\u{301}")}{each(gaps)}t{each(gaps)}/{each(gaps)}句"
+  expect twin_key(respelled) == twin_key("é T/句")
+  for other in ["e T/句", "é T句", "é T/句.", "T é/句"] {
+    expect twin_key(respelled) != twin_key(other)
+  }
+}
+
 test "a name, a title or a poem is one line that isn't blank" {
   var circle = with_poems(["frog"])
   typed = each("", "  ", "\u{3000}", "a\nb", "\x1b[2J")
