@@ -4,8 +4,6 @@
 - **Is an entry unfinished only at Enter?** The ticket names Enter, and also asks that no typed pick
   be lost unseen. So an entry that's left by Tab, an arrow, Page Up, Page Down, `u` or `d` is kept
   as unfinished too. The price is a warning to dismiss after typing a number just to jump to it.
-- **Should a repeated poem or a look-alike name be refused?** A poem that's typed twice gets two
-  numbers, which split its picks. Names that differ only in the spaces inside them are two members.
 
 ## What must always hold
 1. Nothing gives me away. Before my poem's reveal, no warning, total or ordering depends on who
@@ -49,8 +47,9 @@
 - At a reveal, Enter takes the selected name, which is the closest to what was typed: the whole name,
   then whole words of it, then its beginning, then any part. If nothing is typed, or the closest are
   equally close, nobody is selected until Down selects the first name, or Up the last.
-- Names have to differ by more than capitals. A member can be added at any time, but removed only if
-  they have no picks and no poem is revealed.
+- A new or corrected name or poem has to differ from the others by more than capitals and spaces.
+  A saved meeting that has such twins still opens, and correcting either has to make them differ.
+- A member can be added at any time, but removed only if they have no picks and no poem is revealed.
 - A poem's number is just the digits 0 to 9, and may begin with zeros. A paste goes into the entry
   whole, and is never taken for commands. A character with Alt goes in as `?`.
 - Failed entries aren't saved, and undo neither removes them nor brings them back. Each has its

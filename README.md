@@ -37,6 +37,9 @@ is only tested. Undo puts back an earlier meeting, so it isn't one of the change
   poem, leaves every author and everyone else's picks and turns as they were, and a renamed member
   keeps their own. A numbered poem keeps its number until the list is reopened or the shuffle is
   undone, and `u` alone never undoes the shuffle. A refused change alters nothing.
+- **Twins.** A new or corrected name or poem is refused if it's another's twin, and otherwise only if
+  it isn't one line, or is a new poem after the shuffle. That twins are those that differ only in
+  capitals or spaces is only tested.
 - **Own picks.** Until a poem's reveal, its total counts every pick. Afterward it counts every pick
   but the author's, and the reveal changes no other poem or pick.
 - **Allowances.** Nobody has more picks of either kind than the allowance. Between the shuffle and a

@@ -81,6 +81,7 @@ pub Meeting is Json { is_saved = true }
 pub table Refusal  | message: Str {
   not_a_line       | "Type some text, with no tabs or control characters."
   name_taken       | "Another member has that name."
+  poem_taken       | "Another poem has those words, apart from capitals and spaces."
   no_poems         | "There are no poems to shuffle."
   already_shuffled | "The poems are already shuffled and numbered."
   not_shuffled     | "The poems have to be shuffled first."
@@ -114,10 +115,18 @@ pub fn Meeting.set_title(edit self, typed: Str) {
 // No change makes twins, but that isn't a claim on Meeting, since a saved one may have some.
 fn twin_key(text: Str) -> Text { unicode.words(unicode.name_key(text)).join("") }
 
-fn Meeting.find_member(self, name: Str) -> Size? {
-  key = unicode.name_key(name)
-  @members.find_where(member => unicode.name_key(member.name) == key)
+// `replaced` is the position of the name or poem that this one would take the place of.
+fn has_twin(known: [Line], text: Str, replaced: Size? = none) -> Bool {
+  key = twin_key(text)
+  for id, other in known {
+    if id != replaced and twin_key(other) == key { return true }
+  }
+
+  false
 }
+
+fn Meeting.names(self) -> List<Line> { @members.map(member => member.name) }
+fn Meeting.texts(self) -> List<Line> { @poems.map(poem => poem.text) }
 
 pub fn Meeting.add_member(edit self, typed: Str) {
   claim succeeds
@@ -132,7 +141,7 @@ pub fn Meeting.add_member(edit self, typed: Str) {
   claim identical(self, Meeting { ..old self, members: @members })
 
   name = to_line(typed)
-  if @find_member(name) is not none { fail Refusal.name_taken }
+  if has_twin(@names(), name) { fail Refusal.name_taken }
   @members.push(Member { name })
 }
 
@@ -151,8 +160,13 @@ pub fn Meeting.rename_member(edit self, member: Size, typed: Str) {
   claim identical(self, Meeting { ..old self, members: @members })
 
   name = to_line(typed)
-  if @find_member(name) is some(holder) and holder != member { fail Refusal.name_taken }
+  if has_twin(@names(), name, member) { fail Refusal.name_taken }
+
+  // The names still differ in the way that a saved meeting's have to.
+  spec key = unicode.name_key(name)
+  prove every id, other in @members { id == member or unicode.name_key(other.name) != key }
   @members[member].name = name
+  prove @members.count(other => unicode.name_key(other.name) == key) == 1
 }
 
 pub fn Meeting.remove_member(edit self, member: Size) {
@@ -189,7 +203,9 @@ pub fn Meeting.add_poem(edit self, typed: Str) {
   claim identical(self, Meeting { ..old self, poems: @poems })
 
   if @is_shuffled { fail Refusal.already_shuffled }
-  @poems.push(Poem { text: to_line(typed) })
+  text = to_line(typed)
+  if has_twin(@texts(), text) { fail Refusal.poem_taken }
+  @poems.push(Poem { text })
 }
 
 pub fn Meeting.correct_poem(edit self, poem: Size, typed: Str) {
@@ -206,7 +222,9 @@ pub fn Meeting.correct_poem(edit self, poem: Size, typed: Str) {
   claim every id, other in old @poems { id == poem or @poems[id] == other }
   claim identical(self, Meeting { ..old self, poems: @poems })
 
-  @poems[poem].text = to_line(typed)
+  text = to_line(typed)
+  if has_twin(@texts(), text, poem) { fail Refusal.poem_taken }
+  @poems[poem].text = text
 }
 
 pub fn Meeting.remove_poem(edit self, poem: Size) {

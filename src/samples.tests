@@ -7,7 +7,7 @@ import ./meeting { Meeting }
 pub fn with_picks(rows: [Str]) -> Meeting {
   var circle = Meeting.new()
   for name in ["Ann", "Ben", "Cho", "Dee", "Eli"][..rows[0].size] { circle.add_member(name) }
-  for _ in rows { circle.add_poem("unnumbered") }
+  for poem in 0..rows.size { circle.add_poem("unnumbered {poem}") }
   circle.shuffle(1)
   for poem, row in rows {
     circle.correct_poem(poem, "poem {poem + 1}")

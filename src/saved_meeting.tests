@@ -67,7 +67,7 @@ test "whatever is typed comes back as it was saved" (
   var circle = with_picks(["so", ".o"])
   circle.set_title(title) catch :not_a_line {}
   circle.add_member(name) catch _ {}
-  circle.correct_poem(0, verse) catch :not_a_line {}
+  circle.correct_poem(0, verse) catch :not_a_line | :poem_taken {}
   circle.set_allowance(:special, limit) catch :allowance_in_use {}
   circle.record_turn(1, 1, turn)
   circle.reveal_author(0, :member(circle.members.size - 1))
