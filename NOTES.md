@@ -1,25 +1,29 @@
 # Notes
 
 ## Open questions
-- **Is an entry unfinished only at Enter?** The ticket names Enter, and also asks that no typed pick
-  be lost unseen. So an entry that's left by Tab, an arrow, Page Up, Page Down, `u` or `d` is kept
-  as unfinished too. The price is a warning to dismiss after typing a number just to jump to it.
+- **Should "Picks left" name absent members?** The ticket lists what they're left out of, and this
+  warning isn't on the list. They can still send picks, so it names them.
 
 ## What must always hold
-1. Nothing gives me away. Before my poem's reveal, no warning, total or ordering depends on who
-   wrote it.
+1. Nothing gives me away. Before my poem's reveal, no warning, total, ordering, refusal or remark
+   depends on who wrote it.
 2. If I pick my own poem, that pick counts like any other until the poem's reveal. Then it's
    removed, and no other pick is.
 3. Nobody has more ordinary or special picks than the meeting allows.
 4. Every poem comes up for discussion once. A poem on which someone has had a turn is finished
    first. Otherwise, none comes up after a poem that was given fewer points.
-5. Among a poem's admirers, whoever has spoken least is invited first, and nobody is left out.
+5. Among a poem's admirers who are present, whoever has spoken least is invited first, and nobody
+   who's present is left out. Nobody who's absent is invited.
 6. The booklet credits each revealed poem to its author and to just those who picked it.
 7. What the secretary has entered isn't lost, even if the program is killed. If it can't be saved,
    the screen says so.
 8. Taking back a turn changes no pick, author or other turn.
 9. A pick that I type goes to just the poem that I typed, or else I'm told until I dismiss it.
 10. While sheet.txt or booklet.txt exists and isn't what `w` would write now, every page says so.
+11. A paste of names, poems or a message goes in whole, as one change to undo, or changes nothing.
+12. A message alters only its senders' picks and remarks, and no pick on a revealed poem.
+13. A remark belongs to a pick. While a poem is revealed, its author's own remark isn't counted,
+    listed or printed.
 
 ## Other rules
 - A new meeting allows each member 4 ordinary picks and 1 special pick.
@@ -42,21 +46,34 @@
   who have had one are offered in the order of the list of members.
 - Each poem has its own reveal, and the booklet holds the poems that have had theirs. The program
   learns an author only then, so it can't check how many poems each member handed in.
-- An author is a member, so one who's absent has to be added. A poem that nobody claims is revealed as
-  unclaimed, and keeps all its picks.
+- An author is a member, so one who didn't come has to be added too. A poem that nobody claims is
+  revealed as unclaimed, and keeps all its picks and remarks.
+- An absent member keeps their picks, remarks and earlier turns, and such a turn can be taken back.
 - At a reveal, Enter takes the selected name, which is the closest to what was typed: the whole name,
   then whole words of it, then its beginning, then any part. If nothing is typed, or the closest are
   equally close, nobody is selected until Down selects the first name, or Up the last.
 - A new or corrected name or poem has to differ from the others by more than capitals and spaces.
   A saved meeting that has such twins still opens, and correcting either has to make them differ.
 - A member can be added at any time, but removed only if they have no picks and no poem is revealed.
-- A poem's number is just the digits 0 to 9, and may begin with zeros. A paste goes into the entry
-  whole, and is never taken for commands. A character with Alt goes in as `?`.
+- A poem's number is just the digits 0 to 9, and may begin with zeros. A paste with fewer than two
+  lines of text goes into the entry whole, and is never taken for commands. A character with Alt goes
+  in as `?`.
+- An entry that's left by Enter, Tab, an arrow, Page Up, Page Down, `u`, `d`, `c` or a message is kept
+  as unfinished. So `7c` opens the remark on No. 7, and leaves a warning to dismiss.
+- In a paste, a line ends at LF, CR, CR LF, VT, FF, NEL or Unicode's line or paragraph separator. A
+  space is any of Unicode's, or a tab.
+- A preview that's refused stays open. A paste while a preview is open is ignored.
+- In a message, `From`, `o` and `s` have just those capitals, and `3o7o` isn't two picks. Spare commas
+  and spaces between or around picks are ignored. A colon needs a remark after it, and a second remark
+  on a poem is refused even if it's the same. A name that fits two twins names no single member.
+- A sheet has to repeat its sender's picks on revealed poems, even one that the reveal removed. It may
+  change or drop their remarks.
+- A message that's pasted before the shuffle is refused, and kept as a failed entry like any other.
 - Failed entries aren't saved, and undo neither removes them nor brings them back. Each has its
   reader's name as it was then. A refused `x` is kept too, and a pick that was made with the arrows
   is shown with its poem's number.
 - The Picks page opens at the first reader who has no picks.
-- Only `/` breaks a poem's lines. Line breaks that are pasted in become spaces.
+- Only `/` breaks a poem's lines. Line breaks that are pasted into a dialog become spaces.
 - Poems can be added or removed only before the shuffle, but corrected at any time. The list can be
   reopened only while there are no picks or reveals, and that forgets any turns.
 - sheet.txt and booklet.txt change only at `w`, which replaces them. Each is read at the start and
