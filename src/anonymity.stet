@@ -10,6 +10,7 @@ pub type Change =
   | add_member(Text)
   | rename_member(member: Size, Text)
   | remove_member(member: Size)
+  | set_absence(member: Size, is_absent: Bool)
   | add_poem(Text)
   | correct_poem(poem: Size, Text)
   | remove_poem(poem: Size)
@@ -28,6 +29,7 @@ pub fn Change.apply(self, edit circle: Meeting) {
     :add_member(typed) => circle.add_member(typed)
     :rename_member(member, typed) => circle.rename_member(member, typed)
     :remove_member(member) => circle.remove_member(member)
+    :set_absence(member, is_absent) => circle.set_absence(member, is_absent)
     :add_poem(typed) => circle.add_poem(typed)
     :correct_poem(poem, typed) => circle.correct_poem(poem, typed)
     :remove_poem(poem) => circle.remove_poem(poem)

@@ -9,6 +9,7 @@ pub const up = "\x1b[A"
 pub const down = "\x1b[B"
 pub const right = "\x1b[C"
 pub const left = "\x1b[D"
+pub const home = "\x1b[H"
 pub const back_tab = "\x1b[Z"
 pub const escape = "\x1b"
 
@@ -34,6 +35,7 @@ pub const any_keys = [
   "b",
   "d",
   "e",
+  "m",
   "n",
   "o",
   "p",

@@ -1,11 +1,14 @@
 // The order in which members are invited to speak about a poem.
 import ./meeting { Meeting, Member }
 
-// Returns everyone who hasn't had a turn on this poem. Its admirers come first, and then the
-// others, so that a member who picked nothing still gets to speak.
+// Returns everyone present who hasn't had a turn on this poem. Its admirers come first, and then
+// the others, so that a member who picked nothing still gets to speak.
 pub fn queue(circle: Meeting, poem: Size) -> List<Size> {
   claim every member in result { member < circle.members.size }
-  claim every id, member in circle.members { result.has(id) == not member.turns.has(poem) }
+  claim every id, member in circle.members {
+    result.has(id) == (not member.is_absent and not member.turns.has(poem))
+  }
+
   claim every later in 0..result.size {
     every earlier in 0..later { result[earlier] != result[later] }
   }
@@ -33,7 +36,7 @@ spec fn may_precede(first: Member, second: Member, poem: Size) -> Bool {
 // one. This is told which poems are still to be discussed, but it can't see an author.
 fn ranked(members: [Member], is_pending: [Bool], poem: Size) -> List<Size> {
   var waiting = List.filled_by(members.size, id => Size(id))
-  waiting.retain(id => not members[id].turns.has(poem))
+  waiting.retain(id => members[id].awaits_turn(poem))
   waiting.sort_by(id => {
     member = members[id]
     pick = member.picks.get(poem)

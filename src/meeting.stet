@@ -17,6 +17,7 @@ pub data Member {
   picks: Map<Size, Pick> = Map(),
   // What this member did when called on, by poem.
   turns: Map<Size, Turn> = Map(),
+  is_absent: Bool = false,
 }
 
 pub data Poem {
@@ -73,6 +74,7 @@ pub type Meeting {
   claim every method except [record_turn, take_back_turn, remove_member, reopen] {
     keeps_turns(old self, self)
   }
+  claim every method except [set_absence, remove_member] { keeps_absences(old self, self) }
   claim every method except [rename_member, remove_member] { keeps_names(old self, self) }
   claim every method except [correct_poem] { keeps_numbered_poems(old self, self) }
 

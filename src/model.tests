@@ -14,12 +14,14 @@ type Step =
   | unspeak(Id, Id)
   | name_author(Id, Id)
   | take_back(Id)
+  | mark(Id, is_absent: Bool)
 
 // The rows of each grid are poems, and its columns members. Everyone has one pick of each kind.
 type Model {
   points: [[Int; 3]; 3] = [[0; 3]; 3],
   has_spoken: [[Bool; 3]; 3] = [[false; 3]; 3],
   authors: [Id?; 3] = [none; 3],
+  is_absent: [Bool; 3] = [false; 3],
 }
 
 // Returns false if the step isn't allowed.
@@ -49,6 +51,7 @@ fn Model.apply(edit self, step: Step) -> Bool {
       @authors[poem] = member
     }
     :take_back(poem) => @authors[poem] = none
+    :mark(member, is_absent) => @is_absent[member] = is_absent
   }
 
   true
@@ -68,6 +71,7 @@ fn apply(edit circle: Meeting, step: Step) -> Bool {
       :unspeak(poem, member) => circle.take_back_turn(poem, member)
       :name_author(poem, member) => circle.reveal_author(poem, :member(member))
       :take_back(poem) => circle.take_back_reveal(poem)
+      :mark(member, is_absent) => circle.set_absence(member, is_absent)
     }
   } catch _ {
     return false
@@ -79,7 +83,9 @@ fn apply(edit circle: Meeting, step: Step) -> Bool {
 fn compare_poem(circle: Meeting, model: Model, poem: Size) {
   expect circle.points(poem) == [0, 1, 2].sum(reader => model.worth(poem, reader))
 
-  admirers = [0, 1, 2].filter(id => model.points[poem][id] > 0 and not model.has_spoken[poem][id])
+  waiting = [0, 1, 2].filter(id => not model.is_absent[id] and not model.has_spoken[poem][id])
+  expect invitations.queue(circle, poem).map(id => Int(id)).sorted() == waiting
+  admirers = waiting.filter(id => model.points[poem][id] > 0)
   if admirers.map(id => model.times_spoken(id)).min() is some(least) {
     first = invitations.queue(circle, poem)[0]
     expect admirers.has(first) and model.times_spoken(first) == least

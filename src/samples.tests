@@ -27,3 +27,10 @@ pub fn twelve_poems() -> Meeting {
   circle.rename_member(2, "Ann Lee")
   circle
 }
+
+// The same, with Cho in place of Ann Lee.
+pub fn ann_ben_and_cho() -> Meeting {
+  var circle = twelve_poems()
+  circle.rename_member(2, "Cho")
+  circle
+}

@@ -107,6 +107,7 @@ const actions: List<(Page, Text)> = [
   (:members, "aCho\r"),
   (:members, "e!\r"),
   (:members, "x"),
+  (:members, "m"),
   (:poems, "ry"),
   (:poems, "afrog\r"),
   (:poems, "e!\r"),

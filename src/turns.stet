@@ -1,4 +1,4 @@
-// Who has been called on, and how often each member has spoken.
+// Who can be called on, who has been, and how often each member has spoken.
 part of meeting
 
 // Someone who passes isn't asked again about that poem, but hasn't spoken.
@@ -8,6 +8,22 @@ pub fn Member.times_spoken(self) -> Size {
   claim result == @turns.count((_, turn) => turn is :spoke)
 
   @turns.values().count(turn => turn == :spoke)
+}
+
+// Returns true if the member is there to be invited, and hasn't had a turn on this poem.
+pub fn Member.awaits_turn(self, poem: Size) -> Bool { not @is_absent and not @turns.has(poem) }
+
+pub fn Meeting.set_absence(edit self, member: Size, is_absent: Bool) {
+  require member < @members.size
+
+  claim identical(@members[..], (old @members).with_item_at(member, Member {
+    ..(old @members)[member],
+    is_absent,
+  }))
+
+  claim identical(self, Meeting { ..old self, members: @members })
+
+  @members[member].is_absent = is_absent
 }
 
 pub fn Meeting.record_turn(edit self, poem: Size, member: Size, turn: Turn) {

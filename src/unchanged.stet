@@ -30,6 +30,13 @@ spec fn keeps_turns(before: Meeting, after: Meeting) -> Bool {
   }
 }
 
+// The same members are absent, and a new member is present.
+spec fn keeps_absences(before: Meeting, after: Meeting) -> Bool {
+  after.members.size >= before.members.size and every id, member in after.members {
+    member.is_absent == (id < before.members.size and before.members[id].is_absent)
+  }
+}
+
 // Picks and authors go by a member's position, so a name that moved would take another's credit.
 spec fn keeps_names(before: Meeting, after: Meeting) -> Bool {
   after.members.size >= before.members.size

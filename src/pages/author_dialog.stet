@@ -11,7 +11,7 @@ pub fn show(edit state: App, poem: Size) {
   widgets.dialog(edit state, "Who wrote No. {poem + 1}?", (edit inner) => {
     ui.label(inner.circle.poems[poem].text, style: widgets.strong)
     uninvited =
-      inner.circle.members.count(member => member.picks.has(poem) and not member.turns.has(poem))
+      inner.circle.members.count(member => member.picks.has(poem) and member.awaits_turn(poem))
     if uninvited > 0 {
       reminder = "{uninvited.with_noun("admirer hasn't", "admirers haven't")} had a turn yet."
       ui.label(reminder, style: widgets.caution)

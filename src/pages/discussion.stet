@@ -127,7 +127,8 @@ fn outcome(edit state: App, poem: Size) {
 
 fn reminders(circle: Meeting) {
   if circle.revealed_count() == 0 { name_them("Picks left", circle.readers_with_picks_left()) }
-  name_them("Not yet heard", circle.members.filter(member => member.times_spoken() == 0))
+  unheard = circle.members.filter(member => not member.is_absent and member.times_spoken() == 0)
+  name_them("Not yet heard", unheard)
 }
 
 fn name_them(heading: Str, members: [Member]) {

@@ -1,5 +1,5 @@
-import ../desk { Desk, down, left, right }
-import ../samples { with_picks }
+import ../desk { Desk, back_tab, down, escape, home, left, right }
+import ../samples { ann_ben_and_cho, with_picks }
 
 test "the discussion begins with the favorite, and the arrows follow the order" {
   var user = Desk.on_page(:discussion, with_picks(["..", "so", "o."]))
@@ -41,4 +41,25 @@ test "n takes the secretary to each poem once, and back to one that was skipped"
   expect user.press("rAnn\rn").contains("No. 3, 1 point")
   expect user.press("rAnn\rn").contains("No. 1, 0 points")
   expect user.press("rAnn\rn").contains("Every poem is revealed.")
+}
+
+test "an absent member's pick counts, but they aren't invited or waited for" {
+  var user = Desk(ann_ben_and_cho())
+  user.press("5o\r5o\r5o{back_tab}{back_tab}{home}{down}m")
+  screen = user.press("\t\t\t")
+  expect screen.contains("No. 5, 3 points") and screen.contains("Not yet heard (2): Ann Ito, Cho")
+  waiting = screen.lines().filter(line => line.contains("not yet heard"))
+  expect waiting.size == 2 and waiting[0].contains("○ Ann Ito") and waiting[1].contains("○ Cho")
+
+  after = user.press("ss")
+  expect after.contains("Everyone has had a turn") and not after.contains("Not yet heard")
+  expect not user.press("r").contains("admirer")
+  expect user.press("{escape}\t\t{home}{down}m\t\t\t").contains("Invite Ben")
+}
+
+test "an absent member keeps their turns, and can be an author" {
+  var user = Desk.on_page(:discussion, with_picks(["so"]))
+  user.press("s\t\tm\t\t\t")
+  expect user.state.circle.members[0].is_absent and user.state.circle.members[0].times_spoken() == 1
+  expect user.press("rAnn\r").contains("— Ann")
 }

@@ -1,7 +1,7 @@
 // The page for the meeting's title, its allowances and who's there.
 import extra/term_ui as ui
 import ../app { App }
-import ../meeting { Pick }
+import ../meeting { Member, Pick }
 import ./widgets
 
 pub fn show(edit state: App) {
@@ -16,11 +16,18 @@ pub fn show(edit state: App) {
 
     members = state.circle.members
     state.cursor.member =
-      ui.list("members", members.size, state.cursor.member, id => { ui.label(members[id].name) })
+      ui.list("members", members.size, state.cursor.member, id => member_row(members[id]))
   })
 
   handle_keys(edit state)
   show_question(edit state)
+}
+
+fn member_row(member: Member) {
+  ui.row(gap: 1, () => {
+    ui.label(member.name, width: :fill)
+    if member.is_absent { ui.label("absent") }
+  })
 }
 
 fn handle_keys(edit state: App) {
@@ -29,6 +36,11 @@ fn handle_keys(edit state: App) {
   if member < state.circle.members.size {
     if ui.is_pressed(:char('e'), help: "rename") {
       state.ask(:member_name, state.circle.members[member].name)
+    }
+
+    is_absent = state.circle.members[member].is_absent
+    if ui.is_pressed(:char('m'), help: if is_absent { "present" } else { "absent" }) {
+      state.change(:set_absence(member, not is_absent))
     }
 
     if ui.is_pressed(:char('x'), help: "remove") { state.change(:remove_member(member)) }

@@ -1,4 +1,4 @@
-import ../desk { Desk, escape, up }
+import ../desk { Desk, down, escape, up }
 import ../meeting { Meeting }
 import ../samples { twelve_poems }
 
@@ -35,4 +35,21 @@ test "an allowance has to be a number" {
   typed = each("", "-1", "two", "1.5", "99999999999999999999")
   expect user.press("o{typed}\r").contains("Type a number")
   expect user.state.circle == Meeting.new()
+}
+
+fn marked_rows(screen: Str) -> List<Str> {
+  screen.lines().filter(line => line.contains("│") and line.contains("absent"))
+}
+
+test "m marks a member absent or present, and can be undone" {
+  var circle = twelve_poems()
+  circle.rename_member(1, "Ben {"Long ".repeat(30)}")
+  circle.reveal_author(0, :member(1))
+  var user = Desk.on_page(:members, circle)
+  marked = marked_rows(user.press("{down}m"))
+  expect user.press("").contains("m present") and user.press("").contains("q quit")
+  expect marked.size == 1 and marked[0].contains("Ben")
+  expect marked_rows(user.press("m")).is_empty() and user.state.circle == circle
+  expect marked_rows(user.press("u")) == marked
+  expect marked_rows(user.press("u")).is_empty() and user.state.circle == circle
 }
