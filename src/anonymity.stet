@@ -17,6 +17,7 @@ pub type Change =
   | shuffle(seed: Int)
   | reopen
   | set_pick(poem: Size, reader: Size, Pick?)
+  | set_remark(poem: Size, reader: Size, Text)
   | record_turn(poem: Size, member: Size, Turn)
   | take_back_turn(poem: Size, member: Size)
   | reveal_author(poem: Size, Author)
@@ -36,6 +37,7 @@ pub fn Change.apply(self, edit circle: Meeting) {
     :shuffle(seed) => circle.shuffle(seed)
     :reopen => circle.reopen()
     :set_pick(poem, reader, pick) => circle.set_pick(poem, reader, pick)
+    :set_remark(poem, reader, typed) => circle.set_remark(poem, reader, typed)
     :record_turn(poem, member, turn) => circle.record_turn(poem, member, turn)
     :take_back_turn(poem, member) => circle.take_back_turn(poem, member)
     :reveal_author(poem, author) => circle.reveal_author(poem, author)

@@ -34,6 +34,7 @@ pub type Question =
   | poem_text
   | reopen
   | undo_shuffle
+  | remark
   | author
   | mistaken_turn
 

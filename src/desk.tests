@@ -13,6 +13,9 @@ pub const home = "\x1b[H"
 pub const back_tab = "\x1b[Z"
 pub const escape = "\x1b"
 
+// Returns what a terminal sends when this is pasted.
+pub fn paste(text: Str) -> Text { "\x1b[200~{text}\x1b[201~" }
+
 // What generated tests choose their keys from.
 pub const any_keys = [
   "\t",
@@ -33,6 +36,7 @@ pub const any_keys = [
   "9",
   "a",
   "b",
+  "c",
   "d",
   "e",
   "m",

@@ -127,7 +127,7 @@ test "Alt-Backspace in a dialog deletes a word, and what's typed next isn't take
 }
 
 // Each of these opens a dialog, once there's a member and a shuffled poem.
-const dialogs = ["a", "e", "t", "o", "u", "\te", "\tr", "\trya", "\t\t\tr", "\t\t\tst"]
+const dialogs = ["a", "e", "t", "o", "u", "\te", "\tr", "\trya", "\t\toc", "\t\t\tr", "\t\t\tst"]
 
 test "Esc closes any dialog, and no key with Alt does" {
   run_as_written()

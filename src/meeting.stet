@@ -1,12 +1,12 @@
 // All that's known about one meeting, and the only ways to change it. Members and poems are
 // identified by their positions, which start at 0. A change that's refused changes nothing.
-part picks, reveals, turns, unchanged
+part picks, remarks, reveals, turns, unchanged
 
 import json { Json }
 import random
 import unicode
 
-// A name, a title or a poem.
+// A name, a title, a poem or a remark.
 pub type Line = Text
   where not unicode.trim(it).is_empty() and not it.chars.any(char => char.is_unsafe_to_print()),
     "must be one line of text"
@@ -15,6 +15,8 @@ pub data Member {
   name: Line,
   // The picks that this member handed in, by poem.
   picks: Map<Size, Pick> = Map(),
+  // What this member said about some of those poems.
+  remarks: Map<Size, Line> = Map(),
   // What this member did when called on, by poem.
   turns: Map<Size, Turn> = Map(),
   is_absent: Bool = false,
@@ -62,6 +64,11 @@ pub type Meeting {
     every poem, _ in member.turns { @is_shuffled and poem < @poems.size }
   }
 
+  // A remark belongs to a pick.
+  claim every member in @members {
+    every poem, _ in member.remarks { member.picks.has(poem) }
+  }
+
   claim every poem in @poems { poem.author is none or @is_shuffled }
   claim every poem in @poems {
     if poem.author is some(:member(id)) { id < @members.size }
@@ -71,6 +78,7 @@ pub type Meeting {
   // whose own claims say how. A new method has to leave them all alone, or else be listed.
   claim every method except [reveal_author, take_back_reveal] { keeps_authors(old self, self) }
   claim every method except [set_pick, remove_member] { keeps_picks(old self, self) }
+  claim every method except [set_pick, set_remark, remove_member] { keeps_remarks(old self, self) }
   claim every method except [record_turn, take_back_turn, remove_member, reopen] {
     keeps_turns(old self, self)
   }
@@ -88,6 +96,7 @@ pub table Refusal  | message: Str {
   already_shuffled | "The poems are already shuffled and numbered."
   not_shuffled     | "The poems have to be shuffled first."
   none_left        | "That reader has no pick of that kind left. Clear one first."
+  no_pick          | "That reader has no pick on that poem."
   allowance_in_use | "Someone already has more picks than that. Clear them first."
   member_has_picks | "That member has picks. Clear them first."
   already_revealed | "That poem's author is known. Take back its reveal first."

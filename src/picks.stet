@@ -99,6 +99,10 @@ pub fn Meeting.set_pick(edit self, poem: Size, reader: Size, pick: Pick?) {
     }
   }
 
+  // The pick's remark stays unless the pick is cleared, and so does every other.
+  claim if pick is not none { keeps_remarks(old self, self) }
+  claim keeps_other_remarks(old self, self, poem, reader)
+
   if not @is_shuffled { fail Refusal.not_shuffled }
   if @is_revealed(poem) { fail Refusal.already_revealed }
   if pick == @entered_pick(poem, reader) { return }
@@ -107,6 +111,7 @@ pub fn Meeting.set_pick(edit self, poem: Size, reader: Size, pick: Pick?) {
     @members[reader].picks[poem] = kind
   } else {
     @members[reader].picks.swap_remove(poem)
+    @members[reader].remarks.swap_remove(poem)
   }
 }
 

@@ -5,7 +5,13 @@ import ./meeting { Author, Meeting, Pick, Turn }
 import ./samples { with_picks }
 
 // These have the form of a saved meeting, and none of its rules.
-data LooseMember { name: Text, picks: Map<Size, Pick> = Map(), turns: Map<Size, Turn> = Map() }
+data LooseMember {
+  name: Text,
+  picks: Map<Size, Pick> = Map(),
+  remarks: Map<Size, Text> = Map(),
+  turns: Map<Size, Turn> = Map(),
+}
+
 data LoosePoem { text: Text = "frog", author: Author? = none }
 data LooseMeeting { members: List<LooseMember>, poems: List<LoosePoem>, is_shuffled: Bool }
 
@@ -39,6 +45,11 @@ fn try_meetings(is_shuffled: Bool, poem_count: Size) {
     picked.members[1].picks[poem] = :special
     discussed.members[1].turns[poem] = :spoke
     expect opens(picked) == has_number and opens(discussed) == has_number
+    for remark in ["Fine.", " ", "a\nb"] {
+      picked.members[1].remarks[poem] = remark
+      discussed.members[1].remarks[poem] = remark
+      expect opens(picked) == (has_number and remark == "Fine.") and not opens(discussed)
+    }
   }
 
   if poem_count == 0 { return }
@@ -61,6 +72,8 @@ test "whatever is typed comes back as it was saved" (
   title: Text,
   name: Text,
   verse: Text,
+  remark: Text,
+  is_absent: Bool,
   limit: Size,
   turn: Turn,
 ) {
@@ -69,6 +82,8 @@ test "whatever is typed comes back as it was saved" (
   circle.add_member(name) catch _ {}
   circle.correct_poem(0, verse) catch :not_a_line | :poem_taken {}
   circle.set_allowance(:special, limit) catch :allowance_in_use {}
+  circle.set_remark(0, 1, remark) catch :not_a_line {}
+  circle.set_absence(1, is_absent)
   circle.record_turn(1, 1, turn)
   circle.reveal_author(0, :member(circle.members.size - 1))
   circle.reveal_author(1, :unclaimed)

@@ -7,7 +7,22 @@ import ./samples { twelve_poems }
 
 const backspace = "\x7f"
 const characters = ["1", "2", "9", " ", ",", "+", "７"]
-const commands = ["o", "s", "x", "d", "u", "\r", backspace, escape, down, right, "\t{back_tab}"]
+
+const commands = [
+  "o",
+  "s",
+  "x",
+  "c",
+  "d",
+  "u",
+  "\r",
+  backspace,
+  escape,
+  down,
+  right,
+  "\t{back_tab}",
+]
+
 const keys = characters.map(key => Text(key)) + commands.map(key => Text(key))
 
 type Typist { user: Desk, entry: Text = "", failed: List<Text> = [] }
@@ -44,7 +59,8 @@ fn Typist.press(edit self, key: Str) {
     if trimmed != "" { @failed.push("{reader}'s \"{trimmed}\"") }
   }
 
-  screen = @user.press(key)
+  // A c may open a dialog, which would take the keys that follow.
+  screen = @user.press(if key == "c" { "c{escape}" } else { Text(key) })
   expect key == "u" or @user.state.circle == expected
   expect @entry == "" or screen.contains("\"{@entry}\"".first_bytes(40))
   if @failed.first() is some(oldest) {

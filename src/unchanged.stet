@@ -19,6 +19,27 @@ spec fn keeps_picks(before: Meeting, after: Meeting) -> Bool {
   }
 }
 
+// Everyone has the remarks that they had, and a new member has none.
+spec fn keeps_remarks(before: Meeting, after: Meeting) -> Bool {
+  after.members.size >= before.members.size and every id, member in after.members {
+    if id < before.members.size {
+      identical(member.remarks, before.members[id].remarks)
+    } else {
+      member.remarks.is_empty()
+    }
+  }
+}
+
+// No remark has come, gone or changed, but for this reader's on this poem.
+spec fn keeps_other_remarks(before: Meeting, after: Meeting, poem: Size, reader: Size) -> Bool {
+  after.members.size == before.members.size and every id, member in after.members {
+    every other in 0..after.poems.size {
+      (other == poem and id == reader)
+        or member.remarks.get(other) == before.members[id].remarks.get(other)
+    }
+  }
+}
+
 // Everyone has had the turns that they'd had, and a new member has had none.
 spec fn keeps_turns(before: Meeting, after: Meeting) -> Bool {
   after.members.size >= before.members.size and every id, member in after.members {

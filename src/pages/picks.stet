@@ -3,6 +3,7 @@ import extra/term_ui as ui
 import ../app { App, Mishap }
 import ../meeting { Meeting, Pick }
 import ./pick_table
+import ./remark_dialog
 import ./widgets
 
 const rows_in_a_leap = 10
@@ -59,6 +60,7 @@ fn show_table(edit state: App) {
 
   ui.label(sheet_summary(state.circle, state.cursor.member))
   handle_keys(edit state)
+  if state.question is some(:remark) { remark_dialog.show(edit state) }
 }
 
 // Returns a reader's picks by number, to check against the sheet that they handed in.
@@ -80,6 +82,7 @@ fn handle_keys(edit state: App) {
   if ui.is_pressed(:char('o'), help: "ordinary") { state.enter_pick(:ordinary) }
   if ui.is_pressed(:char('s'), help: "special") { state.enter_pick(:special) }
   if ui.is_pressed(:char('x'), help: "clear") or ui.is_pressed(:delete) { state.enter_pick(none) }
+  if ui.is_pressed(:char('c'), help: "remark") { remark_dialog.open(edit state) }
   if ui.is_pressed(:enter, help: "next reader") { next_reader(edit state) }
   if ui.is_pressed(:up) { move(edit state, -1, 0) }
   if ui.is_pressed(:down) { move(edit state, 1, 0) }

@@ -54,6 +54,8 @@ test "entries that fail while nobody is looking stay until they're dismissed" {
   expect first.contains("No ordinary pick was left")
   expect user.press("\t").contains("3 entries failed")
 
+  expect first.contains("d dismiss") and first.contains("q quit")
+
   second = user.press("{back_tab}d")
   expect second.contains(`Ben's "99o"`) and second.contains("no such poem")
   third = user.press("d")

@@ -1,0 +1,30 @@
+// What members have said about the poems that they picked.
+part of meeting
+
+// Replaces the remark of the pick that was handed in, or removes it if `typed` is blank. A reveal
+// doesn't stop this, since a remark counts for no points.
+pub fn Meeting.set_remark(edit self, poem: Size, reader: Size, typed: Str) {
+  require reader < @members.size
+
+  claim succeeds
+    == ((old @members)[reader].picks.has(poem)
+      and (unicode.trim(typed).is_empty() or is_line(typed)))
+  claim if fails { identical(self, old self) }
+  claim @members.size == old @members.size
+  claim identical(self, Meeting { ..old self, members: @members })
+  claim if succeeds {
+    match @members[reader].remarks.get(poem) {
+      some(remark) => remark == unicode.trim(typed)
+      none => unicode.trim(typed).is_empty()
+    }
+  }
+
+  claim keeps_other_remarks(old self, self, poem, reader)
+
+  if not @members[reader].picks.has(poem) { fail Refusal.no_pick }
+  if unicode.trim(typed).is_empty() {
+    @members[reader].remarks.swap_remove(poem)
+  } else {
+    @members[reader].remarks[poem] = to_line(typed)
+  }
+}
