@@ -29,7 +29,16 @@ fn Twins.press_each(edit self, first_keys: Str, second_keys: Str) {
   @compare()
 }
 
-fn Twins.press(edit self, keys: Str) { @press_each(keys, keys) }
+// A revealed poem's list of remarks is meant to depend on its author, so that's closed unseen.
+fn Twins.press(edit self, keys: Str) {
+  state = @first.state
+  lists_revealed = keys == "v"
+    and state.cursor.page == :discussion
+    and state.circle.is_shuffled
+    and state.circle.is_revealed(state.cursor.poem)
+  typed = if lists_revealed { "v{escape}" } else { Text(keys) }
+  @press_each(typed, typed)
+}
 
 fn Twins.compare(edit self) {
   expect @first.state.cursor == @second.state.cursor
@@ -44,7 +53,7 @@ fn sheet(circle: Meeting) -> Text {
 }
 
 // Returns the screen, but for what a reveal is meant to change: that poem's author, its points and
-// the picks that count for it.
+// the picks and remarks that count for it.
 fn without_reveals(edit user: Desk) -> List<List<Run>> {
   var frame = user.frame()
   circle = user.state.circle
@@ -98,6 +107,10 @@ const authors = [Author.member(0), :member(1), :member(2), :unclaimed]
 // Ann and Ben have used up their special picks, and each of them picked the first poem.
 fn in_progress(first_author: Author, second_author: Author) -> Meeting {
   var circle = with_picks(["so.", "o.o", ".so", "oo."])
+  for (poem, reader) in [(0, 0), (1, 2), (3, 0), (3, 1)] {
+    circle.set_remark(poem, reader, "Fine.")
+  }
+
   circle.record_turn(0, 1, :spoke)
   circle.reveal_author(0, first_author)
   circle.reveal_author(1, second_author)
@@ -129,11 +142,16 @@ test "every page and refusal is the same, whoever wrote the revealed poems" {
     ("{escape}\try", "authors have been revealed"),
     ("{escape}\t1o", "author is known"),
     ("3s", "no pick of that kind left"),
-    ("{right}2o", "author is known"),
+    ("1c", ""),
+    ("!\r", ""),
+    ("{right}2c", "has no pick"),
+    ("2o", "author is known"),
     ("4s", "no pick of that kind left"),
     ("{right}1o", "author is known"),
     ("4s", ""),
     ("\t", ""),
+    ("v", ""),
+    (escape, ""),
     ("t", "Nobody has had a turn"),
     ("s", ""),
     ("p", ""),
@@ -193,14 +211,15 @@ type Step = key(u8) | reveal_as(Choice, Choice)
 type Steps = List<Step> where it.size <= 40
 
 test "generated keys show the same screens, whoever wrote the revealed poems" (
-  picks: List<(Poem, Reader, Pick)>,
+  picks: List<(Poem, Reader, Pick, Bool)>,
   reveals: [(Choice, Choice)?; 3],
   page: Page,
   steps: Steps,
 ) {
   var first = with_picks(List.filled(4, "..."))
-  for (poem, reader, kind) in picks {
-    first.set_pick(poem, reader, kind) catch :none_left {}
+  for (poem, reader, kind, has_remark) in picks {
+    first.set_pick(poem, reader, kind) catch :none_left { continue }
+    if has_remark { first.set_remark(poem, reader, "Fine.") }
   }
 
   var second = copy first

@@ -37,6 +37,7 @@ pub type Question =
   | remark
   | author
   | mistaken_turn
+  | remark_list
 
 // A message that stays until the next key.
 pub type Notice = news(Text) | problem(Text)

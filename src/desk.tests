@@ -10,6 +10,7 @@ pub const down = "\x1b[B"
 pub const right = "\x1b[C"
 pub const left = "\x1b[D"
 pub const home = "\x1b[H"
+pub const page_down = "\x1b[6~"
 pub const back_tab = "\x1b[Z"
 pub const escape = "\x1b"
 
@@ -27,7 +28,7 @@ pub const any_keys = [
   escape,
   "\r",
   "\x7f",
-  "\x1b[6~",
+  page_down,
   "Ann\r",
   "句\r",
   "0",
@@ -47,6 +48,7 @@ pub const any_keys = [
   "s",
   "t",
   "u",
+  "v",
   "w",
   "x",
   "y",

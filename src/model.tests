@@ -6,10 +6,15 @@ import ./meeting { Meeting, Pick }
 import ./papers
 import ./samples { with_picks }
 
+const names = ["Ann", "Ben", "Cho"]
+
 type Id = Int where 0 <= it < 3
+
+type Remark = blank | fine | quiet
 
 type Step =
   | pick(Id, Id, Pick?)
+  | remark(Id, Id, Remark)
   | speak(Id, Id)
   | unspeak(Id, Id)
   | name_author(Id, Id)
@@ -19,6 +24,7 @@ type Step =
 // The rows of each grid are poems, and its columns members. Everyone has one pick of each kind.
 type Model {
   points: [[Int; 3]; 3] = [[0; 3]; 3],
+  remarks: [[Remark; 3]; 3] = [[Remark.blank; 3]; 3],
   has_spoken: [[Bool; 3]; 3] = [[false; 3]; 3],
   authors: [Id?; 3] = [none; 3],
   is_absent: [Bool; 3] = [false; 3],
@@ -37,6 +43,11 @@ fn Model.apply(edit self, step: Step) -> Bool {
       is_spent = [0, 1, 2].any(other => other != poem and @points[other][reader] == worth)
       if @authors[poem] is not none or (worth > 0 and is_spent) { return false }
       @points[poem][reader] = worth
+      if worth == 0 { @remarks[poem][reader] = :blank }
+    }
+    :remark(poem, reader, remark) => {
+      if @points[poem][reader] == 0 { return false }
+      @remarks[poem][reader] = remark
     }
     :speak(poem, member) => {
       if @authors[poem] is not none or @has_spoken[poem][member] { return false }
@@ -67,6 +78,9 @@ fn apply(edit circle: Meeting, step: Step) -> Bool {
   {
     match step {
       :pick(poem, reader, pick) => circle.set_pick(poem, reader, pick)
+      :remark(poem, reader, remark) => {
+        circle.set_remark(poem, reader, if remark is :blank { "" } else { remark.name })
+      }
       :speak(poem, member) => circle.record_turn(poem, member, :spoke)
       :unspeak(poem, member) => circle.take_back_turn(poem, member)
       :name_author(poem, member) => circle.reveal_author(poem, :member(member))
@@ -91,12 +105,18 @@ fn compare_poem(circle: Meeting, model: Model, poem: Size) {
     expect admirers.has(first) and model.times_spoken(first) == least
   }
 
+  remarks = [0, 1, 2]
+    .filter(id => model.remarks[poem][id] != :blank and model.worth(poem, id) > 0)
+    .map(id => "{names[id]}: {model.remarks[poem][id].name}")
+  expect papers.remarks(circle, poem) == remarks
+
   booklet = papers.booklet(circle) catch _ { "" }
   entries = booklet.split_text("\nNo. ").filter(entry => entry.contains("poem {poem + 1}\n"))
   expect entries.size == if model.authors[poem] is none { 0 } else { 1 }
   author = model.authors[poem] else return
-  for id, name in ["Ann", "Ben", "Cho"] {
-    naming = entries[0].lines().filter(line => line.contains(name))
+  expect entries[0].lines().filter(line => line.contains(": ")).map(line => Text(line)) == remarks
+  for id, name in names {
+    naming = entries[0].lines().filter(line => line.contains(name) and not line.contains(": "))
     role = if id == author { "—" } else { ["", "Picked by", "Special"][model.worth(poem, id)] }
     expect naming.size == if role == "" { 0 } else { 1 }
     expect naming.all(line => line.contains(role))

@@ -110,13 +110,14 @@ fn entry(circle: Meeting, poem: Size) -> Text {
 
   claim result.contains(verse(circle.poems[poem]))
   claim every line in credits(circle, poem) { result.contains(line) }
+  claim every line in remarks(circle, poem) { result.contains(line) }
 
   author = circle.poems[poem].author else panic("the booklet has only revealed poems")
   var text = "\n{"-".repeat(40)}\n"
   text.add("No. {poem + 1}, {circle.points(poem).with_noun("point", "points")}\n\n")
   text.add(verse(circle.poems[poem]))
   text.add("        — {circle.author_name(author)}\n")
-  lines = credits(circle, poem)
+  lines = credits(circle, poem) + remarks(circle, poem)
   if lines.is_empty() { text } else { "{text}\n{lines.join("\n")}\n" }
 }
 
@@ -149,4 +150,14 @@ pub fn credits(circle: Meeting, poem: Size) -> List<Text> {
   }
 
   lines
+}
+
+// Returns a line for each remark on the poem that counts, with its reader's name.
+pub fn remarks(circle: Meeting, poem: Size) -> List<Text> {
+  claim result.size == circle.remarkers(poem).size
+  claim every row, id in circle.remarkers(poem) {
+    result[row] == "{circle.members[id].name}: {circle.members[id].remarks[poem]}"
+  }
+
+  circle.remarkers(poem).map(id => "{circle.members[id].name}: {circle.members[id].remarks[poem]}")
 }

@@ -65,3 +65,25 @@ test "the booklet leaves out a poem until its reveal" {
   expect booklet(circle).contains("poem 2") and not booklet(circle).contains("poem 1")
   expect booklet(circle).ends_with("\n1 poem is still to be revealed.\n")
 }
+
+test "the booklet has the remarks after the selectors, by the list of members, but not the author's" {
+  var circle = with_picks(["oso.o", "o...."])
+  for (reader, remark) in [(4, "Wet."), (2, "Mine."), (1, "Heard, not seen."), (0, "So: quiet.")] {
+    circle.set_remark(0, reader, remark)
+  }
+
+  circle.set_remark(1, 0, "Not revealed yet.")
+  circle.reveal_author(0, :member(2))
+  expect booklet(circle).ends_with("""
+            — Cho
+
+    Special pick of Ben
+    Picked by Ann, Eli
+    Ann: So: quiet.
+    Ben: Heard, not seen.
+    Eli: Wet.
+
+    1 poem is still to be revealed.
+
+    """)
+}

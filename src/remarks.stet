@@ -28,3 +28,23 @@ pub fn Meeting.set_remark(edit self, poem: Size, reader: Size, typed: Str) {
     @members[reader].remarks[poem] = to_line(typed)
   }
 }
+
+// Returns the readers whose remarks on this poem count, by the list of members. The author's own
+// stays on record, like their pick, and comes back if the reveal is taken back.
+pub fn Meeting.remarkers(self, poem: Size) -> List<Size> {
+  require poem < @poems.size
+
+  claim every reader in result { reader < @members.size }
+  claim every later in 0..result.size {
+    every earlier in 0..later { result[earlier] < result[later] }
+  }
+
+  // Until the reveal, every remark counts. Afterward, every remark but the author's does.
+  claim every id, member in @members {
+    result.has(id) == (member.remarks.has(poem) and @poems[poem].author != some(:member(id)))
+  }
+
+  List.filled_by(@members.size, reader => Size(reader)).filter(reader => {
+    @members[reader].remarks.has(poem) and @counted_pick(poem, reader) is not none
+  })
+}

@@ -115,6 +115,7 @@ const actions: List<(Page, Text)> = [
   (:poems, "s"),
   (:poems, "w"),
   (:picks, "2o"),
+  (:picks, "2oc!\r"),
   (:discussion, "s"),
   (:discussion, "t\r"),
   (:discussion, "r{down}\r"),

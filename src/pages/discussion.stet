@@ -7,6 +7,7 @@ import ../invitations
 import ../meeting { Meeting, Member, Turn }
 import ../papers
 import ./author_dialog
+import ./remark_list
 import ./turn_dialog
 import ./widgets
 
@@ -36,11 +37,13 @@ pub fn show(edit state: App) {
 
   reminders(state.circle)
   if ui.is_pressed(:char('t'), help: "take back a turn") { turn_dialog.open(edit state, poem) }
+  if ui.is_pressed(:char('v')) { remark_list.open(edit state, poem) }
   if ui.is_pressed(:left) and place > 0 { state.discuss(order[place - 1]) }
   if ui.is_pressed(:right) and place + 1 < order.size { state.discuss(order[place + 1]) }
 
   if state.question is some(:author) { author_dialog.show(edit state, poem) }
   if state.question is some(:mistaken_turn) { turn_dialog.show(edit state, poem) }
+  if state.question is some(:remark_list) { remark_list.show(edit state, poem) }
 }
 
 fn order_panel(circle: Meeting, order: [Size], place: Size) {
@@ -57,7 +60,12 @@ fn order_panel(circle: Meeting, order: [Size], place: Size) {
 }
 
 fn poem_panel(circle: Meeting, poem: Size) {
-  title = "No. {poem + 1}, {circle.points(poem).with_noun("point", "points")}"
+  var title = "No. {poem + 1}, {circle.points(poem).with_noun("point", "points")}"
+  remarks = circle.remarkers(poem).size
+  if remarks > 0 {
+    title.add(", {remarks.with_noun("remark", "remarks")} (v to read)")
+  }
+
   ui.panel(title, padding: (3, 0), () => {
     for line in circle.poems[poem].lines() { ui.text(line, style: widgets.strong) }
     author = if circle.poems[poem].author is some(known) { circle.author_name(known) } else { "?" }
