@@ -1,5 +1,5 @@
 // The state of the interface. This module knows nothing about the screen or the disk.
-part entries
+part batches, entries
 
 import unicode
 import ./agenda
@@ -32,6 +32,8 @@ pub type Question =
   | allowance(Pick)
   | new_poem
   | poem_text
+  // The answer is what was pasted.
+  | preview(Addition, is_by_line: Bool)
   | reopen
   | undo_shuffle
   | remark
@@ -72,7 +74,8 @@ pub type App {
   claim @stale_papers == papers.stale(@circle, @paper_files)
 
   // Apart from undo, the meeting changes only by a Change, which is proved to give no author away.
-  claim every method except [undo, undo_without_asking] {
+  // Only this module can call commit, and those that do aren't let off.
+  claim every method except [undo, undo_without_asking, commit] {
     identical(@circle, old @circle) or Change.apply called
   }
 
@@ -112,8 +115,7 @@ fn current_stage(circle: Meeting) -> Page {
 pub fn App.change(edit self, change: Change) -> ignorable Bool {
   // A refused change leaves the meeting alone, and says why. Any other can be undone.
   claim result or (identical(@circle, old @circle) and @notice is some(:problem(_)))
-  claim @circle == old @circle
-    or (@past.size == old @past.size + 1 and identical(@past[old @past.size].circle, old @circle))
+  claim @is_one_change_from(old self)
 
   @apply(change) catch refusal {
     @notice = :problem(refusal.message)
@@ -123,10 +125,21 @@ pub fn App.change(edit self, change: Change) -> ignorable Bool {
   true
 }
 
-// Every change to the meeting goes through here.
+// The meeting is as it was, or else one undo would put it back.
+spec fn App.is_one_change_from(self, before: App) -> Bool {
+  @circle == before.circle
+    or (@past.size == before.past.size + 1
+      and identical(@past[before.past.size].circle, before.circle))
+}
+
 fn App.apply(edit self, change: Change) {
   var changed = copy @circle
   change.apply(edit changed)
+  @commit(changed)
+}
+
+// Every change to the meeting goes through here.
+fn App.commit(edit self, take changed: Meeting) {
   if changed != @circle {
     @past.push(Snapshot { circle: Frozen.of(replace(edit @circle, changed)), cursor: @cursor })
     @stale_papers = papers.stale(@circle, @paper_files)

@@ -31,6 +31,7 @@ pub const any_keys = [
   page_down,
   "Ann\r",
   "句\r",
+  paste("Dev\nEve"),
   "0",
   "1",
   "2",

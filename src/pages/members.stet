@@ -2,6 +2,7 @@
 import extra/term_ui as ui
 import ../app { App }
 import ../meeting { Member, Pick }
+import ./preview
 import ./widgets
 
 pub fn show(edit state: App) {
@@ -21,6 +22,7 @@ pub fn show(edit state: App) {
 
   handle_keys(edit state)
   show_question(edit state)
+  preview.handle_paste(edit state, :names)
 }
 
 fn member_row(member: Member) {

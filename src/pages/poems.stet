@@ -1,6 +1,7 @@
 // The page for typing in the unsigned poems, and shuffling them.
 import extra/term_ui as ui
 import ../app { App }
+import ./preview
 import ./widgets
 
 pub fn show(edit state: App) {
@@ -26,6 +27,7 @@ pub fn show(edit state: App) {
 
   handle_keys(edit state)
   show_question(edit state)
+  preview.handle_paste(edit state, :poems)
 }
 
 fn handle_keys(edit state: App) {

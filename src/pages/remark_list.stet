@@ -14,6 +14,6 @@ pub fn open(edit state: App, poem: Size) {
 
 pub fn show(edit state: App, poem: Size) {
   widgets.dialog(edit state, "Remarks on No. {poem + 1}", (edit inner) => {
-    widgets.paragraphs("remarks", papers.remarks(inner.circle, poem))
+    widgets.paragraphs("remarks", papers.remarks(inner.circle, poem), max_rows: 12)
   })
 }

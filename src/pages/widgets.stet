@@ -40,10 +40,10 @@ pub fn dialog(edit state: App, title: Str, children: fn(edit App)) {
   })
 }
 
-// Shows these in full, and scrolls if they're long. It leaves the top and bottom of a screen of 24
-// rows uncovered, since warnings go there.
-pub fn paragraphs(name: Str, texts: [Text]) {
-  ui.scroll_list(name, texts.size, height: :at_most(12), row => ui.text(texts[row]))
+// Shows these in full, and scrolls if they're long. Choose `max_rows` so that the dialog leaves the
+// top and bottom of the screen uncovered, since warnings go there.
+pub fn paragraphs(name: Str, texts: [Text], max_rows: Size) {
+  ui.scroll_list(name, texts.size, height: :at_most(max_rows), row => ui.text(texts[row]))
 }
 
 // Asks for a line of text, and returns it when Enter is pressed.
