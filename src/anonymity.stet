@@ -1,7 +1,7 @@
 // Every change that the secretary can make, and the proof that none, accepted or refused, depends
 // on who wrote the poems that have been revealed. Otherwise a refusal could hint at who wrote the
 // rest.
-import ./meeting { Author, Meeting, Pick, Refusal, Turn }
+import ./meeting { Author, Meeting, Pick, PickSheet, Refusal, Turn }
 
 // The App takes a change only in this form, so one that's left off the list can't be made.
 pub type Change =
@@ -18,6 +18,7 @@ pub type Change =
   | reopen
   | set_pick(poem: Size, reader: Size, Pick?)
   | set_remark(poem: Size, reader: Size, Text)
+  | replace_sheet(reader: Size, PickSheet)
   | record_turn(poem: Size, member: Size, Turn)
   | take_back_turn(poem: Size, member: Size)
   | reveal_author(poem: Size, Author)
@@ -38,6 +39,7 @@ pub fn Change.apply(self, edit circle: Meeting) {
     :reopen => circle.reopen()
     :set_pick(poem, reader, pick) => circle.set_pick(poem, reader, pick)
     :set_remark(poem, reader, typed) => circle.set_remark(poem, reader, typed)
+    :replace_sheet(reader, sheet) => circle.replace_sheet(reader, sheet)
     :record_turn(poem, member, turn) => circle.record_turn(poem, member, turn)
     :take_back_turn(poem, member) => circle.take_back_turn(poem, member)
     :reveal_author(poem, author) => circle.reveal_author(poem, author)

@@ -1,6 +1,6 @@
 // All that's known about one meeting, and the only ways to change it. Members and poems are
 // identified by their positions, which start at 0. A change that's refused changes nothing.
-part picks, remarks, reveals, turns, unchanged
+part picks, remarks, reveals, sheets, turns, unchanged
 
 import json { Json }
 import random
@@ -77,8 +77,10 @@ pub type Meeting {
   // Each thing that has been entered can be changed only by the methods that are listed for it,
   // whose own claims say how. A new method has to leave them all alone, or else be listed.
   claim every method except [reveal_author, take_back_reveal] { keeps_authors(old self, self) }
-  claim every method except [set_pick, remove_member] { keeps_picks(old self, self) }
-  claim every method except [set_pick, set_remark, remove_member] { keeps_remarks(old self, self) }
+  claim every method except [set_pick, replace_sheet, remove_member] { keeps_picks(old self, self) }
+  claim every method except [set_pick, set_remark, replace_sheet, remove_member] {
+    keeps_remarks(old self, self)
+  }
   claim every method except [record_turn, take_back_turn, remove_member, reopen] {
     keeps_turns(old self, self)
   }

@@ -147,3 +147,23 @@ test "no author can be entered before the shuffle" {
   var circle = with_poems(["frog"])
   expect circle.reveal_author(0, :unclaimed) fails :not_shuffled
 }
+
+fn sheet_with(picks: [(Size, Pick)]) -> PickSheet { PickSheet { picks: Map.of_pairs(picks) } }
+
+test "a sheet replaces a reader's picks and remarks, with the whole allowance to spend" {
+  var circle = with_picks(["so", "o.", ".."])
+  circle.set_remark(1, 0, "Fine.")
+  expect circle.replace_sheet(0, sheet_with([(1, :special), (2, :special)])) fails :none_left
+  circle.replace_sheet(0, sheet_with([(1, :ordinary), (2, :special)]))
+  expect circle == with_picks([".o", "o.", "s."])
+}
+
+test "a sheet has to keep the picks on revealed poems, whoever wrote them" {
+  var circle = with_picks(["o.", ".."])
+  circle.reveal_author(0, each(Author.member(0), :member(1), :unclaimed))
+  expect circle.replace_sheet(0, sheet_with([(1, :ordinary)])) fails :already_revealed
+  expect circle.replace_sheet(0, sheet_with([(0, :special)])) fails :already_revealed
+  expect circle.replace_sheet(1, sheet_with([(0, :ordinary)])) fails :already_revealed
+  circle.replace_sheet(0, sheet_with([(0, :ordinary), (1, :special)]))
+  expect circle.entered_pick(1, 0) == :special
+}

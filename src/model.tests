@@ -2,7 +2,7 @@
 import json
 import ./agenda
 import ./invitations
-import ./meeting { Meeting, Pick }
+import ./meeting { Line, Meeting, Pick, PickSheet }
 import ./papers
 import ./samples { with_picks }
 
@@ -15,6 +15,7 @@ type Remark = blank | fine | quiet
 type Step =
   | pick(Id, Id, Pick?)
   | remark(Id, Id, Remark)
+  | send(Id, [(Pick, Remark)?; 3])
   | speak(Id, Id)
   | unspeak(Id, Id)
   | name_author(Id, Id)
@@ -30,16 +31,17 @@ type Model {
   is_absent: [Bool; 3] = [false; 3],
 }
 
+table worth_of(pick: Pick?) -> Int {
+  none            => 0
+  some(:ordinary) => 1
+  some(:special)  => 2
+}
+
 // Returns false if the step isn't allowed.
 fn Model.apply(edit self, step: Step) -> Bool {
   match step {
     :pick(poem, reader, pick) => {
-      worth = match pick {
-        none => 0
-        some(:ordinary) => 1
-        some(:special) => 2
-      }
-
+      worth = worth_of(pick)
       is_spent = [0, 1, 2].any(other => other != poem and @points[other][reader] == worth)
       if @authors[poem] is not none or (worth > 0 and is_spent) { return false }
       @points[poem][reader] = worth
@@ -48,6 +50,20 @@ fn Model.apply(edit self, step: Step) -> Bool {
     :remark(poem, reader, remark) => {
       if @points[poem][reader] == 0 { return false }
       @remarks[poem][reader] = remark
+    }
+    :send(reader, cells) => {
+      worths = cells.map(cell => if cell is some((kind, _)) { worth_of(kind) } else { 0 })
+      if [1, 2].any(worth => worths.count(each => each == worth) > 1) { return false }
+      if [0, 1, 2].any(
+        poem => @authors[poem] is not none and @points[poem][reader] != worths[poem]
+      ) {
+        return false
+      }
+
+      for poem, cell in cells {
+        @points[poem][reader] = worths[poem]
+        @remarks[poem][reader] = if cell is some((_, remark)) { remark } else { :blank }
+      }
     }
     :speak(poem, member) => {
       if @authors[poem] is not none or @has_spoken[poem][member] { return false }
@@ -74,6 +90,19 @@ fn Model.worth(self, poem: Int, reader: Int) -> Int {
 
 fn Model.times_spoken(self, member: Int) -> Int { @has_spoken.count(row => row[member]) }
 
+fn sheet_of(cells: [(Pick, Remark)?]) -> PickSheet {
+  var sheet = PickSheet {}
+  for poem, cell in cells {
+    (kind, remark) = cell else continue
+    sheet.picks[poem] = kind
+    if remark != :blank {
+      sheet.remarks[poem] = Line.of(remark.name) else panic("it's a line")
+    }
+  }
+
+  sheet
+}
+
 fn apply(edit circle: Meeting, step: Step) -> Bool {
   {
     match step {
@@ -81,6 +110,7 @@ fn apply(edit circle: Meeting, step: Step) -> Bool {
       :remark(poem, reader, remark) => {
         circle.set_remark(poem, reader, if remark is :blank { "" } else { remark.name })
       }
+      :send(reader, cells) => circle.replace_sheet(reader, sheet_of(cells))
       :speak(poem, member) => circle.record_turn(poem, member, :spoke)
       :unspeak(poem, member) => circle.take_back_turn(poem, member)
       :name_author(poem, member) => circle.reveal_author(poem, :member(member))
