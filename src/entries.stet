@@ -16,8 +16,7 @@ fn trimmed(entry: Str) -> Text {
 // to a wrong number such as 99, the cursor has stopped at 9, which nobody picked.
 pub fn App.meant_poem(self) -> Size? {
   if trimmed(@entry).is_empty() { return @cursor.poem }
-  number = try trimmed(@entry).parse_digits(10)
-  if 1 <= number <= @circle.poems.size { Size(number - 1) } else { none }
+  meeting.poem_numbered(trimmed(@entry), @circle.poems.size)
 }
 
 pub fn App.extend_entry(edit self, typed: Str) {

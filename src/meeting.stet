@@ -138,6 +138,27 @@ fn has_twin(known: [Line], text: Str, replaced: Size? = none) -> Bool {
   false
 }
 
+// Returns the member whose whole name this is, apart from capitals and spaces, if there's just one.
+pub fn member_named(members: [Member], typed: Str) -> Size? {
+  claim every id, member in members {
+    (result == id)
+      == (twin_key(member.name) == twin_key(typed) and every other_id, other in members {
+        other_id == id or twin_key(other.name) != twin_key(typed)
+      })
+  }
+
+  key = twin_key(typed)
+  first = members.find_where(member => twin_key(member.name) == key)
+  last = members.find_last_where(member => twin_key(member.name) == key)
+  if first == last { first } else { none }
+}
+
+// Returns the poem that has this number, if there is one.
+pub fn poem_numbered(digits: Str, poem_count: Size) -> Size? {
+  number = try digits.parse_digits(10)
+  if 1 <= number <= poem_count { Size(number - 1) } else { none }
+}
+
 fn Meeting.names(self) -> List<Line> { @members.map(member => member.name) }
 fn Meeting.texts(self) -> List<Line> { @poems.map(poem => poem.text) }
 

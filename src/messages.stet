@@ -1,0 +1,111 @@
+// Reads the picks and remarks that members send by message.
+import unicode
+import ./meeting { Line, Meeting, Member, Pick, PickSheet, Refusal }
+
+// Why a message is refused. `line` is a position in its lines.
+pub data Fault { line: Size, problem: Problem }
+
+pub type Problem =
+  | no_sender
+  | no_single_member
+  | second_sheet
+  | no_picks
+  | not_picks
+  | not_a_remark
+  | no_such_poem(number: Text)
+  | both_kinds(poem: Size)
+  | second_remark(poem: Size)
+  | beyond_allowance(Pick)
+  | alters_revealed(poem: Size)
+  | refused(Refusal)
+
+// One member's sheet, and where its parts are in the message.
+pub type SentSheet {
+  pub readonly sheet: PickSheet = PickSheet {},
+  from_line: Size,
+  // The first line that has each pick, by poem.
+  pick_lines: Map<Size, Size> = Map(),
+}
+
+// Returns the sheets by reader, in the order of the message. This is given the number of poems and
+// not the poems, so it can't see an author.
+pub fn read(lines: [Text], members: [Member], poem_count: Size) -> Map<Size, SentSheet> {
+  var sheets = Map<Size, SentSheet>(), sender: Size? = none
+  for line, text in lines {
+    if text.is_empty() { continue }
+    if sender_name(text) is some(name) {
+      reader = meeting.member_named(members, name)
+        else fail Fault { line, problem: :no_single_member }
+      if sheets.has(reader) { fail Fault { line, problem: :second_sheet } }
+      sheets[reader] = SentSheet { from_line: line }
+      sender = reader
+    } else {
+      reader = sender else fail Fault { line, problem: :no_sender }
+      sheets[reader].read_line(line, text, poem_count) catch problem {
+        fail Fault { line, problem }
+      }
+    }
+  }
+
+  for _, sent in sheets {
+    if sent.sheet.picks.is_empty() { fail Fault { line: sent.from_line, problem: :no_picks } }
+  }
+
+  sheets
+}
+
+fn sender_name(text: Str) -> Str? {
+  (gap, name) = unicode.split_prefix_where(try text.strip_prefix("From"), char => char.is_space())
+  if gap.is_empty() { none } else { name }
+}
+
+fn SentSheet.read_line(edit self, line: Size, text: Str, poem_count: Size) {
+  (picks, after_colon) = text.cut(':')
+  if after_colon is some(typed) {
+    poem = @read_pick(line, unicode.trim(picks), poem_count)
+    remark = Line.of(unicode.trim(typed)) else fail Problem.not_a_remark
+    if @sheet.remarks.has(poem) { fail Problem.second_remark(poem) }
+    @sheet.remarks[poem] = remark
+    return
+  }
+
+  words = unicode
+    .split_where(picks, char => char is ',' or char.is_space())
+    .filter(word => not word.is_empty())
+  if words.is_empty() { fail Problem.not_picks }
+  for word in words { _ = @read_pick(line, word, poem_count) }
+}
+
+// Adds a pick such as 3o or 12s, and returns its poem.
+fn SentSheet.read_pick(edit self, line: Size, word: Str, poem_count: Size) -> Size {
+  (digits, letter) = unicode.split_prefix_where(word, char => char is '0'..='9')
+  kind = kind_for(letter) else fail Problem.not_picks
+  if digits.is_empty() { fail Problem.not_picks }
+  poem = meeting.poem_numbered(digits, poem_count) else fail Problem.no_such_poem(digits)
+  if @sheet.picks.get_or_insert(poem, kind) != kind { fail Problem.both_kinds(poem) }
+  _ = @pick_lines.get_or_insert(poem, line)
+  poem
+}
+
+table kind_for(letter: Str) -> Pick? {
+  "o"  => :ordinary
+  "s"  => :special
+  else => none
+}
+
+// Finds the line that made the meeting refuse this sheet. A pick that's dropped has no line of its
+// own, so that's put down to the From.
+pub fn SentSheet.fault(self, circle: Meeting, reader: Size, refusal: Refusal) -> Fault {
+  if circle.revealed_poem_altered_by(reader, @sheet) is some(poem) {
+    return Fault { line: @pick_lines.get(poem) else @from_line, problem: :alters_revealed(poem) }
+  }
+
+  for kind in Pick.all {
+    poems = @sheet.picks.keys().filter(poem => @sheet.picks[poem] == kind)
+    if poems.get(circle.allowance.limit(kind)) is some(extra) {
+      return Fault { line: @pick_lines[extra], problem: :beyond_allowance(kind) }
+    }
+  }
+
+  Fault { line: @from_line, problem: :refused(refusal) }
+}

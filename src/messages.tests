@@ -1,0 +1,81 @@
+import json
+import ./pasted
+import ./samples { ann_ben_and_cho }
+
+fn sheets_in(paste: Str, circle: Meeting = ann_ben_and_cho()) -> List<(Size, PickSheet)> {
+  read(pasted.lines(paste), circle.members, circle.poems.size)
+    .map((reader, sent) => (reader, sent.sheet))
+}
+
+fn fault_in(paste: Str, circle: Meeting = ann_ben_and_cho()) -> Fault? {
+  _ = sheets_in(paste, circle) catch fault { return fault }
+  none
+}
+
+test "a message has a sheet for each sender" {
+  [(2, cho), (0, ann)] = sheets_in(
+    "From cho\n3o 7o, 012s,\n\n12s: Heard: 5o, not seen.\n3o\nFrom  ANNITO\n1s :From Ben"
+  ) else panic("it has two sheets")
+  expect cho.picks == Map.of_pairs([(2, Pick.ordinary), (6, :ordinary), (11, :special)])
+  expect cho.remarks.keys() == [11] and cho.remarks[11] == "Heard: 5o, not seen."
+  expect ann.picks.keys() == [0] and ann.remarks[0] == "From Ben"
+}
+
+test "a line of any other form is refused" {
+  for text in [
+    "3", "o", "3x", "3O", "3o7o", "3 o", "3oo", "-3o", "+3o", "７o", "3o.", "3o;7o", ",", "Thanks!",
+    "3o 7o: Both fine.", "3o,: Fine.", ": Fine.", "From", "FromCho", "from Cho", "From: Cho",
+  ] {
+    expect fault_in("From Ben\n1o\n{text}") == Fault { line: 2, problem: :not_picks }
+  }
+
+  expect fault_in("From Ben\n{each("3o:", "3o: a\tb")}")
+    == Fault { line: 1, problem: :not_a_remark }
+}
+
+test "each other fault is found at its line" {
+  huge = "9".repeat(30)
+  faults: List<(Text, Size, Problem)> = [
+    ("Hello\nFrom Ben\n3o", 0, :no_sender),
+    ("\n3o\n4o", 1, :no_sender),
+    ("From Cho\n1o\nFrom Ann\n2o", 2, :no_single_member),
+    ("From Ben\n1o\nFrom Cho\n1o\nFrom b en\n2o", 4, :second_sheet),
+    ("From Ben\nFrom Cho\n1o", 0, :no_picks),
+    ("From Ben\n1o\nFrom Cho", 2, :no_picks),
+    ("From Ben\n13o", 1, :no_such_poem("13")),
+    ("From Ben\n1o 0s", 1, :no_such_poem("0")),
+    ("From Ben\n{huge}o: Big.", 1, :no_such_poem(huge)),
+    ("From Ben\n3o\n03s", 2, :both_kinds(2)),
+    ("From Ben\n3o\n3s: Fine.", 2, :both_kinds(2)),
+    ("From Ben\n3o: Fine.\n3o: Good.", 2, :second_remark(2)),
+    ("From Ben\n3o: Fine.\n3o: Fine.", 2, :second_remark(2)),
+  ]
+
+  for (paste, line, problem) in faults { expect fault_in(paste) == Fault { line, problem } }
+}
+
+test "a name that fits both of a saved meeting's twins names nobody" {
+  twins = json.decode_saved<Meeting>(
+    `{"members":[{"name":"Ann Lee"},{"name":"AnnLee"}],"poems":[{"text":"a"}],"is_shuffled":true}`
+  )
+  expect fault_in("From Ann Lee\n1o", twins) == Fault { line: 0, problem: :no_single_member }
+}
+
+type Poem = Int where 0 <= it < 12
+const separators = [" ", ",", " , ", "\t", "\u{3000}", "\n", "\r\r\n"]
+
+test "a sheet reads back, however it's spelled" (picks: List<(Poem, Pick, Line?, u8)>) {
+  var sheet = PickSheet {}, paste = "From Ben\n"
+  for (poem, drawn, remark, style) in picks {
+    kind = copy sheet.picks.get_or_insert(poem, drawn)
+    word = "{"0".repeat(style % 3)}{poem + 1}{kind.name.first_bytes(1)}"
+    if remark is some(text) and not sheet.remarks.has(poem) {
+      sheet.remarks[poem] = Line.of(unicode.trim(text)) else panic("it's still a line")
+      paste.add("\n{word}:{text}\n")
+    } else {
+      paste.add("{word}{separators[style % separators.size]}")
+    }
+  }
+
+  if not picks.is_empty() { expect sheets_in(paste) == [(1, sheet)] }
+}
