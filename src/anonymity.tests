@@ -3,7 +3,7 @@
 import clock { FakeRandom }
 import extra/tui { Frame, Run, Style }
 import ./app { Page }
-import ./desk { Desk, any_keys, back_tab, down, escape, left, right, up }
+import ./desk { Desk, any_keys, back_tab, down, escape, left, paste, right, up }
 import ./papers { Paper }
 import ./samples { with_picks }
 
@@ -149,6 +149,10 @@ test "every page and refusal is the same, whoever wrote the revealed poems" {
     ("4s", "no pick of that kind left"),
     ("{right}1o", "author is known"),
     ("4s", ""),
+    (paste("From Ann\n2o 4o"), "message is refused"),
+    (paste("From Ben\n1o 2o"), "message is refused"),
+    (paste("From Cho\n2o 3s 4s"), "message is refused"),
+    (paste("From Ann\n1s: Mine?\n2o\n4o: Good."), ""),
     ("\t", ""),
     ("v", ""),
     (escape, ""),

@@ -5,7 +5,9 @@ import unicode
 import ./agenda
 import ./anonymity { Change }
 import ./meeting { Meeting, Pick, Refusal }
+import ./messages { Fault }
 import ./papers { Paper, PaperFile }
+import ./pasted
 
 pub table Page | title: Str {
   members      | "Members"

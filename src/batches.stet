@@ -33,3 +33,30 @@ pub fn App.add_all(edit self, kind: Addition, texts: [Text]) -> Bool {
   @commit(changed)
   true
 }
+
+// Enters every sheet in the message, or else none, and keeps it as one failed entry.
+pub fn App.enter_message(edit self, paste: Str) {
+  @leave_entry()
+  lines = pasted.lines(paste)
+  senders = @enter_sheets(lines) catch fault {
+    @notice = :problem("The message is refused, so none of it was entered.")
+    return @failed_entries.push(:message(fault, quote: lines[fault.line]))
+  }
+
+  names = senders.map(reader => "{@circle.members[reader].name}")
+  @notice = :news("Entered the picks from {names.join(", ")}.")
+}
+
+// Returns the senders.
+fn App.enter_sheets(edit self, lines: [Text]) -> List<Size> {
+  sheets = messages.read(lines, @circle.members, @circle.poems.size)
+  var changed = copy @circle
+  for reader, sent in sheets {
+    Change.replace_sheet(reader, sent.sheet).apply(edit changed) catch refusal {
+      fail sent.fault(@circle, reader, refusal)
+    }
+  }
+
+  @commit(changed)
+  sheets.keys()
+}

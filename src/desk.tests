@@ -32,6 +32,7 @@ pub const any_keys = [
   "Ann\r",
   "句\r",
   paste("Dev\nEve"),
+  paste("From Ann\n1o: Fine.\nFrom Ben\n2s"),
   "0",
   "1",
   "2",

@@ -4,9 +4,12 @@ part of app
 
 pub type Mishap = unfinished | no_such_poem | none_left(Pick) | refused(Refusal)
 
-// `reader` is a name, since members can change places. `typed` ends with its o, s or x, if it has
-// one.
-pub data FailedEntry { reader: Text, typed: Text, mishap: Mishap }
+pub type FailedEntry =
+  // `reader` is a name, since members can change places. `typed` ends with its o, s or x, if it has
+  // one.
+  | pick(reader: Text, typed: Text, Mishap)
+  // `quote` is the line that's at fault.
+  | message(Fault, quote: Text)
 
 fn trimmed(entry: Str) -> Text {
   unicode.trim_where(entry, char => char is ',' or char.is_space())
@@ -88,7 +91,7 @@ pub fn App.leave_entry(edit self) {
 
 fn App.keep_failure(edit self, typed: Str, mishap: Mishap) {
   reader = @circle.members[@cursor.member].name
-  @failed_entries.push(FailedEntry { reader, typed, mishap })
+  @failed_entries.push(:pick(reader, typed, mishap))
   @entry.clear()
 }
 

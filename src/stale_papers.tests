@@ -3,7 +3,7 @@ import json
 import tasks
 import server/scenarios { HostProcess, main_host, read_file, write_file }
 import ./app { Page }
-import ./desk { down }
+import ./desk { down, paste }
 import ./main
 import ./meeting { Meeting }
 import ./papers { Paper }
@@ -110,12 +110,14 @@ const actions: List<(Page, Text)> = [
   (:members, "m"),
   (:poems, "ry"),
   (:poems, "afrog\r"),
+  (:poems, "{paste("moon\n\nsnow")}\r"),
   (:poems, "e!\r"),
   (:poems, "x"),
   (:poems, "s"),
   (:poems, "w"),
   (:picks, "2o"),
   (:picks, "2oc!\r"),
+  (:picks, paste("From Ben\n2s: Fine.")),
   (:discussion, "s"),
   (:discussion, "t\r"),
   (:discussion, "r{down}\r"),

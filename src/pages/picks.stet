@@ -2,6 +2,8 @@
 import extra/term_ui as ui
 import ../app { App, Mishap }
 import ../meeting { Meeting, Pick }
+import ../messages { Problem }
+import ../pasted
 import ./pick_table
 import ./remark_dialog
 import ./widgets
@@ -22,13 +24,33 @@ pub fn show(edit state: App) {
     state.dismiss_failure()
     state.leave_entry()
   }
+
+  // This is taken even when there's no table, so that a message is never passed over.
+  ui.on_event(event => {
+    :paste(text) = event else return false
+    if pasted.lines_of_text(text).size < 2 { return false }
+    state.enter_message(text)
+    true
+  })
 }
 
 fn oldest_failure(state: App) {
   oldest = state.failed_entries.first() else return
   count = widgets.failure_count(state)
-  ui.label("{count} The oldest is {oldest.reader}'s \"{oldest.typed}\".", style: widgets.alarm)
-  ui.label(explanation(oldest.mishap), style: widgets.alarm)
+  match oldest {
+    :pick(reader, typed, mishap) => {
+      ui.label("{count} The oldest is {reader}'s \"{typed}\".", style: widgets.alarm)
+      ui.label(explanation(mishap), style: widgets.alarm)
+    }
+    :message(fault, quote) => {
+      ui.label(
+        "{count} The oldest is a message, at its line {fault.line + 1}:",
+        style: widgets.alarm,
+      )
+      ui.label("\"{quote}\"", style: widgets.alarm)
+      ui.label(objection(fault.problem), style: widgets.alarm)
+    }
+  }
 }
 
 fn explanation(mishap: Mishap) -> Text {
@@ -36,6 +58,24 @@ fn explanation(mishap: Mishap) -> Text {
     :unfinished => "It was left unfinished, with no o or s."
     :no_such_poem => "There's no such poem."
     :none_left(kind) => "No {kind.name} pick was left."
+    :refused(refusal) => refusal.message
+  }
+}
+
+fn objection(problem: Problem) -> Text {
+  match problem {
+    :no_sender => "A message has to begin with From and a member's name."
+    :no_single_member => "That isn't the whole name of just one member."
+    :second_sheet => "That member has two sheets in the message."
+    :no_picks => "That sheet has no picks."
+    :not_picks => "A line has picks such as 3o 12s, or else one pick, a colon and a remark."
+    :not_a_remark => "A colon needs a remark after it, with no tabs or control characters."
+    :no_such_poem(number) => "There's no poem {number}."
+    :both_kinds(poem) => "The sheet gives No. {poem + 1} both kinds of pick."
+    :second_remark(poem) => "The sheet gives No. {poem + 1} two remarks."
+    :beyond_allowance(kind) => "The sheet goes beyond the allowance of {kind.name} picks."
+    :alters_revealed(poem) =>
+      "The sheet would add, drop or change a pick on No. {poem + 1}, which is revealed."
     :refused(refusal) => refusal.message
   }
 }

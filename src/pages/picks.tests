@@ -1,5 +1,6 @@
-import ../desk { Desk, back_tab, down, left, right, up }
-import ../samples { twelve_poems, with_picks }
+import ../desk { Desk, back_tab, down, left, paste, right, up }
+import ../meeting { Author }
+import ../samples { ann_ben_and_cho, twelve_poems, with_picks }
 
 test "picks are entered by number or with the arrows" {
   var user = Desk.on_page(:picks, with_picks(["..", "..", ".."]))
@@ -121,4 +122,94 @@ test "there's no table until there are numbers and readers" {
   circle.shuffle(1)
   var alone = Desk.on_page(:picks, circle)
   expect alone.press("o").contains("Add the readers first")
+}
+
+fn remarks(user: Desk) -> List<Text> {
+  user.state.circle.members.flat_map(member => member.remarks.map((_, remark) => Text(remark)))
+}
+
+test "a message replaces its senders' picks, as one change" {
+  var user = Desk(ann_ben_and_cho())
+  user.press("9o\r1o2o3o4o")
+  before = copy user.state.circle
+  screen = user.press(paste("From ben\n5o, 06o 7s\n7s: One sound: splash.\n\nFrom Cho\n7o"))
+  expect screen.contains("Entered the picks from Ben, Cho.") and not screen.contains("failed")
+  expect sheet_summary(user.state.circle, 0) == "Ann Ito:  ○ 9 (3 left)  ★ (1 left)"
+  expect sheet_summary(user.state.circle, 1) == "Ben:  ○ 5 6 (2 left)  ★ 7"
+  expect sheet_summary(user.state.circle, 2) == "Cho:  ○ 7 (3 left)  ★ (1 left)"
+  expect user.state.circle.members[1].remarks[6] == "One sound: splash." and remarks(user).size == 1
+  expect user.state.circle.points(6) == 3
+  user.press("u")
+  expect user.state.circle == before
+}
+
+test "each refused message is kept as one failed entry, which quotes its line and says why" {
+  refused = [
+    ("From Cho\n1o\nFrom Ann\n2o", "From Ann", "just one member"),
+    ("From Ben\n1s 2s", "1s 2s", "allowance of special picks"),
+    ("From Ben\n13o", "13o", "no poem 13"),
+    ("From Ben\n3o\n3s", "3s", "No. 3 both kinds"),
+    ("From Ben\n3o 7o: Both fine.", "3o 7o: Both fine.", "a colon and a remark."),
+    ("Hello\nFrom Ben\n3o", "Hello", "begin with From"),
+    ("From Ben\nFrom Cho\n1o", "From Ben", "has no picks"),
+    ("From Ben\n1o\nFrom Ben\n2o", "From Ben", "two sheets"),
+  ]
+
+  var user = Desk(ann_ben_and_cho())
+  for (message, _, _) in refused { user.press(paste(message)) }
+  expect user.state.circle == ann_ben_and_cho() and user.press("").contains("8 entries failed")
+  expect user.press("\t").contains("8 entries failed")
+  expect user.press("{back_tab}{paste(each("12", "\n12\r\n"))}o").contains("Ann Ito:  ○ 12")
+  for (_, quote, reason) in refused {
+    expect user.press("").contains("\"{quote}\"") and user.press("").contains(reason)
+    user.press("d")
+  }
+
+  expect user.state.failed_entries.is_empty()
+}
+
+test "a sheet that the meeting refuses stops the sheets before it too" {
+  var circle = with_picks([".o.", "...", "...", "...", "...", "..."])
+  circle.reveal_author(0, each(Author.member(1), :unclaimed))
+  (sheet, quote, reason) = each(
+    ("From Ben\n1o 2o\n3o 2o 4o\n5o\n6o", "5o", "allowance of ordinary picks"),
+    ("From Ben\n2o", "From Ben", "pick on No. 1, which is revealed."),
+    ("From Ben\n2o\n1s", "1s", "pick on No. 1, which is revealed."),
+    ("From Cho\n2o\n1o: Late.", "1o: Late.", "pick on No. 1, which is revealed."),
+  )
+
+  var user = Desk.on_page(:picks, circle)
+  screen = user.press(paste("From Ann\n2s: Fine.\n{sheet}"))
+  expect screen.contains("\"{quote}\"") and screen.contains(reason) and user.state.circle == circle
+}
+
+test "a message keeps a begun entry as unfinished" {
+  var user = Desk(ann_ben_and_cho())
+  is_sound = each(true, false)
+  screen = user.press("1{paste(if is_sound { "From Ben\n3o" } else { "3o\n4o" })}2o")
+  expect screen.contains(`Ann Ito's "1"`) and screen.contains("Ann Ito:  ○ 2 ")
+  expect user.state.failed_entries.size == if is_sound { 1 } else { 2 }
+}
+
+test "a message drops the remarks that it doesn't repeat, and leaves absences and turns" {
+  var circle = with_picks(["oo", "o."])
+  for (poem, reader) in [(0, 0), (1, 0), (0, 1)] { circle.set_remark(poem, reader, "Old.") }
+  circle.record_turn(0, 0, :spoke)
+  circle.set_absence(0, each(false, true))
+  var user = Desk.on_page(:picks, circle)
+  user.press(paste("From Ann\n1o\n2o: New."))
+  circle.set_remark(0, 0, "")
+  circle.set_remark(1, 0, "New.")
+  expect user.state.circle == circle
+}
+
+test "a message that comes before there's a table is kept as failed" {
+  var circle = Meeting.new()
+  circle.add_poem("frog")
+  has_member = each(false, true)
+  if has_member { circle.add_member("Ben") }
+  var user = Desk.on_page(:picks, circle)
+  screen = user.press(paste("From Ben\n1o"))
+  expect screen.contains("1 entry failed") and user.state.circle == circle
+  expect screen.contains(if has_member { "have to be shuffled" } else { "just one member" })
 }
