@@ -3,17 +3,17 @@ import json
 import tasks
 import server/scenarios { HostProcess, main_host, read_file, write_file }
 import ./app { Page }
-import ./desk { down, paste }
+import ./desk { down, escape, home, paste, right }
 import ./main
 import ./meeting { Meeting }
 import ./papers { Paper }
-import ./samples { twelve_poems }
+import ./samples { ann_ben_and_cho, twelve_poems }
 import ./storage { screen, start }
 
 type Window { program: HostProcess }
 
-fn Window.new() -> Window {
-  write_file("may/meeting.json", json.encode(twelve_poems()))
+fn Window.new(circle: Meeting = twelve_poems()) -> Window {
+  write_file("may/meeting.json", json.encode(circle))
   Window { program: start() }
 }
 
@@ -87,6 +87,50 @@ test "the booklet is out of date from a corrected reveal until it's written agai
     window.on(:booklet, "w")
     expect window.warnings() == []
     expect (read_file("may/booklet.txt") else "").contains("— Ann Lee")
+  })
+}
+
+test "the booklet is out of date while a remark that it prints has changed" with scenarios {
+  scenarios.run(main.main, autostart: false, () => {
+    var window = Window(ann_ben_and_cho())
+    window.on(:picks, "7o{paste("From Cho\n7o: So quiet.\nFrom Ben\n7s: Heard, not seen.")}")
+    window.on(:members, "{home}{down}m")
+    window.on(:discussion, "rBen\r")
+    window.on(:booklet, "w")
+    written = read_file("may/booklet.txt") else panic("it's written")
+    expect written.contains("\n\nPicked by Ann Ito, Cho\nCho: So quiet.\n\n11 poems are")
+    expect not written.contains("Heard")
+
+    window.on(:picks, paste("From Cho\n8o"))
+    expect screen(window.program).contains("pick on No. 7") and window.warnings() == []
+    window.on(:picks, paste("From Cho\n7o: So very quiet.\n8o"))
+    expect window.warnings() == [:booklet]
+    window.on(:picks, "{right}{right}7c\x15So quiet.\r")
+    expect window.warnings() == []
+
+    window.restart()
+    expect window.warnings() == []
+    window.on(:picks, "{right}{right}7")
+    window.press("c")
+    expect screen(window.program).contains("So quiet.")
+  })
+}
+
+// The release before remarks and absences wrote these files.
+test "an older meeting has no remarks or absences, and its papers are still up to date"
+    with scenarios {
+  scenarios.run(main.main, autostart: false, () => {
+    saved = `{"title":"Haiku Circle","allowance":{"ordinary":4,"special":1},"members":[{"name":"Ann","picks":[[0,"special"]],"turns":[[0,"spoke"]]},{"name":"Ben","picks":[[0,"ordinary"]],"turns":[]}],"poems":[{"text":"frog","author":{"member":0}}],"is_shuffled":true}`
+    write_file("may/meeting.json", saved)
+    write_file("may/sheet.txt", "Haiku Circle\n\nYour picks: 4 ordinary, 1 special.\n\n1. frog\n")
+    write_file(
+      "may/booklet.txt",
+      "Haiku Circle\n\n{"-".repeat(40)}\nNo. 1, 1 point\n\n    frog\n        — Ann\n\nPicked by Ben\n",
+    )
+    window = Window { program: start() }
+    expect screen(window.program).contains("Picked by Ben") and window.warnings() == []
+    members = json.decode_saved<Meeting>(saved).members
+    expect members.all(member => not member.is_absent and member.remarks.is_empty())
   })
 }
 

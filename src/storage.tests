@@ -6,7 +6,7 @@ import server/scenarios {
   start_command, write_file,
 }
 import ./main
-import ./samples { twelve_poems }
+import ./samples { ann_ben_and_cho, twelve_poems }
 
 pub fn screen(program: HostProcess) -> Text {
   var pane = tui.Pane.new(80, 24, 0)
@@ -47,6 +47,22 @@ test "a turn that was taken back stays so after a kill" with scenarios {
     second = start()
     press(second, "\t", "No. 5, 4 points")
     expect screen(second).contains("Invite Ann Ito")
+  })
+}
+
+test "an absent member stays so after a kill" with scenarios {
+  scenarios.run(main.main, autostart: false, () => {
+    write_file("may/meeting.json", json.encode(ann_ben_and_cho()))
+    first = start()
+    press(first, "5o\r5o\r5o\x1b[Z\x1b[Z\x1b[Am", "m present")
+    press(first, "\t\t\tss", "Everyone has had a turn")
+    first.signal(:kill)
+    _ = first.wait_for_exit(1s)
+    second = start()
+    press(second, "", "Everyone has had a turn")
+    press(second, "\t\t\x1b[B", "m present")
+    press(second, "m\t\t\t", "Invite Ben")
+    expect screen(second).contains("No. 5, 3 points")
   })
 }
 

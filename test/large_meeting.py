@@ -1,6 +1,10 @@
 #!/usr/bin/env python3
-"""Types a meeting of 60 members and 300 poems into the built program, and checks its booklet."""
+"""Types a meeting of 60 members and 300 poems into the built program, and checks its booklet.
+
+Then it pastes the same names and poems, and a message with a remark of 1,500 characters on every pick.
+"""
 import fcntl
+import json
 import os
 import pty
 import random
@@ -13,11 +17,11 @@ import threading
 MEMBERS, POEMS = 60, 300
 
 
-def run(keys):
+def run(keys, folder="may"):
     """Starts the program on a terminal of its own, types the keys, and quits."""
     keyboard, terminal = pty.openpty()
     fcntl.ioctl(terminal, termios.TIOCSWINSZ, struct.pack("4H", 24, 80, 0, 0))
-    program = subprocess.Popen([os.environ["PROGRAM"], "may"], stdin=terminal, stdout=terminal)
+    program = subprocess.Popen([os.environ["PROGRAM"], folder], stdin=terminal, stdout=terminal)
     os.close(terminal)
     screen = b""
     while b"Members" not in screen:
@@ -79,3 +83,38 @@ for entry in entries:
     assert points == sum(counted.values()), entry
     totals.append(points)
 assert totals == sorted(totals, reverse=True)
+
+
+def paste(lines):
+    return "\x1b[200~" + "\r".join(lines) + "\x1b[201~"
+
+
+def saved(folder):
+    with open(f"{folder}/meeting.json") as file:
+        return json.load(file)
+
+
+run(paste(names) + "\r\t" + paste(verses) + "l\r", "june")
+assert [member["name"] for member in saved("june")["members"]] == names
+assert [poem["text"] for poem in saved("june")["poems"]] == verses
+
+
+def remark(name, number):
+    return f"{name} on {number} ".ljust(1500, ".")
+
+
+# This goes to the first meeting, so every pick is on a revealed poem, and has to be repeated.
+message = []
+for name in names:
+    message.append(f"From {name}")
+    for number in sheet:
+        if name in worth[number]:
+            message.append(f"{number}{'?os'[worth[number][name]]}: {remark(name, number)}")
+run("\t\t\t" + paste(message) + "\t\tw")
+
+with open("may/booklet.txt") as file:
+    remarked = file.read().split("\nNo. ")[1:]
+for before, after in zip(entries, remarked, strict=True):
+    number = int(before.split(",")[0])
+    lines = [f"{name}: {remark(name, number)}" for name in worth[number] if name != author[number]]
+    assert after.rstrip("-\n") == "\n".join([before.rstrip("-\n")] + lines), number
