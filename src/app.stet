@@ -5,7 +5,7 @@ import unicode
 import ./agenda
 import ./anonymity { Change }
 import ./meeting { Meeting, Pick, Refusal }
-import ./messages { Fault }
+import ./messages { Fault, SentSheet }
 import ./papers { Paper, PaperFile }
 import ./pasted
 
@@ -142,6 +142,12 @@ fn App.apply(edit self, change: Change) {
 
 // Every change to the meeting goes through here.
 fn App.commit(edit self, take changed: Meeting) {
+  claim if old changed == old @circle {
+    identical(@circle, old @circle)
+  } else {
+    identical(@circle, old changed)
+  }
+
   if changed != @circle {
     @past.push(Snapshot { circle: Frozen.of(replace(edit @circle, changed)), cursor: @cursor })
     @stale_papers = papers.stale(@circle, @paper_files)

@@ -15,9 +15,12 @@ pub table Addition | one: Str | many: Str {
 pub fn App.add_all(edit self, kind: Addition, texts: [Text]) -> Bool {
   claim result or (identical(@circle, old @circle) and @notice is some(:problem(_)))
   claim @is_one_change_from(old self)
+  claim if result { has_added(old @circle, @circle, kind, texts) }
 
   var changed = copy @circle
-  for text in texts {
+  for done, text in texts {
+    invariant has_added(@circle, changed, kind, texts[..done])
+
     change: Change = match kind {
       :names => :add_member(text)
       :poems => :add_poem(text)
@@ -34,29 +37,109 @@ pub fn App.add_all(edit self, kind: Addition, texts: [Text]) -> Bool {
   true
 }
 
+// The list ends with just these, in order, and the rest of the meeting is as it was.
+spec fn has_added(before: Meeting, after: Meeting, kind: Addition, texts: [Text]) -> Bool {
+  match kind {
+    :names => has_same_settings(before, after)
+      and after.poems == before.poems
+      and after.members.size == before.members.size + texts.size
+      and (every id, member in before.members { after.members[id] == member })
+      and every at, text in texts {
+        after.members[before.members.size + at].name == unicode.trim(text)
+      }
+    :poems => has_same_settings(before, after)
+      and after.members == before.members
+      and after.poems.size == before.poems.size + texts.size
+      and (every id, poem in before.poems { after.poems[id] == poem })
+      and every at, text in texts {
+        after.poems[before.poems.size + at].text == unicode.trim(text)
+      }
+  }
+}
+
+spec fn has_same_settings(before: Meeting, after: Meeting) -> Bool {
+  after.title == before.title
+    and after.allowance == before.allowance
+    and after.is_shuffled == before.is_shuffled
+}
+
 // Enters every sheet in the message, or else none, and keeps it as one failed entry.
 pub fn App.enter_message(edit self, paste: Str) {
-  @leave_entry()
-  lines = pasted.lines(paste)
-  senders = @enter_sheets(lines) catch fault {
-    @notice = :problem("The message is refused, so none of it was entered.")
-    return @failed_entries.push(:message(fault, quote: lines[fault.line]))
+  spec unfinished = if trimmed(old @entry).is_empty() { 0 } else { 1 }
+  spec failures_before = old @failed_entries.size + unfinished
+
+  // Its sheets are in the table, or else nothing has changed and there's one more failed entry.
+  claim if @failed_entries.size == failures_before {
+    any messages.read(_, _, _) returned sent { has_entered(old @circle, @circle, sent) }
+  } else {
+    @failed_entries.size == failures_before + 1 and identical(@circle, old @circle)
   }
 
-  names = senders.map(reader => "{@circle.members[reader].name}")
+  claim @is_one_change_from(old self)
+
+  @leave_entry()
+  prove @failed_entries.size == failures_before and identical(@circle, old @circle)
+  lines = pasted.lines(paste)
+  sheets = messages.read(lines, @circle.members, @circle.poems.size) catch fault {
+    return @refuse_message(lines, fault)
+  }
+
+  changed = with_sheets(@circle, sheets) catch fault { return @refuse_message(lines, fault) }
+  proof entered_already(@circle, changed, sheets)
+  @commit(changed)
+  prove has_entered(old @circle, @circle, sheets)
+  prove @failed_entries.size == failures_before
+  names = sheets.keys().map(reader => "{@circle.members[reader].name}")
   @notice = :news("Entered the picks from {names.join(", ")}.")
 }
 
-// Returns the senders.
-fn App.enter_sheets(edit self, lines: [Text]) -> List<Size> {
-  sheets = messages.read(lines, @circle.members, @circle.poems.size)
-  var changed = copy @circle
+fn App.refuse_message(edit self, lines: [Text], fault: Fault) {
+  @notice = :problem("The message is refused, so none of it was entered.")
+  @failed_entries.push(:message(fault, quote: lines[fault.line]))
+}
+
+fn with_sheets(circle: Meeting, sheets: Map<Size, SentSheet>) -> Meeting {
+  claim if succeeds { has_entered(circle, result, sheets) }
+  claim if succeeds { identical(result, circle) or Change.apply called }
+
+  var changed = copy circle
   for reader, sent in sheets {
+    invariant identical(changed, circle) or Change.apply called
+    invariant has_same_settings(circle, changed) and changed.poems == circle.poems
+    invariant changed.members.size == circle.members.size
+    invariant every id, member in circle.members {
+      identical(
+        changed.members[id],
+        if sheets.has(id) and not _rest.has(id) {
+          member.holding(sheets[id].sheet)
+        } else {
+          member
+        },
+      )
+    }
+
     Change.replace_sheet(reader, sent.sheet).apply(edit changed) catch refusal {
-      fail sent.fault(@circle, reader, refusal)
+      fail sent.fault(circle, reader, refusal)
     }
   }
 
-  @commit(changed)
-  sheets.keys()
+  changed
+}
+
+// Each sender has just their sheet's picks and remarks, and the rest of the meeting is as it was.
+spec fn has_entered(before: Meeting, after: Meeting, sheets: Map<Size, SentSheet>) -> Bool {
+  has_same_settings(before, after)
+    and after.poems == before.poems
+    and after.members.size == before.members.size
+    and every id, member in before.members {
+      after.members[id]
+        == if sheets.get(id) is some(sent) { member.holding(sent.sheet) } else { member }
+    }
+}
+
+// A message may only repeat what's in the table, and then commit keeps the meeting that it has.
+proof fn entered_already(before: Meeting, after: Meeting, sheets: Map<Size, SentSheet>) {
+  require has_entered(before, after, sheets)
+
+  claim if after == before { has_entered(before, before, sheets) }
 }

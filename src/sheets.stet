@@ -9,8 +9,13 @@ pub data PickSheet { picks: Map<Size, Pick> = Map(), remarks: Map<Size, Line> = 
 pub fn Meeting.revealed_poem_altered_by(self, reader: Size, sheet: PickSheet) -> Size? {
   require reader < @members.size
 
-  for id, poem in @poems {
-    if poem.author is not none and sheet.picks.get(id) != @entered_pick(id, reader) { return id }
+  first_altered(@poems.map(poem => poem.author is not none), @members[reader].picks, sheet.picks)
+}
+
+// This is told which poems are revealed, but it can't see an author.
+fn first_altered(is_revealed: [Bool], before: Map<Size, Pick>, after: Map<Size, Pick>) -> Size? {
+  for poem in 0..is_revealed.size {
+    if is_revealed[poem] and after.get(poem) != before.get(poem) { return poem }
   }
 
   none
