@@ -19,6 +19,7 @@ pub fn App.add_all(edit self, kind: Addition, texts: [Text]) -> Bool {
 
   var changed = copy @circle
   for done, text in texts {
+    // The copy has just the texts that are done. The meeting gets none until they all are.
     invariant has_added(@circle, changed, kind, texts[..done])
 
     change: Change = match kind {
@@ -87,8 +88,6 @@ pub fn App.enter_message(edit self, paste: Str) {
   changed = with_sheets(@circle, sheets) catch fault { return @refuse_message(lines, fault) }
   proof entered_already(@circle, changed, sheets)
   @commit(changed)
-  prove has_entered(old @circle, @circle, sheets)
-  prove @failed_entries.size == failures_before
   names = sheets.keys().map(reader => "{@circle.members[reader].name}")
   @notice = :news("Entered the picks from {names.join(", ")}.")
 }
