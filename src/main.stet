@@ -23,8 +23,9 @@ Options is cli.Cli { folder as "FOLDER" }
 const time_to_stop = 5s
 const retry_interval = 2s
 
-// With the mouse off, a poem can be selected and copied as usual.
-const screen_options = ui.Options { uses_mouse: false }
+// With the mouse off, a poem can be selected and copied as usual. A paste is never split, since its
+// first part would be taken for a whole message.
+const screen_options = ui.Options { uses_mouse: false, max_paste_bytes: Size.largest() }
 
 type Failure { message: LogLine }
 

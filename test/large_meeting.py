@@ -118,3 +118,8 @@ for before, after in zip(entries, remarked, strict=True):
     number = int(before.split(",")[0])
     lines = [f"{name}: {remark(name, number)}" for name in worth[number] if name != author[number]]
     assert after.rstrip("-\n") == "\n".join([before.rstrip("-\n")] + lines), number
+
+# The terminal library would split a paste at 16 MiB, and the first part of this is a sound message.
+before = saved("may")
+run("\t\t\t" + paste(message[:5] + [message[5] + "." * (17 << 20), "From nobody", "1o"]))
+assert saved("may") == before
