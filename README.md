@@ -14,13 +14,32 @@ Tab and Shift-Tab turn the page, `u` undoes a change, Esc closes a dialog and `q
 
 | Page | What to do |
 |-|-|
-| Members | `a` adds names, one after another, until an empty one. `e` renames and `x` removes. `t` sets the title, and `o` and `s` the allowances of ordinary and special picks. |
+| Members | `a` adds names, one after another, until an empty one. `e` renames and `x` removes. `m` marks a member absent, or present again. `t` sets the title, and `o` and `s` the allowances of ordinary and special picks. |
 | Poems | `a` adds poems, with `/` between their lines. `e` corrects and `x` removes. `s` shuffles and numbers them, and `w` writes sheet.txt for the members to choose from. `r` reopens the list for a late poem. |
-| Picks | Type a poem's number, or use the arrows. Any character that isn't a command is part of the entry, but spaces and commas at its ends are ignored. Backspace takes back a character, and Esc drops the entry. Then `o` is an ordinary pick (○, 1 point), `s` a special one (★, 2 points), and `x` clears it. Enter goes to the next reader. So `3o7o12s` and Enter is one member's sheet. An entry that's refused or left unfinished is counted here and on the Discussion page. The oldest is shown with its reason, until `d` dismisses it. |
-| Discussion | Invite the member at the top, and press `s` if they spoke or `p` if they passed. `t` takes back someone's turn on this poem. `r` asks who wrote the poem: type enough of the name to tell it from the others, or use the arrows. Enter then removes their own pick (× in the table). Then `n` goes to the next poem, or `b` takes the reveal back. Left and Right go to other poems. |
-| Booklet | Shows the revealed poems with their authors and selectors. `w` writes booklet.txt. |
+| Picks | Type a poem's number, or use the arrows. Any character that isn't a command is part of the entry, but spaces and commas at its ends are ignored. Backspace takes back a character, and Esc drops the entry. Then `o` is an ordinary pick (○, 1 point), `s` a special one (★, 2 points), and `x` clears it. Enter goes to the next reader. So `3o7o12s` and Enter is one member's sheet. `c` edits the remark of the pick at the cursor, and an empty one removes it. An entry that's refused or left unfinished is counted here and on the Discussion page. The oldest is shown with its reason, until `d` dismisses it. |
+| Discussion | Invite the member at the top, and press `s` if they spoke or `p` if they passed. Absent members aren't invited. `v` lists the poem's remarks, and the arrows scroll them. `t` takes back someone's turn on this poem. `r` asks who wrote the poem: type enough of the name to tell it from the others, or use the arrows. Enter then removes their own pick (× in the table). Then `n` goes to the next poem, or `b` takes the reveal back. Left and Right go to other poems. |
+| Booklet | Shows the revealed poems with their authors, selectors and remarks. An author's own remark is left out. `w` writes booklet.txt. |
 
 Every page says so while sheet.txt or booklet.txt isn't what `w` would write now.
+
+## Pasting
+A paste goes in whole, as one change to undo, or changes nothing.
+
+On the Members or Poems page, a paste shows a preview. Enter adds it, and Esc drops it. Each line is a
+name. Blank lines separate poems, or after `l`, each line is a poem.
+
+On the Picks page, a paste of two or more lines is a message, with a sheet from each sender:
+
+    From Ben
+    3o 7o, 12s
+    12s: Heard, not seen.
+
+    From Ann Ito
+    7o: So quiet.
+
+Each sheet begins with `From` and a member's whole name. Each other line has picks, or else one pick, a
+colon and a remark. A sheet replaces all of that member's picks and remarks, so it has to repeat any
+picks on revealed poems. A message that's refused is kept as a failed entry, with the line at fault.
 
 NOTES.md has the finer rules, such as how ties are broken.
 
@@ -32,11 +51,14 @@ is only tested. Undo puts back an earlier meeting, so it isn't one of the change
 - **Nothing gives an author away.** Only a reveal adds an author. The discussion order, the next
   poem, the order of invitations and the warnings about picks left are the same whoever wrote the
   revealed poems. So is whether a change is refused, and why. That's proved for the changes that
-  src/anonymity.stet lists. The pages can make no others, and a test fails if one is missing.
+  src/anonymity.stet lists, of which a paste makes several. The pages can make no others, and a test
+  fails if one is missing. That the line quoted from a refused message gives nothing away is only
+  tested.
 - **A change alters just what it's about.** Adding, renaming or removing a member, or correcting a
-  poem, leaves every author and everyone else's picks and turns as they were, and a renamed member
-  keeps their own. A numbered poem keeps its number until the list is reopened or the shuffle is
-  undone, and `u` alone never undoes the shuffle. A refused change alters nothing.
+  poem, leaves every author and everyone else's picks, remarks, turns and absences as they were, and
+  a renamed member keeps their own. Marking a member absent or present changes nothing else. A
+  numbered poem keeps its number until the list is reopened or the shuffle is undone, and `u` alone
+  never undoes the shuffle. A refused change alters nothing.
 - **Twins.** A new or corrected name or poem is refused if it's another's twin, and otherwise only if
   it isn't one line, or is a new poem after the shuffle. That twins are those that differ only in
   capitals or spaces is only tested.
@@ -48,20 +70,31 @@ is only tested. Undo puts back an earlier meeting, so it isn't one of the change
   other poem or reader. An entry that's left is kept as failed unless it's blank or was taken back,
   and a failed entry stays until it's dismissed. Which poem an entry's characters name, and what's
   shown of a failed one, are only tested.
+- **Pastes.** A pasted list adds all of its names or poems, in order, or none. A message gives each
+  sender just their sheet's picks and remarks and changes nothing else, or else it changes nothing
+  and adds one failed entry. Either is at most one change to undo. After the shuffle, a sheet is
+  refused just if it goes beyond an allowance or alters a pick on a revealed poem. How a paste is
+  split into lines, poems and sheets, that it's refused only for the right reasons, and which line
+  is quoted, are only tested.
+- **Remarks.** Each belongs to a pick, stays when that changes kind and goes when it's cleared. A
+  pick's remark can always be set or removed, which changes no pick and no other remark. The remarks
+  that count for a poem are all of them until its reveal, and then all but the author's, by the list
+  of members.
 - **The discussion.** The shuffle loses no poem. The order has each poem once, by the points that were
   handed in, then by special picks, then by number. The next poem is the first unrevealed one in that
   order on which someone has had a turn, or if there's none, the first unrevealed one. The Discussion
   page opens at it. That `n` goes to it is only tested.
-- **Invitations.** They list, once each, just those who haven't had a turn on the poem. Admirers come
-  first, and none comes after an admirer who has spoken more. Between the shuffle and the reveal, a
-  member's first turn on a poem is always accepted, counts once if they spoke, and changes no pick
-  and no other turn. Until the reveal it can always be taken back, which uncounts it and changes no
-  pick, author or other turn.
-- **The booklet.** The poems chosen for it are just the revealed ones, once each, with the most points
-  first. The selectors chosen for each are just those who picked it, apart from its author. Its text
-  has an entry for each of those poems, which has the poem's lines, is signed with the author's name
-  and contains each selector's. That it names nobody else, puts each name under the right kind of
-  pick, and prints the right numbers, points and order, is only tested.
+- **Invitations.** They list, once each, just those who are present and haven't had a turn on the
+  poem. Admirers come first, and none comes after an admirer who has spoken more. Between the shuffle
+  and the reveal, a member's first turn on a poem is always accepted, counts once if they spoke, and
+  changes no pick and no other turn. Until the reveal it can always be taken back, which uncounts it
+  and changes no pick, author or other turn.
+- **The booklet.** The poems chosen for it are just the revealed ones, once each, with the most
+  points first. The selectors chosen for each are just those who picked it, apart from its author.
+  Its text has an entry for each of those poems, which has the poem's lines, is signed with the
+  author's name and contains each selector's, and each remark that counts. That it names nobody else,
+  has no other remark, puts each name and remark in the right place, and prints the right numbers,
+  points and order, is only tested.
 - **Out-of-date papers.** The list of them is always up to date with the meeting and with the files as
   they were last read. How a file is compared, and when it's read, are only tested. The booklet's
   warning depends on the revealed authors that it prints, and it's only tested that it tells nothing
@@ -75,9 +108,10 @@ is only tested. Undo puts back an earlier meeting, so it isn't one of the change
 ## What's checked as a meeting is opened
 meeting.json is refused, and left as it is, if it can't be read, is cut short, has a field that's
 unknown or repeated, or breaks one of these rules. It's proved that no change can break them.
-- Names, poems and the title are each one line of text, and no two members have the same name.
+- Names, poems, remarks and the title are each one line of text, and no two members have the same name.
 - Nobody has more picks than the allowance.
 - Picks, turns and authors come only after the shuffle, and belong to poems and members that exist.
+- Each remark belongs to a pick.
 - A shuffled meeting has a poem.
 
 The file has no checksum, so damage that leaves a possible meeting, such as a changed word or a missing
@@ -86,11 +120,12 @@ pick, isn't noticed.
 ## What's only tested
 - The screens and keys, and undo. Two meetings that differ only in who wrote the revealed poems are
   given the same keys, and their screens and refusals are compared cell by cell. That leaves out only
-  the booklet and the revealed poems' own rows, authors, points and selectors.
-- Who is named as having picks left, how ties are broken in the invitations and the booklet, that the
-  shuffle is even, which member a typed name finds at a reveal, how a poem is split into lines, and
-  the layout of the sheet and the booklet.
+  the booklet and the revealed poems' own rows, authors, points, selectors and remarks.
+- Who is named as having picks left or as not yet heard, how many admirers are still to have a turn,
+  how ties are broken in the invitations and the booklet, that the shuffle is even, which member a
+  typed name finds at a reveal, how a poem is split into lines, and the layout of the sheet and the
+  booklet.
 - Saving through a kill, a power cut, a full or failing disk, and a second window.
 
-The tests also include a model of the rules, and a meeting of 60 members and 300 poems typed into the
-built program.
+The tests also include a model of the rules, and a meeting of 60 members and 300 poems typed and
+pasted into the built program.
