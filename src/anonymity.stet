@@ -39,6 +39,7 @@ pub fn Change.apply(self, edit circle: Meeting) {
     :reopen => circle.reopen()
     :set_pick(poem, reader, pick) => circle.set_pick(poem, reader, pick)
     :set_remark(poem, reader, typed) => circle.set_remark(poem, reader, typed)
+    // allow(slow-guard): this looks once at each pick on one member's sheet.
     :replace_sheet(reader, sheet) => circle.replace_sheet(reader, sheet)
     :record_turn(poem, member, turn) => circle.record_turn(poem, member, turn)
     :take_back_turn(poem, member) => circle.take_back_turn(poem, member)
