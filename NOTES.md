@@ -1,12 +1,15 @@
 # Notes
 
 ## Open questions
-- **Should "Picks left" name absent members?** The ticket lists what they're left out of, and this
-  warning isn't on the list. They can still send picks, so it names them.
+- **Is the reveal soon enough to be told that two members claim a poem?** The ticket doesn't say when.
+  Any earlier warning or refusal would depend on who wrote an unrevealed poem, which rule 1 forbids. So
+  both messages are accepted, `(unclaimed)` leaves the poem unclaimed, and only then are both named.
+- **May a refused `Mine` line go unquoted?** Other lines at fault are quoted, but `Mine 4, 13` would
+  give No. 4 away. So the failed entry has just the line's number and the reason.
 
 ## What must always hold
 1. Nothing gives me away. Before my poem's reveal, no warning, total, ordering, refusal or remark
-   depends on who wrote it.
+   depends on who wrote it, or on who has claimed it.
 2. If I pick my own poem, that pick counts like any other until the poem's reveal. Then it's
    removed, and no other pick is.
 3. Nobody has more ordinary or special picks than the meeting allows.
@@ -21,14 +24,17 @@
 9. A pick that I type goes to just the poem that I typed, or else I'm told until I dismiss it.
 10. While sheet.txt or booklet.txt exists and isn't what `w` would write now, every page says so.
 11. A paste of names, poems or a message goes in whole, as one change to undo, or changes nothing.
-12. A message alters only its senders' picks and remarks, and no pick on a revealed poem.
+12. A message alters only its senders' picks, remarks and claims, and no pick on a revealed poem.
 13. A remark belongs to a pick. While a poem is revealed, its author's own remark isn't counted,
     listed or printed.
+14. A poem is revealed as a member's only if the secretary chose their name, or chose `(unclaimed)`
+    and they alone had claimed it.
 
 ## Other rules
 - A new meeting allows each member 4 ordinary picks and 1 special pick.
 - A pick beyond the allowance is refused, and an allowance can't go below what someone has used.
-  Unused picks only get a warning, which the Discussion page shows until the first reveal.
+  Unused picks only get a warning, which the Discussion page shows until the first reveal. It names
+  absent members too.
 - A member has at most one pick for each poem. One that's removed at a reveal still uses up the
   allowance, and isn't mentioned in the booklet.
 - The discussion goes by the points as they were handed in, so a reveal never reorders it. A tie goes
@@ -45,7 +51,7 @@
 - Until a poem's reveal, any turn on it can be taken back, as if it had never been recorded. Those
   who have had one are offered in the order of the list of members.
 - Each poem has its own reveal, and the booklet holds the poems that have had theirs. The program
-  learns an author only then, so it can't check how many poems each member handed in.
+  doesn't check how many poems each member handed in or claims.
 - An author is a member, so one who didn't come has to be added too. A poem that nobody claims is
   revealed as unclaimed, and keeps all its picks and remarks.
 - An absent member keeps their picks, remarks and earlier turns, and such a turn can be taken back.
@@ -66,8 +72,15 @@
 - In a message, `From`, `o` and `s` have just those capitals, and `3o7o` isn't two picks. Spare commas
   and spaces between or around picks are ignored. A colon needs a remark after it, and a second remark
   on a poem is refused even if it's the same. A name that fits two twins names no single member.
-- A sheet has to repeat its sender's picks on revealed poems, even one that the reveal removed. It may
-  change or drop their remarks.
+- A sheet with picks has to repeat its sender's picks on revealed poems, even one that the reveal
+  removed. It may change or drop their remarks.
+- `Mine` has just that capital. Spare commas around its numbers are ignored, but `Mine ,` and `Mine,4`
+  are refused. Its sender needn't be absent, and may pick a poem that they claim.
+- A claim on a revealed poem is kept, and leaves the reveal as it is. Taking back a reveal keeps the
+  claims. Reopening the list forgets them all, and removing a member forgets theirs.
+- While a poem is revealed, the Discussion page names its claimants if it has several, even if a name
+  was chosen. A message that claims such a poem says so as it's entered.
+- A line at fault isn't quoted if it has the word "mine", in any capitals, before any colon.
 - A message that's pasted before the shuffle is refused, and kept as a failed entry like any other.
 - Failed entries aren't saved, and undo neither removes them nor brings them back. Each has its
   reader's name as it was then. A refused `x` is kept too, and a pick that was made with the arrows
