@@ -1,6 +1,6 @@
 // Every change that the secretary can make, and the proof that none, accepted or refused, depends
-// on who wrote the poems that have been revealed. Otherwise a refusal could hint at who wrote the
-// rest.
+// on who has claimed a poem, or on who wrote those that have been revealed. Otherwise a refusal
+// could hint at who wrote the rest.
 import ./meeting { Author, Meeting, Pick, PickSheet, Refusal, Turn }
 
 // The App takes a change only in this form, so one that's left off the list can't be made.
@@ -19,6 +19,7 @@ pub type Change =
   | set_pick(poem: Size, reader: Size, Pick?)
   | set_remark(poem: Size, reader: Size, Text)
   | replace_sheet(reader: Size, PickSheet)
+  | replace_claims(member: Size, poems: Set<Size>)
   | record_turn(poem: Size, member: Size, Turn)
   | take_back_turn(poem: Size, member: Size)
   | reveal_author(poem: Size, Author)
@@ -41,6 +42,7 @@ pub fn Change.apply(self, edit circle: Meeting) {
     :set_remark(poem, reader, typed) => circle.set_remark(poem, reader, typed)
     // allow(slow-guard): this looks once at each pick on one member's sheet.
     :replace_sheet(reader, sheet) => circle.replace_sheet(reader, sheet)
+    :replace_claims(member, poems) => circle.replace_claims(member, poems)
     :record_turn(poem, member, turn) => circle.record_turn(poem, member, turn)
     :take_back_turn(poem, member) => circle.take_back_turn(poem, member)
     :reveal_author(poem, author) => circle.reveal_author(poem, author)
@@ -48,7 +50,8 @@ pub fn Change.apply(self, edit circle: Meeting) {
   }
 }
 
-// The two meetings differ at most in who wrote the poems that have been revealed.
+// The two meetings differ at most in their claims, and in who wrote the poems that have been
+// revealed.
 spec fn are_alike(a: Meeting, b: Meeting) -> Bool {
   a.title == b.title
     and a.allowance == b.allowance
@@ -61,21 +64,23 @@ spec fn are_alike(a: Meeting, b: Meeting) -> Bool {
 }
 
 // Two such meetings give the same answer to a change, and are still alike afterward, even if it's a
-// reveal that names a different author in each. The program doesn't call this.
+// reveal that names a different author in each, or it claims different poems in each. The program
+// doesn't call this.
 pub fn changes_ignore_authors(
   edit a: Meeting,
   edit b: Meeting,
   change: Change,
   other_author: Author,
+  other_poems: Set<Size>,
 ) -> Bool fails nothing {
   proved require are_alike(a, b)
 
   claim result and are_alike(a, b)
 
-  other: Change = if change is :reveal_author(poem, _) {
-    :reveal_author(poem, other_author)
-  } else {
-    change
+  other: Change = match change {
+    :reveal_author(poem, _) => :reveal_author(poem, other_author)
+    :replace_claims(member, _) => :replace_claims(member, other_poems)
+    else => change
   }
 
   refusal(edit a, change) == refusal(edit b, other)

@@ -1,6 +1,6 @@
 // All that's known about one meeting, and the only ways to change it. Members and poems are
 // identified by their positions, which start at 0. A change that's refused changes nothing.
-part picks, remarks, reveals, sheets, turns, unchanged
+part claims, picks, remarks, reveals, sheets, turns, unchanged
 
 import json { Json }
 import random
@@ -25,7 +25,7 @@ pub data Member {
 pub data Poem {
   // A slash is a line break.
   text: Line,
-  // The program isn't told this until the poem's reveal, so it has no secret to give away.
+  // This is none until the poem's reveal, even if someone has claimed it.
   author: Author? = none,
 }
 
@@ -41,6 +41,9 @@ pub type Meeting {
   pub readonly poems: List<Poem> = [],
   // Poems have no numbers until they're shuffled, and none can come or go afterward.
   pub readonly is_shuffled: Bool = false,
+  // The poems that each member has claimed. This is the one secret, so it's private, and isn't kept
+  // in Member or Poem, which every page reads.
+  claims: Map<Size, Set<Size>> = Map(),
 }
   // Nobody has more picks of either kind than the meeting allows.
   claim every member in @members {
@@ -74,6 +77,11 @@ pub type Meeting {
     if poem.author is some(:member(id)) { id < @members.size }
   }
 
+  // A claim is a member's, and is on a poem that has a number.
+  claim every member, poems in @claims {
+    @is_shuffled and member < @members.size and every poem in poems { poem < @poems.size }
+  }
+
   // Each thing that has been entered can be changed only by the methods that are listed for it,
   // whose own claims say how. A new method has to leave them all alone, or else be listed.
   claim every method except [reveal_author, take_back_reveal] { keeps_authors(old self, self) }
@@ -84,6 +92,7 @@ pub type Meeting {
   claim every method except [record_turn, take_back_turn, remove_member, reopen] {
     keeps_turns(old self, self)
   }
+  claim every method except [replace_claims, remove_member, reopen] { keeps_claims(old self, self) }
   claim every method except [set_absence, remove_member] { keeps_absences(old self, self) }
   claim every method except [rename_member, remove_member] { keeps_names(old self, self) }
   claim every method except [correct_poem] { keeps_numbered_poems(old self, self) }
@@ -212,12 +221,23 @@ pub fn Meeting.remove_member(edit self, member: Size) {
     identical(@members[..], (old @members)[..member] + (old @members)[member + 1..])
   }
 
-  claim identical(self, Meeting { ..old self, members: @members })
+  // Their claims go, and everyone else keeps their own.
+  claim if succeeds {
+    every id in 0..@members.size {
+      every poem in 0..@poems.size {
+        @has_claimed(id, poem)
+          == (old self).has_claimed(if id < member { id } else { id + 1 }, poem)
+      }
+    }
+  }
+
+  claim identical(self, Meeting { ..old self, members: @members, claims: @claims })
 
   // A reveal names its author by position, which a removal would shift.
   if @revealed_count() > 0 { fail Refusal.reveals_begun }
   if not @members[member].picks.is_empty() { fail Refusal.member_has_picks }
   @members.remove(member)
+  @claims = claims_without(@claims, member)
 }
 
 // A poem that came after the shuffle would have the last number, and everyone would know whose it
@@ -297,12 +317,18 @@ pub fn Meeting.reopen(edit self) {
     succeeds
   }
 
-  claim if fails { identical(self, old self) } else { not @is_shuffled }
+  claim if fails { identical(self, old self) } else { not @is_shuffled and @claims.is_empty() }
   claim @members.size == old @members.size
-  claim identical(self, Meeting { ..old self, members: @members, is_shuffled: @is_shuffled })
+  claim identical(self, Meeting {
+    ..old self,
+    members: @members,
+    is_shuffled: @is_shuffled,
+    claims: @claims,
+  })
 
   if @revealed_count() > 0 { fail Refusal.reveals_begun }
   if @members.any(member => not member.picks.is_empty()) { fail Refusal.picks_entered }
   for edit member in @members { member.turns.clear() }
+  @claims.clear()
   @is_shuffled = false
 }

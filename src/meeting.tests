@@ -167,3 +167,40 @@ test "a sheet has to keep the picks on revealed poems, whoever wrote them" {
   circle.replace_sheet(0, sheet_with([(0, :ordinary), (1, :special)]))
   expect circle.entered_pick(1, 0) == :special
 }
+
+// Returns who each poem would go to if nobody spoke up for it.
+fn claimed_authors(circle: Meeting) -> List<Text> {
+  var revealed = copy circle
+  for poem in 0..circle.poems.size { revealed.reveal_author(poem, :unclaimed) }
+  revealed.poems.filter_map(poem => Text(circle.author_name(try poem.author)))
+}
+
+test "a poem that nobody speaks up for goes to the one member who has claimed it" {
+  var circle = with_picks(["so.", "...", "..."])
+  circle.replace_claims(0, Set.of([0, 1]))
+  circle.replace_claims(2, Set.of([1]))
+  expect claimed_authors(circle) == ["Ann", "(unclaimed)", "(unclaimed)"]
+  expect circle.points(0) == 3
+  circle.reveal_author(0, :unclaimed)
+  expect circle.points(0) == 1 and circle.own_pick(0) == :special
+}
+
+test "a member's claims follow them when another is removed, and go when they are" {
+  var circle = with_picks(["...", "...", "..."])
+  for member in [2, 0, 1] { circle.replace_claims(member, Set.of([Size(member)])) }
+  removed = each(0..3)
+  circle.remove_member(removed)
+  circle.add_member("Dee")
+  var expected: List<Text> = ["Ann", "Ben", "Cho"]
+  expected[removed] = "(unclaimed)"
+  expect claimed_authors(circle) == expected
+}
+
+test "reopening the list forgets the claims, and there can be none until it's shuffled" {
+  var circle = with_picks(["."])
+  circle.replace_claims(0, Set.of([0]))
+  circle.reopen()
+  expect circle.replace_claims(0, Set.of([0])) fails :not_shuffled
+  circle.shuffle(2)
+  expect claimed_authors(circle) == ["(unclaimed)"]
+}

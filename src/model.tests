@@ -19,6 +19,8 @@ type Step =
   | speak(Id, Id)
   | unspeak(Id, Id)
   | name_author(Id, Id)
+  | say_mine(Id, [Bool; 3])
+  | name_nobody(Id)
   | take_back(Id)
   | mark(Id, is_absent: Bool)
 
@@ -27,6 +29,8 @@ type Model {
   points: [[Int; 3]; 3] = [[0; 3]; 3],
   remarks: [[Remark; 3]; 3] = [[Remark.blank; 3]; 3],
   has_spoken: [[Bool; 3]; 3] = [[false; 3]; 3],
+  has_claimed: [[Bool; 3]; 3] = [[false; 3]; 3],
+  is_revealed: [Bool; 3] = [false; 3],
   authors: [Id?; 3] = [none; 3],
   is_absent: [Bool; 3] = [false; 3],
 }
@@ -43,7 +47,7 @@ fn Model.apply(edit self, step: Step) -> Bool {
     :pick(poem, reader, pick) => {
       worth = worth_of(pick)
       is_spent = [0, 1, 2].any(other => other != poem and @points[other][reader] == worth)
-      if @authors[poem] is not none or (worth > 0 and is_spent) { return false }
+      if @is_revealed[poem] or (worth > 0 and is_spent) { return false }
       @points[poem][reader] = worth
       if worth == 0 { @remarks[poem][reader] = :blank }
     }
@@ -54,9 +58,7 @@ fn Model.apply(edit self, step: Step) -> Bool {
     :send(reader, cells) => {
       worths = cells.map(cell => if cell is some((kind, _)) { worth_of(kind) } else { 0 })
       if [1, 2].any(worth => worths.count(each => each == worth) > 1) { return false }
-      if [0, 1, 2].any(
-        poem => @authors[poem] is not none and @points[poem][reader] != worths[poem]
-      ) {
+      if [0, 1, 2].any(poem => @is_revealed[poem] and @points[poem][reader] != worths[poem]) {
         return false
       }
 
@@ -66,18 +68,33 @@ fn Model.apply(edit self, step: Step) -> Bool {
       }
     }
     :speak(poem, member) => {
-      if @authors[poem] is not none or @has_spoken[poem][member] { return false }
+      if @is_revealed[poem] or @has_spoken[poem][member] { return false }
       @has_spoken[poem][member] = true
     }
     :unspeak(poem, member) => {
-      if @authors[poem] is not none or not @has_spoken[poem][member] { return false }
+      if @is_revealed[poem] or not @has_spoken[poem][member] { return false }
       @has_spoken[poem][member] = false
     }
     :name_author(poem, member) => {
-      if @authors[poem] is not none { return false }
+      if @is_revealed[poem] { return false }
+      @is_revealed[poem] = true
       @authors[poem] = member
     }
-    :take_back(poem) => @authors[poem] = none
+    :say_mine(member, row) => for poem, is_mine in row { @has_claimed[poem][member] = is_mine }
+    :name_nobody(poem) => {
+      if @is_revealed[poem] { return false }
+      @is_revealed[poem] = true
+      @authors[poem] = match @has_claimed[poem] {
+        [true, false, false] => 0
+        [false, true, false] => 1
+        [false, false, true] => 2
+        else => none
+      }
+    }
+    :take_back(poem) => {
+      @is_revealed[poem] = false
+      @authors[poem] = none
+    }
     :mark(member, is_absent) => @is_absent[member] = is_absent
   }
 
@@ -114,6 +131,10 @@ fn apply(edit circle: Meeting, step: Step) -> Bool {
       :speak(poem, member) => circle.record_turn(poem, member, :spoke)
       :unspeak(poem, member) => circle.take_back_turn(poem, member)
       :name_author(poem, member) => circle.reveal_author(poem, :member(member))
+      :say_mine(member, row) => {
+        circle.replace_claims(member, Set.of([Size(0), 1, 2].filter(poem => row[poem])))
+      }
+      :name_nobody(poem) => circle.reveal_author(poem, :unclaimed)
       :take_back(poem) => circle.take_back_reveal(poem)
       :mark(member, is_absent) => circle.set_absence(member, is_absent)
     }
@@ -142,12 +163,18 @@ fn compare_poem(circle: Meeting, model: Model, poem: Size) {
 
   booklet = papers.booklet(circle) catch _ { "" }
   entries = booklet.split_text("\nNo. ").filter(entry => entry.contains("poem {poem + 1}\n"))
-  expect entries.size == if model.authors[poem] is none { 0 } else { 1 }
-  author = model.authors[poem] else return
+  expect entries.size == if model.is_revealed[poem] { 1 } else { 0 }
+  if not model.is_revealed[poem] { return }
+  expect entries[0].contains("— (unclaimed)") == (model.authors[poem] is none)
   expect entries[0].lines().filter(line => line.contains(": ")).map(line => Text(line)) == remarks
   for id, name in names {
     naming = entries[0].lines().filter(line => line.contains(name) and not line.contains(": "))
-    role = if id == author { "—" } else { ["", "Picked by", "Special"][model.worth(poem, id)] }
+    role = if model.authors[poem] is some(author) and id == author {
+      "—"
+    } else {
+      ["", "Picked by", "Special"][model.worth(poem, id)]
+    }
+
     expect naming.size == if role == "" { 0 } else { 1 }
     expect naming.all(line => line.contains(role))
   }

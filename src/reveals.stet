@@ -1,7 +1,7 @@
 // Revealing a poem's author, and the picks that count afterward.
 part of meeting
 
-// A poem is unclaimed if nobody speaks up for it.
+// A poem is unclaimed if nobody speaks up for it, and no single member has claimed it by message.
 pub type Author = member(Size) | unclaimed
 
 pub fn Meeting.is_revealed(self, poem: Size) -> Bool {
@@ -77,19 +77,43 @@ pub fn Meeting.points(self, poem: Size) -> Size {
   @entered_points(poem) - points_for(@own_pick(poem))
 }
 
-pub fn Meeting.reveal_author(edit self, poem: Size, author: Author) {
-  require poem < @poems.size, if author is :member(id) { id < @members.size }
+// If the secretary chooses :unclaimed, the poem goes to whoever has claimed it, unless several
+// have.
+pub fn Meeting.reveal_author(edit self, poem: Size, chosen: Author) {
+  require poem < @poems.size, if chosen is :member(id) { id < @members.size }
 
   claim succeeds == (@is_shuffled and (old @poems)[poem].author is none)
   claim if fails { identical(self, old self) }
   claim if succeeds {
-    @poems == (old @poems).with_item_at(poem, Poem { text: (old @poems)[poem].text, author })
+    @poems[poem].author is some(author)
+      and @poems == (old @poems).with_item_at(poem, Poem { text: (old @poems)[poem].text, author })
+  }
+
+  // A name that's chosen stands. Otherwise the poem is a member's just if they alone claimed it.
+  claim if succeeds and chosen is :member(_) { @poems[poem].author == chosen }
+  claim if succeeds and chosen is :unclaimed {
+    every id in 0..@members.size {
+      (@poems[poem].author == some(:member(id)))
+        == (@has_claimed(id, poem)
+          and every other in 0..@members.size { other == id or not @has_claimed(other, poem) })
+    }
+  }
+
+  // Nobody is credited with a poem unless they were named, or said that it's theirs.
+  claim if succeeds and @poems[poem].author is some(:member(id)) {
+    chosen == :member(id) or (chosen is :unclaimed and (old self).has_claimed(id, poem))
   }
 
   claim identical(self, Meeting { ..old self, poems: @poems })
 
   if not @is_shuffled { fail Refusal.not_shuffled }
   if @is_revealed(poem) { fail Refusal.already_revealed }
+  author: Author = if chosen is :unclaimed and @claimants(poem) is [only] {
+    :member(only)
+  } else {
+    chosen
+  }
+
   @poems[poem].author = author
 }
 

@@ -13,7 +13,13 @@ data LooseMember {
 }
 
 data LoosePoem { text: Text = "frog", author: Author? = none }
-data LooseMeeting { members: List<LooseMember>, poems: List<LoosePoem>, is_shuffled: Bool }
+
+data LooseMeeting {
+  members: List<LooseMember>,
+  poems: List<LoosePoem>,
+  is_shuffled: Bool,
+  claims: Map<Size, List<Size>> = Map(),
+}
 
 LooseMeeting is Json
 
@@ -45,6 +51,11 @@ fn try_meetings(is_shuffled: Bool, poem_count: Size) {
     picked.members[1].picks[poem] = :special
     discussed.members[1].turns[poem] = :spoke
     expect opens(picked) == has_number and opens(discussed) == has_number
+    for member in 0..3 {
+      claimed = LooseMeeting { ..plain, claims: Map.of_pairs([(member, [poem])]) }
+      expect opens(claimed) == (has_number and member < 2)
+    }
+
     for remark in ["Fine.", " ", "a\nb"] {
       picked.members[1].remarks[poem] = remark
       discussed.members[1].remarks[poem] = remark
@@ -87,6 +98,7 @@ test "whatever is typed comes back as it was saved" (
   circle.record_turn(1, 1, turn)
   circle.reveal_author(0, :member(circle.members.size - 1))
   circle.reveal_author(1, :unclaimed)
+  circle.replace_claims(1, Set.of([1, 0]))
   expect json.decode_saved<Meeting>(json.encode(circle)) == circle
 }
 

@@ -51,6 +51,11 @@ spec fn keeps_turns(before: Meeting, after: Meeting) -> Bool {
   }
 }
 
+// No claim has come or gone.
+pub spec fn keeps_claims(before: Meeting, after: Meeting) -> Bool {
+  identical(after.claims, before.claims)
+}
+
 // The same members are absent, and a new member is present.
 spec fn keeps_absences(before: Meeting, after: Meeting) -> Bool {
   after.members.size >= before.members.size and every id, member in after.members {

@@ -1,0 +1,49 @@
+// The poems that members have said by message are theirs. A claim tells who wrote a poem, so no
+// other module can read one until that poem's reveal.
+part of meeting
+
+pub spec fn Meeting.has_claimed(self, member: Size, poem: Size) -> Bool {
+  @claims.get(member) is some(poems) and poems.has(poem)
+}
+
+// Forgets the member's earlier claims. It doesn't matter who else has claimed these poems, or which
+// are revealed, since a refusal would give an author away.
+pub fn Meeting.replace_claims(edit self, member: Size, poems: Set<Size>) {
+  require member < @members.size
+  require every poem in poems { poem < @poems.size }
+
+  claim succeeds == @is_shuffled
+  claim if fails { identical(self, old self) }
+  claim if succeeds {
+    every poem in 0..@poems.size { @has_claimed(member, poem) == poems.has(poem) }
+  }
+
+  claim every other in 0..@members.size {
+    every poem in 0..@poems.size {
+      other == member or @has_claimed(other, poem) == (old self).has_claimed(other, poem)
+    }
+  }
+
+  claim identical(self, Meeting { ..old self, claims: @claims })
+
+  if not @is_shuffled { fail Refusal.not_shuffled }
+  @claims[member] = poems
+}
+
+// Returns those who have claimed this poem, by the list of members.
+fn Meeting.claimants(self, poem: Size) -> List<Size> {
+  List
+    .filled_by(@members.size, id => Size(id))
+    .filter(id => @claims.get(id) is some(poems) and poems.has(poem))
+}
+
+// Those who come after a member who's removed move up a place, and their claims go with them.
+fn claims_without(claims: Map<Size, Set<Size>>, removed: Size) -> Map<Size, Set<Size>> {
+  var kept = Map<Size, Set<Size>>()
+  for id, poems in claims {
+    if id < removed { kept[id] = poems }
+    if id > removed { kept[id - 1] = poems }
+  }
+
+  kept
+}
