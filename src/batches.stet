@@ -94,7 +94,7 @@ pub fn App.enter_message(edit self, paste: Str) {
 
 fn App.refuse_message(edit self, lines: [Text], fault: Fault) {
   @notice = :problem("The message is refused, so none of it was entered.")
-  @failed_entries.push(:message(fault, quote: lines[fault.line]))
+  @failed_entries.push(:message(fault, quote: messages.quote(lines[fault.line])))
 }
 
 fn with_sheets(circle: Meeting, sheets: Map<Size, SentSheet>) -> Meeting {

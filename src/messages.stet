@@ -93,6 +93,13 @@ table kind_for(letter: Str) -> Pick? {
   else => none
 }
 
+// Returns a line that's at fault, unless it may be a try at claiming poems, however it's
+// misspelled. Showing that would give their author away. What follows a colon is a remark.
+pub fn quote(text: Str) -> Text? {
+  words = unicode.split_where(text.cut(':').0, char => not unicode.is_letter(char))
+  if words.any(word => unicode.name_key(word) == "mine") { none } else { Text(text) }
+}
+
 // Finds the line that made the meeting refuse this sheet. A pick that's dropped has no line of its
 // own, so that's put down to the From.
 pub fn SentSheet.fault(self, circle: Meeting, reader: Size, refusal: Refusal) -> Fault {

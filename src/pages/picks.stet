@@ -47,7 +47,13 @@ fn oldest_failure(state: App) {
         "{count} The oldest is a message, at its line {fault.line + 1}:",
         style: widgets.alarm,
       )
-      ui.label("\"{quote}\"", style: widgets.alarm)
+      shown = if quote is some(text) {
+        "\"{text}\""
+      } else {
+        "(It isn't shown, since it may give an author away.)"
+      }
+
+      ui.label(shown, style: widgets.alarm)
       ui.label(objection(fault.problem), style: widgets.alarm)
     }
   }

@@ -213,3 +213,26 @@ test "a message that comes before there's a table is kept as failed" {
   expect screen.contains("1 entry failed") and user.state.circle == circle
   expect screen.contains(if has_member { "have to be shuffled" } else { "just one member" })
 }
+
+test "a refused line isn't quoted if it may say whose a poem is" {
+  var user = Desk(ann_ben_and_cho())
+  line = each(
+    "Mine 4, 13",
+    "Mine four",
+    "mine 4",
+    "MINE4",
+    "Mine: 4",
+    "3o Mine 4",
+    "4 is mine",
+    "From Cho Mine 4",
+  )
+  screen = user.press(paste("From Ben\n{line}"))
+  expect screen.contains("at its line 2") and screen.contains("It isn't shown")
+  expect not screen.contains(line)
+}
+
+test "a name or a remark that only has those letters is still quoted" {
+  var user = Desk(ann_ben_and_cho())
+  line = each("From Jasmine", "From Mineko", "13o: I wish it were mine.")
+  expect user.press(paste("From Ben\n{line}")).contains("\"{line}\"")
+}
