@@ -4,7 +4,7 @@ part batches, entries
 import unicode
 import ./agenda
 import ./anonymity { Change }
-import ./meeting { Meeting, Pick, Refusal }
+import ./meeting { Meeting, Member, Pick, Refusal }
 import ./messages { Fault, SentSheet }
 import ./papers { Paper, PaperFile }
 import ./pasted
@@ -140,15 +140,16 @@ fn App.apply(edit self, change: Change) {
   @commit(changed)
 }
 
-// Every change to the meeting goes through here.
-fn App.commit(edit self, take changed: Meeting) {
-  claim if old changed == old @circle {
+// Every change to the meeting goes through here. One that alters nothing leaves nothing to undo,
+// unless whether it did `is_secret`.
+fn App.commit(edit self, take changed: Meeting, is_secret: Bool = false) {
+  claim if old changed == old @circle and not is_secret {
     identical(@circle, old @circle)
   } else {
     identical(@circle, old changed)
   }
 
-  if changed != @circle {
+  if is_secret or changed != @circle {
     @past.push(Snapshot { circle: Frozen.of(replace(edit @circle, changed)), cursor: @cursor })
     @stale_papers = papers.stale(@circle, @paper_files)
   }

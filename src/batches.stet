@@ -40,7 +40,7 @@ pub fn App.add_all(edit self, kind: Addition, texts: [Text]) -> Bool {
 
 // The list ends with just these, in order, and the rest of the meeting is as it was.
 spec fn has_added(before: Meeting, after: Meeting, kind: Addition, texts: [Text]) -> Bool {
-  match kind {
+  meeting.keeps_claims(before, after) and match kind {
     :names => has_same_settings(before, after)
       and after.poems == before.poems
       and after.members.size == before.members.size + texts.size
@@ -87,9 +87,12 @@ pub fn App.enter_message(edit self, paste: Str) {
 
   changed = with_sheets(@circle, sheets) catch fault { return @refuse_message(lines, fault) }
   proof entered_already(@circle, changed, sheets)
-  @commit(changed)
+
+  // If claims that were only repeated left nothing to undo, u would tell what had been claimed.
+  @commit(changed, is_secret: sheets.any((_, sent) => sent.claims is not none))
   names = sheets.keys().map(reader => "{@circle.members[reader].name}")
-  @notice = :news("Entered the picks from {names.join(", ")}.")
+  entered = if sheets.any((_, sent) => sent.sheet.picks.is_empty()) { "message" } else { "picks" }
+  @notice = :news("Entered the {entered} from {names.join(", ")}.")
 }
 
 fn App.refuse_message(edit self, lines: [Text], fault: Fault) {
@@ -110,14 +113,31 @@ fn with_sheets(circle: Meeting, sheets: Map<Size, SentSheet>) -> Meeting {
       identical(
         changed.members[id],
         if sheets.has(id) and not _rest.has(id) {
-          member.holding(sheets[id].sheet)
+          after_sending(member, sheets[id])
         } else {
           member
         },
       )
     }
 
-    Change.replace_sheet(reader, sent.sheet).apply(edit changed) catch refusal {
+    invariant every id in 0..circle.members.size {
+      every poem in 0..circle.poems.size {
+        changed.has_claimed(id, poem)
+          == if sheets.has(id) and not _rest.has(id) and sheets[id].claims is some(poems) {
+            poems.has(poem)
+          } else {
+            circle.has_claimed(id, poem)
+          }
+      }
+    }
+
+    {
+      if not sent.sheet.picks.is_empty() {
+        Change.replace_sheet(reader, sent.sheet).apply(edit changed)
+      }
+
+      if sent.claims is some(poems) { Change.replace_claims(reader, poems).apply(edit changed) }
+    } catch refusal {
       fail sent.fault(circle, reader, refusal)
     }
   }
@@ -125,14 +145,30 @@ fn with_sheets(circle: Meeting, sheets: Map<Size, SentSheet>) -> Meeting {
   changed
 }
 
-// Each sender has just their sheet's picks and remarks, and the rest of the meeting is as it was.
+// A sheet with no picks leaves its sender's picks and remarks alone.
+spec fn after_sending(member: Member, sent: SentSheet) -> Member {
+  if sent.sheet.picks.is_empty() { member } else { member.holding(sent.sheet) }
+}
+
+// Each sender has just their sheet's picks and remarks, if it has picks, and just its claims, if it
+// has a Mine line. The rest of the meeting is as it was.
 spec fn has_entered(before: Meeting, after: Meeting, sheets: Map<Size, SentSheet>) -> Bool {
   has_same_settings(before, after)
     and after.poems == before.poems
     and after.members.size == before.members.size
-    and every id, member in before.members {
+    and (every id, member in before.members {
       after.members[id]
-        == if sheets.get(id) is some(sent) { member.holding(sent.sheet) } else { member }
+        == if sheets.get(id) is some(sent) { after_sending(member, sent) } else { member }
+    })
+    and every id in 0..before.members.size {
+      every poem in 0..before.poems.size {
+        after.has_claimed(id, poem)
+          == if sheets.get(id) is some(sent) and sent.claims is some(poems) {
+            poems.has(poem)
+          } else {
+            before.has_claimed(id, poem)
+          }
+      }
     }
 }
 

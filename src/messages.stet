@@ -1,4 +1,4 @@
-// Reads the picks and remarks that members send by message.
+// Reads the picks, remarks and claims that members send by message.
 import unicode
 import ./meeting { Line, Meeting, Member, Pick, PickSheet, Refusal }
 
@@ -12,6 +12,7 @@ pub type Problem =
   | no_picks
   | not_picks
   | not_a_remark
+  | not_claims
   | no_such_poem(number: Text)
   | both_kinds(poem: Size)
   | second_remark(poem: Size)
@@ -21,7 +22,10 @@ pub type Problem =
 
 // One member's sheet, and where its parts are in the message.
 pub type SentSheet {
+  // This has no picks only if the sheet has just Mine lines.
   pub readonly sheet: PickSheet = PickSheet {},
+  // The poems on its Mine lines, if it has any such line.
+  pub readonly claims: Set<Size>? = none,
   from_line: Size,
   // The first line that has each pick, by poem.
   pick_lines: Map<Size, Size> = Map(),
@@ -48,7 +52,9 @@ pub fn read(lines: [Text], members: [Member], poem_count: Size) -> Map<Size, Sen
   }
 
   for _, sent in sheets {
-    if sent.sheet.picks.is_empty() { fail Fault { line: sent.from_line, problem: :no_picks } }
+    if sent.sheet.picks.is_empty() and sent.claims is none {
+      fail Fault { line: sent.from_line, problem: :no_picks }
+    }
   }
 
   sheets
@@ -60,6 +66,7 @@ fn sender_name(text: Str) -> Str? {
 }
 
 fn SentSheet.read_line(edit self, line: Size, text: Str, poem_count: Size) {
+  if text.strip_prefix("Mine") is some(rest) { return @read_claims(rest, poem_count) }
   (picks, after_colon) = text.cut(':')
   if after_colon is some(typed) {
     poem = @read_pick(line, unicode.trim(picks), poem_count)
@@ -69,11 +76,32 @@ fn SentSheet.read_line(edit self, line: Size, text: Str, poem_count: Size) {
     return
   }
 
-  words = unicode
-    .split_where(picks, char => char is ',' or char.is_space())
-    .filter(word => not word.is_empty())
+  words = listed_words(picks)
   if words.is_empty() { fail Problem.not_picks }
   for word in words { _ = @read_pick(line, word, poem_count) }
+}
+
+fn listed_words(list: Str) -> List<Str> {
+  unicode
+    .split_where(list, char => char is ',' or char.is_space())
+    .filter(word => not word.is_empty())
+}
+
+// Adds the poems that come after the word Mine.
+fn SentSheet.read_claims(edit self, rest: Str, poem_count: Size) {
+  (gap, list) = unicode.split_prefix_where(rest, char => char.is_space())
+  numbers = listed_words(list)
+  if not rest.is_empty() and (gap.is_empty() or numbers.is_empty()) { fail Problem.not_claims }
+  if not numbers.all(number => number.bytes.all(byte => byte.is_digit())) {
+    fail Problem.not_claims
+  }
+
+  var poems = @claims.take() else Set<Size>()
+  for number in numbers {
+    poems.add(meeting.poem_numbered(number, poem_count) else fail Problem.no_such_poem(number))
+  }
+
+  @claims = poems
 }
 
 // Adds a pick such as 3o or 12s, and returns its poem.

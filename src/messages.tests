@@ -54,6 +54,32 @@ test "each other fault is found at its line" {
   for (paste, line, problem) in faults { expect fault_in(paste) == Fault { line, problem } }
 }
 
+fn claims_in(lines: Str) -> List<Size>? {
+  circle = ann_ben_and_cho()
+  sheets = read(pasted.lines("From Ben\n{lines}"), circle.members, circle.poems.size)
+  (try sheets[1].claims).keys().sorted()
+}
+
+test "a sheet's Mine lines add up, wherever they are" {
+  expect claims_in("Mine 4, 09\n3o\nMine\nMine\t12,4 4 ,1,") == [0, 3, 8, 11]
+  expect claims_in(each("Mine", "3o\nMine  ")) == []
+  expect claims_in(each("3o", "3o: Mine 4")) is none
+}
+
+test "a Mine line of any other form is refused" {
+  for text in [
+    "Mine4", "Mine,4", "Mine ,", "Mine: 4", "Mine 4: Sorry.", "Mine four", "Mine 4o", "Mine 4.",
+    "Mine -4", "Mine +4", "Mine ４", "Mine 4;9", "Mine 4 and 9", "Mines 4",
+  ] {
+    expect fault_in("From Ben\n1o\n{text}") == Fault { line: 2, problem: :not_claims }
+  }
+
+  expect fault_in("From Ben\n{each("mine 4", "3o Mine 4")}")
+    == Fault { line: 1, problem: :not_picks }
+  number = each("0", "13", "99999999999999999999999")
+  expect fault_in("From Ben\nMine 4 {number}") == Fault { line: 1, problem: :no_such_poem(number) }
+}
+
 test "a name that fits both of a saved meeting's twins names nobody" {
   twins = json.decode_saved<Meeting>(
     `{"members":[{"name":"Ann Lee"},{"name":"AnnLee"}],"poems":[{"text":"a"}],"is_shuffled":true}`

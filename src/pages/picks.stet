@@ -76,6 +76,7 @@ fn objection(problem: Problem) -> Text {
     :no_picks => "That sheet has no picks."
     :not_picks => "A line has picks such as 3o 12s, or else one pick, a colon and a remark."
     :not_a_remark => "A colon needs a remark after it, with no tabs or control characters."
+    :not_claims => "A Mine line has just that word, a space and poem numbers."
     :no_such_poem(number) => "There's no poem {number}."
     :both_kinds(poem) => "The sheet gives No. {poem + 1} both kinds of pick."
     :second_remark(poem) => "The sheet gives No. {poem + 1} two remarks."
