@@ -90,9 +90,20 @@ pub fn App.enter_message(edit self, paste: Str) {
 
   // If claims that were only repeated left nothing to undo, u would tell what had been claimed.
   @commit(changed, is_secret: sheets.any((_, sent) => sent.claims is not none))
-  names = sheets.keys().map(reader => "{@circle.members[reader].name}")
-  entered = if sheets.any((_, sent) => sent.sheet.picks.is_empty()) { "message" } else { "picks" }
-  @notice = :news("Entered the {entered} from {names.join(", ")}.")
+  @notice = receipt(@circle, sheets)
+}
+
+// The discussion has moved on from a revealed poem, so this is where a rival claim on it is told.
+fn receipt(circle: Meeting, sheets: Map<Size, SentSheet>) -> Notice {
+  names = sheets.keys().map(reader => "{circle.members[reader].name}")
+  what = if sheets.any((_, sent) => sent.sheet.picks.is_empty()) { "message" } else { "picks" }
+  entered = "Entered the {what} from {names.join(", ")}."
+  disputed = List
+    .filled_by(circle.poems.size, poem => Size(poem))
+    .filter(poem => circle.rivals(poem).any(id => sheets.get(id)?.claims is not none))
+    .map(poem => "No. {poem + 1}")
+  if disputed.is_empty() { return :news(entered) }
+  :problem("More than one member claims {disputed.join(", ")}. See the Discussion page.\n{entered}")
 }
 
 fn App.refuse_message(edit self, lines: [Text], fault: Fault) {

@@ -115,3 +115,37 @@ test "reopening the list forgets the claims, and none are taken until the next s
   user.press("s")
   for number in 1..=12 { expect user.reveal_as(number) == "(unclaimed)" }
 }
+
+test "two claims on a poem are told at its reveal, and neither is guessed" {
+  var user = Desk(ann_ben_and_cho())
+  messages: List<Text> =
+    each(["From Ben\nMine 4\nFrom Cho\nMine 4 5"], ["From Cho\nMine 4 5", "From Ben\nMine 4"])
+  for message in messages { expect not user.send(message).contains("claim") }
+  expect user.state.failed_entries.is_empty() and not user.on_poem(4, "").contains("claim")
+
+  expect user.reveal_as(4) == "(unclaimed)"
+  screen = user.press("")
+  expect screen.contains("2 members claim this poem: Ben, Cho") and screen.contains("press b")
+  expect not user.press("b").contains("claim")
+  expect user.reveal_as(4, "Ben") == "Ben"
+  expect user.press("").contains("2 members claim") and not user.press("").contains("press b")
+  expect user.reveal_as(5) == "Cho" and not user.press("").contains("claim")
+}
+
+test "a rival claim that's withdrawn leaves the poem to the other" {
+  var user = Desk(ann_ben_and_cho())
+  user.send("From Ben\nMine 4\nFrom Cho\nMine 4")
+  user.send("From Ben\nMine")
+  expect user.reveal_as(4) == "Cho" and not user.press("").contains("claim")
+}
+
+test "a rival claim on a revealed poem is told as it's entered, and leaves the reveal" {
+  var user = Desk(ann_ben_and_cho())
+  user.send("From Ben\nMine 4 5")
+  user.reveal_as(4)
+  screen = user.send("From Cho\nMine 4 5")
+  expect screen.contains("More than one member claims No. 4. See")
+  expect screen.contains("Entered the message from Cho.")
+  expect not user.send(each("From Cho\n1o", "From Ann Ito\nMine 6")).contains("claim")
+  expect user.on_poem(4, "").contains("— Ben") and user.press("").contains("Ben, Cho")
+}

@@ -37,6 +37,26 @@ fn Meeting.claimants(self, poem: Size) -> List<Size> {
     .filter(id => @claims.get(id) is some(poems) and poems.has(poem))
 }
 
+// Returns those who have claimed this poem, if there are several and it's revealed. Telling of them
+// any sooner would give its author away.
+pub fn Meeting.rivals(self, poem: Size) -> List<Size> {
+  require poem < @poems.size
+
+  claim if @poems[poem].author is none { result.is_empty() }
+  claim every id in result { id < @members.size }
+  claim if @poems[poem].author is not none {
+    every id in 0..@members.size {
+      result.has(id)
+        == (@has_claimed(id, poem)
+          and any other in 0..@members.size { other != id and @has_claimed(other, poem) })
+    }
+  }
+
+  if not @is_revealed(poem) { return [] }
+  claimants = @claimants(poem)
+  if claimants.size > 1 { claimants } else { [] }
+}
+
 // Those who come after a member who's removed move up a place, and their claims go with them.
 fn claims_without(claims: Map<Size, Set<Size>>, removed: Size) -> Map<Size, Set<Size>> {
   var kept = Map<Size, Set<Size>>()

@@ -116,6 +116,7 @@ fn record(edit state: App, member: Size, turn: Turn) {
 fn outcome(edit state: App, poem: Size) {
   next = agenda.next_poem(state.circle)
   ui.panel("Revealed", height: :fill, padding: (1, 0), () => {
+    name_rivals(state.circle, poem)
     for line in papers.credits(state.circle, poem) { ui.text(line) }
     if state.circle.own_pick(poem) is some(kind) {
       ui.text("The author's own {kind.name} pick is removed.", style: widgets.caution)
@@ -130,6 +131,15 @@ fn outcome(edit state: App, poem: Size) {
 
   if ui.is_pressed(:char('b'), help: "take back the reveal") {
     state.change(:take_back_reveal(poem))
+  }
+}
+
+fn name_rivals(circle: Meeting, poem: Size) {
+  names = circle.rivals(poem).map(id => "{circle.members[id].name}")
+  if names.is_empty() { return }
+  ui.text("{names.size} members claim this poem: {names.join(", ")}", style: widgets.alarm)
+  if circle.poems[poem].author == some(:unclaimed) {
+    ui.text("Once it's settled, press b and choose a name.", style: widgets.alarm)
   }
 }
 
