@@ -1,5 +1,5 @@
-// Types the same keys into two meetings that differ only in who wrote the revealed poems, and
-// compares their screens cell by cell, with the colors.
+// Types the same keys into two meetings that differ only in their claims and in who wrote the
+// revealed poems, and compares their screens cell by cell, with the colors.
 import clock { FakeRandom }
 import extra/tui { Frame, Run, Style }
 import ./app { Page }
@@ -200,6 +200,52 @@ test "the warnings about papers don't tell who wrote a poem whose reveal is take
   expect twins.first.state.stale_papers == [:booklet]
 }
 
+// Nos. 1 and 2 are revealed, and Nos. 3 and 4 aren't.
+fn with_claims(message: Str) -> Meeting {
+  var user = Desk.on_page(:picks, in_progress(:unclaimed, :unclaimed))
+  user.press(paste(message))
+  expect user.state.failed_entries.is_empty()
+  user.state.circle
+}
+
+// Each of these claims only unrevealed poems.
+const claim_lines = ["Mine", "Mine 3", "Mine 4", "Mine 3 4"]
+
+test "no page, refusal or undo tells who has claimed an unrevealed poem" {
+  first = with_claims("From Ann\nMine 3")
+  second = with_claims("From Ann\n{each(claim_lines)}\nFrom Ben\n{each(claim_lines)}")
+  var twins = Twins(:picks, first, second)
+  for keys in [paste("From Ann\nMine 3"), "u", "u"] { twins.press(keys) }
+  for line in claim_lines {
+    for rest in ["", "\n3o", "\nMine 5", "\n3s 4s"] {
+      twins.press_each(paste("From Cho\nMine 3\n2o{rest}"), paste("From Cho\n{line}\n2o{rest}"))
+      twins.press("d")
+    }
+
+    twins.press_each(paste("From Cho\nMine 3 5"), paste("From Cho\n{line} 5"))
+    twins.press("d")
+  }
+
+  for keys in [
+    "3o",
+    "4x",
+    "\t",
+    "r",
+    "un",
+    escape,
+    right,
+    right,
+    "r",
+    escape,
+    "\t",
+    "\t",
+    "x",
+    "\t",
+  ] {
+    twins.press(keys)
+  }
+}
+
 fn write_papers(edit user: Desk) {
   for paper in Paper.all {
     user.state.note_file(paper, :holding(Frozen.of(paper.text(user.state.circle).into_bytes())))
@@ -214,9 +260,21 @@ type Choice = Int where 0 <= it < 4
 type Step = key(u8) | reveal_as(Choice, Choice)
 type Steps = List<Step> where it.size <= 40
 
-test "generated keys show the same screens, whoever wrote the revealed poems" (
+// No poem gets two claimants, since its reveal is meant to tell of those.
+fn give_claims(edit circle: Meeting, claimants: [Reader?]) {
+  for member in 0..circle.members.size {
+    poems = List.filled_by(claimants.size, poem => Size(poem))
+    circle.replace_claims(
+      member,
+      Set.of(poems.filter(poem => claimants[poem] is some(id) and id == member)),
+    )
+  }
+}
+
+test "generated keys show the same screens, whoever wrote or claimed the poems" (
   picks: List<(Poem, Reader, Pick, Bool)>,
   reveals: [(Choice, Choice)?; 3],
+  claimants: [(Reader?, Reader?); 4],
   page: Page,
   steps: Steps,
 ) {
@@ -227,6 +285,8 @@ test "generated keys show the same screens, whoever wrote the revealed poems" (
   }
 
   var second = copy first
+  give_claims(edit first, claimants.map(pair => pair.0))
+  give_claims(edit second, claimants.map(pair => pair.1))
   for poem, choices in reveals {
     (first_choice, second_choice) = choices else continue
     first.reveal_author(poem, authors[first_choice])

@@ -134,6 +134,41 @@ test "an older meeting has no remarks or absences, and its papers are still up t
   })
 }
 
+// The release before claims wrote these files.
+test "an older meeting has no claims, and its papers are still up to date" with scenarios {
+  scenarios.run(main.main, autostart: false, () => {
+    write_file(
+      "may/meeting.json",
+      `{"title":"Haiku Circle","allowance":{"ordinary":4,"special":1},"members":[{"name":"Ann","picks":[[0,"ordinary"]],"remarks":[[0,"Fine."]],"turns":[],"is_absent":false},{"name":"Ben","picks":[],"remarks":[],"turns":[],"is_absent":true}],"poems":[{"text":"frog","author":{"member":1}},{"text":"moon"}],"is_shuffled":true}`,
+    )
+    write_file(
+      "may/sheet.txt",
+      "Haiku Circle\n\nYour picks: 4 ordinary, 1 special.\n\n1. frog\n2. moon\n",
+    )
+    write_file(
+      "may/booklet.txt",
+      "Haiku Circle\n\n{"-".repeat(40)}\nNo. 1, 1 point\n\n    frog\n        — Ben\n\nPicked by Ann\nAnn: Fine.\n\n1 poem is still to be revealed.\n",
+    )
+    window = Window { program: start() }
+    expect window.warnings() == []
+    window.on(:discussion, "run\r")
+    expect screen(window.program).contains("— (unclaimed)")
+  })
+}
+
+test "a claim on a revealed poem dates the booklet only once it's revealed again" with scenarios {
+  scenarios.run(main.main, autostart: false, () => {
+    window = Window(ann_ben_and_cho())
+    window.on(:discussion, "{right}{right}{right}run\r\tw")
+    window.on(:picks, paste("From Ben\nMine 4"))
+    expect not screen(window.program).contains("failed") and window.warnings() == []
+    window.on(:discussion, "{right}{right}{right}")
+    expect screen(window.program).contains("— (unclaimed)")
+    window.press("brun\r")
+    expect screen(window.program).contains("— Ben") and window.warnings() == [:booklet]
+  })
+}
+
 test "a w that fails doesn't end the warning" with scenarios {
   scenarios.run(main.main, autostart: false, () => {
     window = Window()
@@ -162,9 +197,11 @@ const actions: List<(Page, Text)> = [
   (:picks, "2o"),
   (:picks, "2oc!\r"),
   (:picks, paste("From Ben\n2s: Fine.")),
+  (:picks, paste("From Ben\nMine 1 2")),
   (:discussion, "s"),
   (:discussion, "t\r"),
   (:discussion, "r{down}\r"),
+  (:discussion, "run\r"),
   (:discussion, "\x1b[Db"),
   (:booklet, "w"),
   (:booklet, "uy"),

@@ -5,6 +5,7 @@ import server/scenarios {
   DiskFault, HostProcess, becomes_true, main_host, power_loss, read_file, set_disk_fault,
   start_command, write_file,
 }
+import ./desk { back_tab, down, home, paste, right }
 import ./main
 import ./samples { ann_ben_and_cho, twelve_poems }
 
@@ -63,6 +64,23 @@ test "an absent member stays so after a kill" with scenarios {
     press(second, "\t\t\x1b[B", "m present")
     press(second, "m\t\t\t", "Invite Ben")
     expect screen(second).contains("No. 5, 3 points")
+  })
+}
+
+test "claims follow their members through a removal, a new name and a kill" with scenarios {
+  scenarios.run(main.main, autostart: false, () => {
+    write_file("may/meeting.json", json.encode(ann_ben_and_cho()))
+    first = start()
+    press(first, paste("From Ann Ito\nMine 2\nFrom Cho\nMine 4"), "Entered the message")
+    press(first, "{back_tab}{back_tab}{home}x", "Members (2)")
+    press(first, "{down}e Lin\rm", "m present")
+    first.signal(:kill)
+    _ = first.wait_for_exit(1s)
+    second = start()
+    press(second, "\t{right}run\r", "— (unclaimed)")
+    expect screen(second).contains("No. 2, 0 points")
+    press(second, "{right}{right}run\r", "— Cho Lin")
+    expect screen(second).contains("No. 4, 0 points")
   })
 }
 

@@ -123,3 +123,24 @@ for before, after in zip(entries, remarked, strict=True):
 before = saved("may")
 run("\t\t\t" + paste(message[:5] + [message[5] + "." * (17 << 20), "From nobody", "1o"]))
 assert saved("may") == before
+
+# Everyone claims their own poems, and each is then revealed as unclaimed, which has to give the same booklet.
+def claims(poems_of):
+    return paste([line for name in names for line in (f"From {name}", "Mine " + ", ".join(map(str, poems_of(name))))])
+
+
+def reveal_unclaimed(folder, message):
+    os.mkdir(folder)
+    unrevealed = {**before, "poems": [{"text": poem["text"]} for poem in before["poems"]]}
+    with open(f"{folder}/meeting.json", "w") as file:
+        json.dump(unrevealed, file)
+    run("\x1b[Z" + message + "\t" + "run\rn" * POEMS + "\tw", folder)
+    with open(f"{folder}/booklet.txt") as file:
+        return file.read().split("\nNo. ")[1:]
+
+
+assert reveal_unclaimed("july", claims(lambda name: [n for n in sheet if author[n] == name])) == remarked
+
+# If everyone claims every poem, nobody gets any.
+disputed = reveal_unclaimed("august", claims(lambda name: sheet))
+assert len(disputed) == POEMS and all("— (unclaimed)" in entry for entry in disputed)
