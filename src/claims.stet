@@ -32,6 +32,12 @@ pub fn Meeting.replace_claims(edit self, member: Size, poems: Set<Size>) {
 
 // Returns those who have claimed this poem, by the list of members.
 fn Meeting.claimants(self, poem: Size) -> List<Size> {
+  claim every id in result { id < @members.size }
+  claim every id in 0..@members.size { result.has(id) == @has_claimed(id, poem) }
+  claim every later in 0..result.size {
+    every earlier in 0..later { result[earlier] < result[later] }
+  }
+
   List
     .filled_by(@members.size, id => Size(id))
     .filter(id => @claims.get(id) is some(poems) and poems.has(poem))
@@ -54,11 +60,25 @@ pub fn Meeting.rivals(self, poem: Size) -> List<Size> {
 
   if not @is_revealed(poem) { return [] }
   claimants = @claimants(poem)
+  prove if claimants.size > 1 {
+    claimants[0] != claimants[1]
+      and @has_claimed(claimants[0], poem)
+      and @has_claimed(claimants[1], poem)
+  }
+
   if claimants.size > 1 { claimants } else { [] }
 }
 
 // Those who come after a member who's removed move up a place, and their claims go with them.
 fn claims_without(claims: Map<Size, Set<Size>>, removed: Size) -> Map<Size, Set<Size>> {
+  claim every id, poems in result {
+    claims.get(if id < removed { id } else { id + 1 }) == some(poems)
+  }
+
+  claim every id, _ in claims {
+    id == removed or result.has(if id < removed { id } else { id - 1 })
+  }
+
   var kept = Map<Size, Set<Size>>()
   for id, poems in claims {
     if id < removed { kept[id] = poems }

@@ -319,6 +319,10 @@ pub fn Meeting.reopen(edit self) {
 
   claim if fails { identical(self, old self) } else { not @is_shuffled and @claims.is_empty() }
   claim @members.size == old @members.size
+  claim if succeeds {
+    every id, member in old @members { identical(@members[id], Member { ..member, turns: Map() }) }
+  }
+
   claim identical(self, Meeting {
     ..old self,
     members: @members,
@@ -328,7 +332,7 @@ pub fn Meeting.reopen(edit self) {
 
   if @revealed_count() > 0 { fail Refusal.reveals_begun }
   if @members.any(member => not member.picks.is_empty()) { fail Refusal.picks_entered }
-  for edit member in @members { member.turns.clear() }
+  for edit member in @members { member.turns = Map() }
   @claims.clear()
   @is_shuffled = false
 }
