@@ -80,6 +80,7 @@
   claims. Reopening the list forgets them all, and removing a member forgets theirs.
 - While a poem is revealed, the Discussion page names its claimants if it has several, even if a name
   was chosen. A message that claims such a poem says so as it's entered.
+- A message with a `Mine` line is always a change to undo, even if it alters nothing.
 - A line at fault isn't quoted if it has the word "mine", in any capitals, before any colon.
 - A message that's pasted before the shuffle is refused, and kept as a failed entry like any other.
 - Failed entries aren't saved, and undo neither removes them nor brings them back. Each has its

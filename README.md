@@ -1,8 +1,8 @@
 # The Haiku Circle's Tally
 
 The secretary's table for an anonymous haiku meeting. It shuffles the poems, checks each member's
-picks, orders the discussion, says whom to invite next, and writes a booklet. It isn't told who wrote
-a poem until that poem's reveal, so the secretary can take part too.
+picks, orders the discussion, says whom to invite next, and writes a booklet. It shows nothing of who
+wrote a poem until that poem's reveal, so the secretary can take part too.
 
     stet build
     tmp/main may-meeting
@@ -33,13 +33,22 @@ On the Picks page, a paste of two or more lines is a message, with a sheet from 
     From Ben
     3o 7o, 12s
     12s: Heard, not seen.
+    Mine 4, 9
 
     From Ann Ito
     7o: So quiet.
 
-Each sheet begins with `From` and a member's whole name. Each other line has picks, or else one pick, a
-colon and a remark. A sheet replaces all of that member's picks and remarks, so it has to repeat any
-picks on revealed poems. A message that's refused is kept as a failed entry, with the line at fault.
+Each sheet begins with `From` and a member's whole name. Each other line has picks, or one pick, a
+colon and a remark, or `Mine` and the numbers of the sender's own poems. A sheet with picks replaces
+all of that member's picks and remarks, so it has to repeat any picks on revealed poems. A message
+that's refused is kept as a failed entry, with the line at fault, unless that's a `Mine` line.
+
+A sheet's `Mine` lines add up, and replace that member's earlier claims. `Mine` alone claims nothing,
+and a sheet with no such line keeps the claims. When nobody speaks up for a poem, choose `(unclaimed)`,
+and it's revealed as its claimant's. If several have claimed it, it stays unclaimed and the Discussion
+page names them, so that you can take the reveal back and choose a name. No claim is shown before its
+poem's reveal, but the message and meeting.json have them in plain text, so don't read those if you're
+taking part.
 
 NOTES.md has the finer rules, such as how ties are broken.
 
@@ -50,10 +59,15 @@ is only tested. Undo puts back an earlier meeting, so it isn't one of the change
 
 - **Nothing gives an author away.** Only a reveal adds an author. The discussion order, the next
   poem, the order of invitations and the warnings about picks left are the same whoever wrote the
-  revealed poems. So is whether a change is refused, and why. That's proved for the changes that
+  revealed poems, and whoever has claimed any. So is whether a change is refused, and why. That's proved for the changes that
   src/anonymity.stet lists, of which a paste makes several. The pages can make no others, and a test
-  fails if one is missing. That the line quoted from a refused message gives nothing away is only
-  tested.
+  fails if one is missing. That a pasted message's notice, its undo and the line that's quoted from it
+  give nothing away is only tested.
+- **Claims.** A name that's chosen at a reveal stands. With `(unclaimed)`, the poem becomes a member's
+  just if they alone have claimed it. The rivals for a poem are nobody until its reveal, and then all
+  its claimants if it has several. After the shuffle, any poems can be claimed, which changes no reveal
+  and nobody else's claims. Reopening forgets every claim, removing a member forgets just theirs, and
+  no other change alters one. That the rivals are shown is only tested.
 - **A change alters just what it's about.** Adding, renaming or removing a member, or correcting a
   poem, leaves every author and everyone else's picks, remarks, turns and absences as they were, and
   a renamed member keeps their own. Marking a member absent or present changes nothing else. A
@@ -71,11 +85,11 @@ is only tested. Undo puts back an earlier meeting, so it isn't one of the change
   and a failed entry stays until it's dismissed. Which poem an entry's characters name, and what's
   shown of a failed one, are only tested.
 - **Pastes.** A pasted list adds all of its names or poems, in order, or none. A message gives each
-  sender just their sheet's picks and remarks and changes nothing else, or else it changes nothing
-  and adds one failed entry. Either is at most one change to undo. After the shuffle, a sheet is
-  refused just if it goes beyond an allowance or alters a pick on a revealed poem. How a paste is
-  split into lines, poems and sheets, that it's refused only for the right reasons, and which line
-  is quoted, are only tested.
+  sender just their sheet's picks and remarks if it has picks, and just its claims if it has a `Mine`
+  line, and changes nothing else. Or else it changes nothing and adds one failed entry. Either is at
+  most one change to undo. After the shuffle, a sheet's picks are refused just if they go beyond an
+  allowance or alter a pick on a revealed poem. How a paste is split into lines, poems, sheets and
+  claims, that it's refused only for the right reasons, and which line is quoted, are only tested.
 - **Remarks.** Each belongs to a pick, stays when that changes kind and goes when it's cleared. A
   pick's remark can always be set or removed, which changes no pick and no other remark. The remarks
   that count for a poem are all of them until its reveal, and then all but the author's, by the list
@@ -110,7 +124,7 @@ meeting.json is refused, and left as it is, if it can't be read, is cut short, h
 unknown or repeated, or breaks one of these rules. It's proved that no change can break them.
 - Names, poems, remarks and the title are each one line of text, and no two members have the same name.
 - Nobody has more picks than the allowance.
-- Picks, turns and authors come only after the shuffle, and belong to poems and members that exist.
+- Picks, turns, claims and authors come only after the shuffle, and belong to poems and members that exist.
 - Each remark belongs to a pick.
 - A shuffled meeting has a poem.
 
@@ -118,9 +132,10 @@ The file has no checksum, so damage that leaves a possible meeting, such as a ch
 pick, isn't noticed.
 
 ## What's only tested
-- The screens and keys, and undo. Two meetings that differ only in who wrote the revealed poems are
-  given the same keys, and their screens and refusals are compared cell by cell. That leaves out only
-  the booklet and the revealed poems' own rows, authors, points, selectors and remarks.
+- The screens and keys, and undo. Two meetings that differ only in their claims and in who wrote the
+  revealed poems are given the same keys, and their screens and refusals are compared cell by cell.
+  That leaves out only the booklet and the revealed poems' own rows, authors, rivals, points, selectors
+  and remarks.
 - Who is named as having picks left or as not yet heard, how many admirers are still to have a turn,
   how ties are broken in the invitations and the booklet, that the shuffle is even, which member a
   typed name finds at a reveal, how a poem is split into lines, and the layout of the sheet and the
