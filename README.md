@@ -46,50 +46,51 @@ that's refused is kept as a failed entry, with the line at fault, unless that's 
 A sheet's `Mine` lines add up, and replace that member's earlier claims. `Mine` alone claims nothing,
 and a sheet with no such line keeps the claims. When nobody speaks up for a poem, choose `(unclaimed)`,
 and it's revealed as its claimant's. If several have claimed it, it stays unclaimed and the Discussion
-page names them, so that you can take the reveal back and choose a name. No claim is shown before its
-poem's reveal, but the message and meeting.json have them in plain text, so don't read those if you're
-taking part.
+page names them, so that you can take the reveal back and choose a name.
+
+A claim that's entered isn't shown before its poem's reveal. But the message and meeting.json have it
+in plain text, so don't read those if you're taking part. It can also reach the screen if the message
+is pasted on the wrong page or as one line, or is refused for a claim that's mistyped or that runs on
+to a second line.
 
 NOTES.md has the finer rules, such as how ties are broken.
 
 ## What's proved
-The proofs are about the meeting and what's worked out from it, and cover the calls that return. They
-stop short of the screen: that a key makes the right change, and that a page shows the right answer,
-is only tested. Undo puts back an earlier meeting, so it isn't one of the changes below.
+The proofs are about the meeting and what's worked out from it. They don't rule out a crash or a hang.
+That a key makes the right change, and that a page shows the right answer, is only tested. Undo puts
+back an earlier meeting, so it isn't one of the changes below.
 
-- **Nothing gives an author away.** Only a reveal adds an author. The discussion order, the next
-  poem, the order of invitations and the warnings about picks left are the same whoever wrote the
-  revealed poems, and whoever has claimed any. So is whether a change is refused, and why. That's proved for the changes that
-  src/anonymity.stet lists, of which a paste makes several. The pages can make no others, and a test
-  fails if one is missing. That a pasted message's notice, its undo and the line that's quoted from it
-  give nothing away is only tested.
+- **Anonymity.** Only a reveal adds an author. The discussion order, the next poem, the order of
+  invitations and the warnings about picks left don't depend on authors or claims. Nor does whether a
+  change is refused, or why. That covers the changes that src/anonymity.stet lists, and a test fails if
+  one is missing. It doesn't cover what's shown of a paste, which can give a claim away (see
+  "Pasting"). That a message's notice and its undo give nothing away is only tested.
 - **Claims.** A name that's chosen at a reveal stands. With `(unclaimed)`, the poem becomes a member's
-  just if they alone have claimed it. The rivals for a poem are nobody until its reveal, and then all
-  its claimants if it has several. After the shuffle, any poems can be claimed, which changes no reveal
-  and nobody else's claims. Reopening forgets every claim, removing a member forgets just theirs, and
-  no other change alters one. That the rivals are shown is only tested.
+  if they alone have claimed it, and otherwise stays unclaimed. If several have claimed it, all of them
+  are listed as rivals, but only once it's revealed. After the shuffle, a member can claim any poems,
+  which changes no reveal and nobody else's claims. Reopening forgets every claim, removing a member
+  forgets just theirs, and no other change alters one.
 - **A change alters just what it's about.** Adding, renaming or removing a member, or correcting a
   poem, leaves every author and everyone else's picks, remarks, turns and absences as they were, and
   a renamed member keeps their own. Marking a member absent or present changes nothing else. A
   numbered poem keeps its number until the list is reopened or the shuffle is undone, and `u` alone
   never undoes the shuffle. A refused change alters nothing.
-- **Twins.** A new or corrected name or poem is refused if it's another's twin, and otherwise only if
-  it isn't one line, or is a new poem after the shuffle. That twins are those that differ only in
-  capitals or spaces is only tested.
+- **Duplicates.** A new or corrected name or poem is refused if it matches another. Otherwise it's
+  refused only if it isn't one line of text, or is a new poem after the shuffle. That the match ignores
+  just capitals and spaces is only tested.
 - **Own picks.** Until a poem's reveal, its total counts every pick. Afterward it counts every pick
   but the author's, and the reveal changes no other poem or pick.
 - **Allowances.** Nobody has more picks of either kind than the allowance. Between the shuffle and a
   poem's reveal, a pick within the allowance is always accepted, and changes no other pick.
 - **Entries.** Entering a pick either puts it in the table or adds a failed entry, and touches no
-  other poem or reader. An entry that's left is kept as failed unless it's blank or was taken back,
-  and a failed entry stays until it's dismissed. Which poem an entry's characters name, and what's
-  shown of a failed one, are only tested.
-- **Pastes.** A pasted list adds all of its names or poems, in order, or none. A message gives each
-  sender just their sheet's picks and remarks if it has picks, and just its claims if it has a `Mine`
-  line, and changes nothing else. Or else it changes nothing and adds one failed entry. Either is at
-  most one change to undo. After the shuffle, a sheet's picks are refused just if they go beyond an
-  allowance or alter a pick on a revealed poem. How a paste is split into lines, poems, sheets and
-  claims, that it's refused only for the right reasons, and which line is quoted, are only tested.
+  other poem or reader. An entry that's left unfinished is kept as failed, unless it's blank or was
+  taken back. A failed entry stays until it's dismissed or the program ends, since it isn't saved.
+  Which poem an entry's characters name is only tested.
+- **Pastes.** A pasted list adds all of its names or poems, in order, or none. A message goes in whole,
+  or else changes nothing and adds one failed entry. One undo takes a paste back. A sheet with picks
+  replaces its sender's picks and remarks, one with a `Mine` line replaces their claims, and nothing
+  else changes. No sheet can go beyond an allowance, or alter a pick on a revealed poem. How a paste is
+  read, that a sound one is accepted, and which line is quoted from a refused one, are only tested.
 - **Remarks.** Each belongs to a pick, stays when that changes kind and goes when it's cleared. A
   pick's remark can always be set or removed, which changes no pick and no other remark. The remarks
   that count for a poem are all of them until its reveal, and then all but the author's, by the list
@@ -109,15 +110,15 @@ is only tested. Undo puts back an earlier meeting, so it isn't one of the change
   author's name and contains each selector's, and each remark that counts. That it names nobody else,
   has no other remark, puts each name and remark in the right place, and prints the right numbers,
   points and order, is only tested.
-- **Out-of-date papers.** The list of them is always up to date with the meeting and with the files as
-  they were last read. How a file is compared, and when it's read, are only tested. The booklet's
-  warning depends on the revealed authors that it prints, and it's only tested that it tells nothing
-  of a poem whose reveal was taken back.
+- **Out-of-date papers.** The warnings are worked out again whenever the meeting changes or a paper's
+  file is read. That they're right, that the files are read at the right times, and that a warning
+  tells nothing of a poem whose reveal was taken back, are only tested.
 - **Saving.** After each autosave, the meeting has been saved or else there's a warning for the screen
-  to show. However the screen closes, there's one more try. Nothing is saved unless the folder was
-  locked, and the screen started with the meeting in its file, or it had none. That the autosave
-  comes before a change is shown, that the lock is kept to the end, and that the file reads back the
-  same, are only tested.
+  to show. When the screen closes, an unsaved meeting gets one more try. Before anything is saved, the
+  folder has been locked, and any meeting in it has been read and opened. That a change is saved before
+  it's shown, that the lock is kept to the end, and that the file reads back the same, are only tested.
+  All of this assumes that nothing else moves, replaces or deletes the folder or meeting.json during a
+  run. If something does, work can be lost with no warning.
 
 ## What's checked as a meeting is opened
 meeting.json is refused, and left as it is, if it can't be read, is cut short, has a field that's
