@@ -236,3 +236,25 @@ test "a name or a remark that only has those letters is still quoted" {
   line = each("From Jasmine", "From Mineko", "13o: I wish it were mine.")
   expect user.press(paste("From Ben\n{line}")).contains("\"{line}\"")
 }
+
+test "a refused message gives its line and its sender, and no number but a pick's" {
+  refused = [
+    ("From Ben\nMine\n4, 9", 3),
+    ("From Ben\nMy poems: 4, 9", 2),
+    ("From Ben\n4: mine", 2),
+    ("From Ben\nMine 49", 2),
+    ("From Cho\n1o\nFrom Ben\n13o", 4),
+  ]
+
+  var user = Desk(ann_ben_and_cho())
+  for (message, _) in refused { user.press(paste(message)) }
+  expect user.state.circle == ann_ben_and_cho() and user.press("").contains("5 entries failed")
+  for (message, line) in refused {
+    report = user.press("").lines()[2..5].join("\n").cut_text("failed.").1 else panic("it failed")
+    expect message.lines().all(text => not report.contains(text) or text == "Mine")
+    expect if line == 4 { report.contains("There's no poem 13.") } else { not report.has('4') }
+    expect not report.has('9')
+    expect report.contains("at its line {line}") and report.contains("Ben's sheet")
+    user.press("d")
+  }
+}
