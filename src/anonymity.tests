@@ -246,6 +246,39 @@ test "no page, refusal or undo tells who has claimed an unrevealed poem" {
   }
 }
 
+// What's the same in two messages. Only a whole pick has a number.
+const open_words = [
+  " ", ",", ":", "\n", "\nMine", " mine", "\nMy poems", "\nFrom", "\nFrom Cho\n", " 3o", " 4s",
+  " 13o",
+]
+
+// What differs between them: two unrevealed poems, two numbers that are no poem's, or two words.
+const secret_words = [("3", "4"), ("04", "3"), ("34", "43"), ("0", "5"), ("third", "last")]
+
+type Word = open(u8) | secret(u8)
+type Words = List<Word> where it.size <= 8
+
+// Any word that isn't a pick may be a try at claiming a poem, however it's put.
+test "what's shown of a message depends on no number or word but its picks" (words: Words) {
+  var first = "From Ben\n1o\n", second = "From Ben\n1o\n"
+  for word in words {
+    match word {
+      :open(choice) => {
+        first.add(open_words[choice % open_words.size])
+        second.add(open_words[choice % open_words.size])
+      }
+      :secret(choice) => {
+        first.add(" {secret_words[choice % secret_words.size].0}")
+        second.add(" {secret_words[choice % secret_words.size].1}")
+      }
+    }
+  }
+
+  circle = in_progress(:unclaimed, :unclaimed)
+  var twins = Twins(:picks, circle, circle)
+  twins.press_each(paste(first), paste(second))
+}
+
 fn write_papers(edit user: Desk) {
   for paper in Paper.all {
     user.state.note_file(paper, :holding(Frozen.of(paper.text(user.state.circle).into_bytes())))
