@@ -1,11 +1,7 @@
 # Notes
 
 ## Open questions
-- **Is the reveal soon enough to be told that two members claim a poem?** The ticket doesn't say when.
-  Any earlier warning or refusal would depend on who wrote an unrevealed poem, which rule 1 forbids. So
-  both messages are accepted, `(unclaimed)` leaves the poem unclaimed, and only then are both named.
-- **May a refused `Mine` line go unquoted?** Other lines at fault are quoted, but `Mine 4, 13` would
-  give No. 4 away. So the failed entry has just the line's number and the reason.
+None.
 
 ## What must always hold
 1. Nothing gives me away. Before my poem's reveal, no warning, total, ordering, refusal or remark
@@ -78,10 +74,12 @@
   are refused. Its sender needn't be absent, and may pick a poem that they claim.
 - A claim on a revealed poem is kept, and leaves the reveal as it is. Taking back a reveal keeps the
   claims. Reopening the list forgets them all, and removing a member forgets theirs.
-- While a poem is revealed, the Discussion page names its claimants if it has several, even if a name
-  was chosen. A message that claims such a poem says so as it's entered.
+- Rival claims are told no sooner than the reveal. While a poem is revealed, the Discussion page names
+  its claimants if it has several, even if a name was chosen. A message that claims such a poem says so
+  as it's entered.
 - A message with a `Mine` line is always a change to undo, even if it alters nothing.
-- A line at fault isn't quoted if it has the word "mine", in any capitals, before any colon.
+- A `From` line that names no single member is in nobody's sheet. A refused message has its sender's
+  name as it was then.
 - A message that's pasted before the shuffle is refused, and kept as a failed entry like any other.
 - Failed entries aren't saved, and undo neither removes them nor brings them back. Each has its
   reader's name as it was then. A refused `x` is kept too, and a pick that was made with the arrows

@@ -41,7 +41,8 @@ On the Picks page, a paste of two or more lines is a message, with a sheet from 
 Each sheet begins with `From` and a member's whole name. Each other line has picks, or one pick, a
 colon and a remark, or `Mine` and the numbers of the sender's own poems. A sheet with picks replaces
 all of that member's picks and remarks, so it has to repeat any picks on revealed poems. A message
-that's refused is kept as a failed entry, with the line at fault, unless that's a `Mine` line.
+that's refused is kept as a failed entry, which gives the line's number, whose sheet it's in and the
+reason. It never quotes the line, and repeats no number but a pick's.
 
 A sheet's `Mine` lines add up, and replace that member's earlier claims. `Mine` alone claims nothing,
 and a sheet with no such line keeps the claims. When nobody speaks up for a poem, choose `(unclaimed)`,
@@ -50,8 +51,7 @@ page names them, so that you can take the reveal back and choose a name.
 
 A claim that's entered isn't shown before its poem's reveal. But the message and meeting.json have it
 in plain text, so don't read those if you're taking part. It can also reach the screen if the message
-is pasted on the wrong page or as one line, or is refused for a claim that's mistyped or that runs on
-to a second line.
+is pasted on the wrong page or as one line.
 
 NOTES.md has the finer rules, such as how ties are broken.
 
@@ -90,7 +90,7 @@ back an earlier meeting, so it isn't one of the changes below.
   or else changes nothing and adds one failed entry. One undo takes a paste back. A sheet with picks
   replaces its sender's picks and remarks, one with a `Mine` line replaces their claims, and nothing
   else changes. No sheet can go beyond an allowance, or alter a pick on a revealed poem. How a paste is
-  read, that a sound one is accepted, and which line is quoted from a refused one, are only tested.
+  read, that a sound one is accepted, and which line is blamed in a refused one, are only tested.
 - **Remarks.** Each belongs to a pick, stays when that changes kind and goes when it's cleared. A
   pick's remark can always be set or removed, which changes no pick and no other remark. The remarks
   that count for a poem are all of them until its reveal, and then all but the author's, by the list

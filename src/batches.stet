@@ -82,10 +82,10 @@ pub fn App.enter_message(edit self, paste: Str) {
   prove @failed_entries.size == failures_before and identical(@circle, old @circle)
   lines = pasted.lines(paste)
   sheets = messages.read(lines, @circle.members, @circle.poems.size) catch fault {
-    return @refuse_message(lines, fault)
+    return @refuse_message(fault)
   }
 
-  changed = with_sheets(@circle, sheets) catch fault { return @refuse_message(lines, fault) }
+  changed = with_sheets(@circle, sheets) catch fault { return @refuse_message(fault) }
   proof entered_already(@circle, changed, sheets)
 
   // If claims that were only repeated left nothing to undo, u would tell what had been claimed.
@@ -106,9 +106,9 @@ fn receipt(circle: Meeting, sheets: Map<Size, SentSheet>) -> Notice {
   :problem("More than one member claims {disputed.join(", ")}. See the Discussion page.\n{entered}")
 }
 
-fn App.refuse_message(edit self, lines: [Text], fault: Fault) {
+fn App.refuse_message(edit self, take fault: Fault) {
   @notice = :problem("The message is refused, so none of it was entered.")
-  @failed_entries.push(:message(fault, quote: messages.quote(lines[fault.line])))
+  @failed_entries.push(:message(fault))
 }
 
 fn with_sheets(circle: Meeting, sheets: Map<Size, SentSheet>) -> Meeting {

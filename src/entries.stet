@@ -8,8 +8,7 @@ pub type FailedEntry =
   // `reader` is a name, since members can change places. `typed` ends with its o, s or x, if it has
   // one.
   | pick(reader: Text, typed: Text, Mishap)
-  // `quote` is the line that's at fault, if it's safe to show.
-  | message(Fault, quote: Text?)
+  | message(Fault)
 
 fn trimmed(entry: Str) -> Text {
   unicode.trim_where(entry, char => char is ',' or char.is_space())

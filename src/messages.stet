@@ -2,9 +2,11 @@
 import unicode
 import ./meeting { Line, Meeting, Member, Pick, PickSheet, Refusal }
 
-// Why a message is refused. `line` is a position in its lines.
-pub data Fault { line: Size, problem: Problem }
+// Why a message is refused. `line` is a position in its lines, and `sender` is the member whose
+// sheet that's in. It's a name, since members can change places.
+pub data Fault { line: Size, sender: Line? = none, problem: Problem }
 
+// This repeats nothing from the message but a pick's number, since anything else may be a claim.
 pub type Problem =
   | no_sender
   | no_single_member
@@ -13,6 +15,7 @@ pub type Problem =
   | not_picks
   | not_a_remark
   | not_claims
+  | claims_no_poem
   | no_such_poem(number: Text)
   | both_kinds(poem: Size)
   | second_remark(poem: Size)
@@ -26,6 +29,7 @@ pub type SentSheet {
   pub readonly sheet: PickSheet = PickSheet {},
   // The poems on its Mine lines, if it has any such line.
   pub readonly claims: Set<Size>? = none,
+  sender: Line,
   from_line: Size,
   // The first line that has each pick, by poem.
   pick_lines: Map<Size, Size> = Map(),
@@ -40,20 +44,20 @@ pub fn read(lines: [Text], members: [Member], poem_count: Size) -> Map<Size, Sen
     if sender_name(text) is some(name) {
       reader = meeting.member_named(members, name)
         else fail Fault { line, problem: :no_single_member }
-      if sheets.has(reader) { fail Fault { line, problem: :second_sheet } }
-      sheets[reader] = SentSheet { from_line: line }
+      if sheets.has(reader) { fail sheets[reader].fault_at(line, :second_sheet) }
+      sheets[reader] = SentSheet { sender: members[reader].name, from_line: line }
       sender = reader
     } else {
       reader = sender else fail Fault { line, problem: :no_sender }
       sheets[reader].read_line(line, text, poem_count) catch problem {
-        fail Fault { line, problem }
+        fail sheets[reader].fault_at(line, problem)
       }
     }
   }
 
   for _, sent in sheets {
     if sent.sheet.picks.is_empty() and sent.claims is none {
-      fail Fault { line: sent.from_line, problem: :no_picks }
+      fail sent.fault_at(sent.from_line, :no_picks)
     }
   }
 
@@ -98,7 +102,7 @@ fn SentSheet.read_claims(edit self, rest: Str, poem_count: Size) {
 
   var poems = @claims.take() else Set<Size>()
   for number in numbers {
-    poems.add(meeting.poem_numbered(number, poem_count) else fail Problem.no_such_poem(number))
+    poems.add(meeting.poem_numbered(number, poem_count) else fail Problem.claims_no_poem)
   }
 
   @claims = poems
@@ -121,26 +125,23 @@ table kind_for(letter: Str) -> Pick? {
   else => none
 }
 
-// Returns a line that's at fault, unless it may be a try at claiming poems, however it's
-// misspelled. Showing that would give their author away. What follows a colon is a remark.
-pub fn quote(text: Str) -> Text? {
-  words = unicode.split_where(text.cut(':').0, char => not unicode.is_letter(char))
-  if words.any(word => unicode.name_key(word) == "mine") { none } else { Text(text) }
+fn SentSheet.fault_at(self, line: Size, take problem: Problem) -> Fault {
+  Fault { line, sender: @sender, problem }
 }
 
 // Finds the line that made the meeting refuse this sheet. A pick that's dropped has no line of its
 // own, so that's put down to the From.
 pub fn SentSheet.fault(self, circle: Meeting, reader: Size, refusal: Refusal) -> Fault {
   if circle.revealed_poem_altered_by(reader, @sheet) is some(poem) {
-    return Fault { line: @pick_lines.get(poem) else @from_line, problem: :alters_revealed(poem) }
+    return @fault_at(@pick_lines.get(poem) else @from_line, :alters_revealed(poem))
   }
 
   for kind in Pick.all {
     poems = @sheet.picks.keys().filter(poem => @sheet.picks[poem] == kind)
     if poems.get(circle.allowance.limit(kind)) is some(extra) {
-      return Fault { line: @pick_lines[extra], problem: :beyond_allowance(kind) }
+      return @fault_at(@pick_lines[extra], :beyond_allowance(kind))
     }
   }
 
-  Fault { line: @from_line, problem: :refused(refusal) }
+  @fault_at(@from_line, :refused(refusal))
 }

@@ -12,6 +12,10 @@ fn fault_in(paste: Str, circle: Meeting = ann_ben_and_cho()) -> Fault? {
   none
 }
 
+fn in_bens_sheet(line: Size, take problem: Problem) -> Fault {
+  Fault { line, sender: "Ben", problem }
+}
+
 test "a message has a sheet for each sender" {
   [(2, cho), (0, ann)] = sheets_in(
     "From cho\n3o 7o, 012s,\n\n12s: Heard: 5o, not seen.\n3o\nFrom  ANNITO\n1s :From Ben"
@@ -26,32 +30,33 @@ test "a line of any other form is refused" {
     "3", "o", "3x", "3O", "3o7o", "3 o", "3oo", "-3o", "+3o", "７o", "3o.", "3o;7o", ",", "Thanks!",
     "3o 7o: Both fine.", "3o,: Fine.", ": Fine.", "From", "FromCho", "from Cho", "From: Cho",
   ] {
-    expect fault_in("From Ben\n1o\n{text}") == Fault { line: 2, problem: :not_picks }
+    expect fault_in("From Ben\n1o\n{text}") == in_bens_sheet(2, :not_picks)
   }
 
-  expect fault_in("From Ben\n{each("3o:", "3o: a\tb")}")
-    == Fault { line: 1, problem: :not_a_remark }
+  expect fault_in("From Ben\n{each("3o:", "3o: a\tb")}") == in_bens_sheet(1, :not_a_remark)
 }
 
-test "each other fault is found at its line" {
+test "each other fault is found at its line, and in its sheet" {
   huge = "9".repeat(30)
-  faults: List<(Text, Size, Problem)> = [
-    ("Hello\nFrom Ben\n3o", 0, :no_sender),
-    ("\n3o\n4o", 1, :no_sender),
-    ("From Cho\n1o\nFrom Ann\n2o", 2, :no_single_member),
-    ("From Ben\n1o\nFrom Cho\n1o\nFrom b en\n2o", 4, :second_sheet),
-    ("From Ben\nFrom Cho\n1o", 0, :no_picks),
-    ("From Ben\n1o\nFrom Cho", 2, :no_picks),
-    ("From Ben\n13o", 1, :no_such_poem("13")),
-    ("From Ben\n1o 0s", 1, :no_such_poem("0")),
-    ("From Ben\n{huge}o: Big.", 1, :no_such_poem(huge)),
-    ("From Ben\n3o\n03s", 2, :both_kinds(2)),
-    ("From Ben\n3o\n3s: Fine.", 2, :both_kinds(2)),
-    ("From Ben\n3o: Fine.\n3o: Good.", 2, :second_remark(2)),
-    ("From Ben\n3o: Fine.\n3o: Fine.", 2, :second_remark(2)),
+  faults: List<(Text, Size, Line?, Problem)> = [
+    ("Hello\nFrom Ben\n3o", 0, none, :no_sender),
+    ("\n3o\n4o", 1, none, :no_sender),
+    ("From Cho\n1o\nFrom Ann\n2o", 2, none, :no_single_member),
+    ("From Ben\n1o\nFrom Cho\n1o\nFrom b en\n2o", 4, "Ben", :second_sheet),
+    ("From Ben\nFrom Cho\n1o", 0, "Ben", :no_picks),
+    ("From Ben\n1o\nFrom Cho", 2, "Cho", :no_picks),
+    ("From Ben\n13o", 1, "Ben", :no_such_poem("13")),
+    ("From Ben\n1o 0s", 1, "Ben", :no_such_poem("0")),
+    ("From Ben\n{huge}o: Big.", 1, "Ben", :no_such_poem(huge)),
+    ("From Ben\n3o\n03s", 2, "Ben", :both_kinds(2)),
+    ("From Ben\n3o\n3s: Fine.", 2, "Ben", :both_kinds(2)),
+    ("From Ben\n3o: Fine.\n3o: Good.", 2, "Ben", :second_remark(2)),
+    ("From Ben\n3o: Fine.\n3o: Fine.", 2, "Ben", :second_remark(2)),
   ]
 
-  for (paste, line, problem) in faults { expect fault_in(paste) == Fault { line, problem } }
+  for (paste, line, sender, problem) in faults {
+    expect fault_in(paste) == Fault { line, sender, problem }
+  }
 }
 
 fn claims_in(lines: Str) -> List<Size>? {
@@ -71,13 +76,12 @@ test "a Mine line of any other form is refused" {
     "Mine4", "Mine,4", "Mine ,", "Mine: 4", "Mine 4: Sorry.", "Mine four", "Mine 4o", "Mine 4.",
     "Mine -4", "Mine +4", "Mine ４", "Mine 4;9", "Mine 4 and 9", "Mines 4",
   ] {
-    expect fault_in("From Ben\n1o\n{text}") == Fault { line: 2, problem: :not_claims }
+    expect fault_in("From Ben\n1o\n{text}") == in_bens_sheet(2, :not_claims)
   }
 
-  expect fault_in("From Ben\n{each("mine 4", "3o Mine 4")}")
-    == Fault { line: 1, problem: :not_picks }
+  expect fault_in("From Ben\n{each("mine 4", "3o Mine 4")}") == in_bens_sheet(1, :not_picks)
   number = each("0", "13", "99999999999999999999999")
-  expect fault_in("From Ben\nMine 4 {number}") == Fault { line: 1, problem: :no_such_poem(number) }
+  expect fault_in("From Ben\nMine 4 {number}") == in_bens_sheet(1, :claims_no_poem)
 }
 
 test "a name that fits both of a saved meeting's twins names nobody" {

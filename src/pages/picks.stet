@@ -42,18 +42,12 @@ fn oldest_failure(state: App) {
       ui.label("{count} The oldest is {reader}'s \"{typed}\".", style: widgets.alarm)
       ui.label(explanation(mishap), style: widgets.alarm)
     }
-    :message(fault, quote) => {
+    :message(fault) => {
       ui.label(
-        "{count} The oldest is a message, at its line {fault.line + 1}:",
+        "{count} The oldest is a message, at its line {fault.line + 1}.",
         style: widgets.alarm,
       )
-      shown = if quote is some(text) {
-        "\"{text}\""
-      } else {
-        "(It isn't shown, since it may give an author away.)"
-      }
-
-      ui.label(shown, style: widgets.alarm)
+      if fault.sender is some(name) { ui.label("That's in {name}'s sheet.", style: widgets.alarm) }
       ui.label(objection(fault.problem), style: widgets.alarm)
     }
   }
@@ -71,12 +65,13 @@ fn explanation(mishap: Mishap) -> Text {
 fn objection(problem: Problem) -> Text {
   match problem {
     :no_sender => "A message has to begin with From and a member's name."
-    :no_single_member => "That isn't the whole name of just one member."
+    :no_single_member => "What follows From isn't the whole name of just one member."
     :second_sheet => "That member has two sheets in the message."
     :no_picks => "That sheet has no picks."
     :not_picks => "A line has picks such as 3o 12s, or else one pick, a colon and a remark."
     :not_a_remark => "A colon needs a remark after it, with no tabs or control characters."
     :not_claims => "A Mine line has just that word, a space and poem numbers."
+    :claims_no_poem => "A Mine line has a number that isn't a poem's."
     :no_such_poem(number) => "There's no poem {number}."
     :both_kinds(poem) => "The sheet gives No. {poem + 1} both kinds of pick."
     :second_remark(poem) => "The sheet gives No. {poem + 1} two remarks."

@@ -143,25 +143,32 @@ test "a message replaces its senders' picks, as one change" {
   expect user.state.circle == before
 }
 
-test "each refused message is kept as one failed entry, which quotes its line and says why" {
-  refused = [
-    ("From Cho\n1o\nFrom Ann\n2o", "From Ann", "just one member"),
-    ("From Ben\n1s 2s", "1s 2s", "allowance of special picks"),
-    ("From Ben\n13o", "13o", "no poem 13"),
-    ("From Ben\n3o\n3s", "3s", "No. 3 both kinds"),
-    ("From Ben\n3o 7o: Both fine.", "3o 7o: Both fine.", "a colon and a remark."),
-    ("Hello\nFrom Ben\n3o", "Hello", "begin with From"),
-    ("From Ben\nFrom Cho\n1o", "From Ben", "has no picks"),
-    ("From Ben\n1o\nFrom Ben\n2o", "From Ben", "two sheets"),
+test "each refused message is kept as one failed entry, which says where and why" {
+  refused: List<(Text, Int, Text?, Text)> = [
+    ("From Cho\n1o\nFrom Ann\n2o", 3, none, "just one member"),
+    ("From Ben\n1s 2s", 2, "Ben", "allowance of special picks"),
+    ("From Ben\n13o", 2, "Ben", "no poem 13"),
+    ("From Ben\n3o\n3s", 3, "Ben", "No. 3 both kinds"),
+    ("From Ben\n3o 7o: Both fine.", 2, "Ben", "a colon and a remark."),
+    ("Hello\nFrom Ben\n3o", 1, none, "begin with From"),
+    ("From Ben\nFrom Cho\n1o", 1, "Ben", "has no picks"),
+    ("From Ben\n1o\nFrom Ben\n2o", 3, "Ben", "two sheets"),
   ]
 
   var user = Desk(ann_ben_and_cho())
-  for (message, _, _) in refused { user.press(paste(message)) }
+  for (message, _, _, _) in refused { user.press(paste(message)) }
   expect user.state.circle == ann_ben_and_cho() and user.press("").contains("8 entries failed")
   expect user.press("\t").contains("8 entries failed")
   expect user.press("{back_tab}{paste(each("12", "\n12\r\n"))}o").contains("Ann Ito:  ○ 12")
-  for (_, quote, reason) in refused {
-    expect user.press("").contains("\"{quote}\"") and user.press("").contains(reason)
+  for (_, line, sender, reason) in refused {
+    screen = user.press("")
+    expect screen.contains("at its line {line}.") and screen.contains(reason)
+    expect if sender is some(name) {
+      screen.contains("in {name}'s sheet")
+    } else {
+      not screen.contains("'s sheet")
+    }
+
     user.press("d")
   }
 
@@ -171,16 +178,17 @@ test "each refused message is kept as one failed entry, which quotes its line an
 test "a sheet that the meeting refuses stops the sheets before it too" {
   var circle = with_picks([".o.", "...", "...", "...", "...", "..."])
   circle.reveal_author(0, each(Author.member(1), :unclaimed))
-  (sheet, quote, reason) = each(
-    ("From Ben\n1o 2o\n3o 2o 4o\n5o\n6o", "5o", "allowance of ordinary picks"),
-    ("From Ben\n2o", "From Ben", "pick on No. 1, which is revealed."),
-    ("From Ben\n2o\n1s", "1s", "pick on No. 1, which is revealed."),
-    ("From Cho\n2o\n1o: Late.", "1o: Late.", "pick on No. 1, which is revealed."),
+  (sheet, line, sender, reason) = each(
+    ("From Ben\n1o 2o\n3o 2o 4o\n5o\n6o", 6, "Ben", "allowance of ordinary picks"),
+    ("From Ben\n2o", 3, "Ben", "pick on No. 1, which is revealed."),
+    ("From Ben\n2o\n1s", 5, "Ben", "pick on No. 1, which is revealed."),
+    ("From Cho\n2o\n1o: Late.", 5, "Cho", "pick on No. 1, which is revealed."),
   )
 
   var user = Desk.on_page(:picks, circle)
   screen = user.press(paste("From Ann\n2s: Fine.\n{sheet}"))
-  expect screen.contains("\"{quote}\"") and screen.contains(reason) and user.state.circle == circle
+  expect screen.contains("at its line {line}.") and screen.contains("in {sender}'s sheet")
+  expect screen.contains(reason) and user.state.circle == circle
 }
 
 test "a message keeps a begun entry as unfinished" {
@@ -214,7 +222,7 @@ test "a message that comes before there's a table is kept as failed" {
   expect screen.contains(if has_member { "have to be shuffled" } else { "just one member" })
 }
 
-test "a refused line isn't quoted if it may say whose a poem is" {
+test "a refused line is never quoted" {
   var user = Desk(ann_ben_and_cho())
   line = each(
     "Mine 4, 13",
@@ -225,16 +233,18 @@ test "a refused line isn't quoted if it may say whose a poem is" {
     "3o Mine 4",
     "4 is mine",
     "From Cho Mine 4",
+    "From Jasmine",
+    "From Mineko",
+    "13o: I wish it were mine.",
   )
   screen = user.press(paste("From Ben\n{line}"))
-  expect screen.contains("at its line 2") and screen.contains("It isn't shown")
-  expect not screen.contains(line)
+  expect screen.contains("at its line 2") and not screen.contains(line)
 }
 
-test "a name or a remark that only has those letters is still quoted" {
+test "a failed message keeps its sender's name once they're removed" {
   var user = Desk(ann_ben_and_cho())
-  line = each("From Jasmine", "From Mineko", "13o: I wish it were mine.")
-  expect user.press(paste("From Ben\n{line}")).contains("\"{line}\"")
+  user.press("{paste("From Ben\n13o")}{back_tab}{back_tab}{down}x")
+  expect user.state.circle.members.size == 2 and user.press("\t\t").contains("in Ben's sheet")
 }
 
 test "a refused message gives its line and its sender, and no number but a pick's" {
