@@ -246,6 +246,8 @@ test "no page, refusal or undo tells who has claimed an unrevealed poem" {
   }
 }
 
+const starts = ["From Ben\n1o\n", "From Ben ", "Hello\nFrom Ben\n"]
+
 // What's the same in two messages. Only a whole pick has a number.
 const open_words = [
   " ", ",", ":", "\n", "\nMine", " mine", "\nMy poems", "\nFrom", "\nFrom Cho\n", " 3o", " 4s",
@@ -259,8 +261,12 @@ type Word = open(u8) | secret(u8)
 type Words = List<Word> where it.size <= 8
 
 // Any word that isn't a pick may be a try at claiming a poem, however it's put.
-test "what's shown of a message depends on no number or word but its picks" (words: Words) {
-  var first = "From Ben\n1o\n", second = "From Ben\n1o\n"
+test "what any page shows of a message depends on no number or word but its picks" (
+  page: Page,
+  start: u8,
+  words: Words,
+) {
+  var first = Text(starts[start % starts.size]), second = copy first
   for word in words {
     match word {
       :open(choice) => {
@@ -275,7 +281,7 @@ test "what's shown of a message depends on no number or word but its picks" (wor
   }
 
   circle = in_progress(:unclaimed, :unclaimed)
-  var twins = Twins(:picks, circle, circle)
+  var twins = Twins(page, circle, circle)
   twins.press_each(paste(first), paste(second))
 }
 

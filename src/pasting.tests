@@ -1,5 +1,5 @@
 // Which pastes are taken as messages, on each page.
-import ./app { Page }
+import ./app { App, Page }
 import ./desk { Desk, back_tab, left, paste, right }
 import ./meeting { Meeting }
 import ./samples { ann_ben_and_cho }
@@ -47,4 +47,89 @@ test "a list of names, or a poem before the shuffle, is still previewed" {
   var early = Desk.on_page(:poems, Meeting.new())
   screen = early.press(paste("From a high branch\nthe crow leaves"))
   expect screen.contains("· From a high branch / the crow leaves")
+}
+
+const pieces = [
+  "From Ben\n3o",
+  "From",
+  "from",
+  "Ben",
+  "Mine 4",
+  "12",
+  "0",
+  ",",
+  "-",
+  " ",
+  "\t",
+  "\u{a0}",
+  "\n",
+  "\r",
+]
+
+type Choices = List<u8> where it.size <= 6
+
+// This is the rule in plain words, for text that's made of those pieces.
+fn is_message_on(page: Page, is_shuffled: Bool, text: Str) -> Bool {
+  plain = text.replace("\t", " ").replace("\u{a0}", " ").replace("\r", "\n")
+  lines = plain.lines().filter(line => not line.is_blank())
+  match page {
+    :members | :poems => is_shuffled and lines.any(line => line.trim_start().starts_with("From "))
+    :picks => lines.size > 1 or lines.any(line => line.trim_chars(ascii_set(" ,")).to_u64() is none)
+    :discussion | :booklet => not lines.is_empty()
+  }
+}
+
+fn try_paste(page: Page, is_shuffled: Bool, text: Str) {
+  var circle = ann_ben_and_cho()
+  if not is_shuffled { circle.reopen() }
+  var user = Desk.on_page(page, circle), expected = App.new(circle)
+  cursor = user.state.cursor
+  screen = user.press(paste(text))
+  if is_message_on(page, is_shuffled, text) {
+    expected.enter_message(text)
+    expect screen.contains(
+      if expected.failed_entries.is_empty() { "Entered the" } else { "is refused" }
+    )
+    expect user.state.cursor == cursor and user.state.question is none and user.state.entry == ""
+  } else {
+    expect (user.state.question is some(:preview(_, _))) == (page is :members | :poems)
+    expect user.state.entry == if page == :picks and is_shuffled { text } else { "" }
+  }
+
+  expect user.state.circle == expected.circle
+    and user.state.failed_entries == expected.failed_entries
+}
+
+test "on every page, a message is entered or refused and says which, and no other paste is" (
+  page: Page,
+  is_shuffled: Bool,
+  choices: Choices,
+) {
+  try_paste(page, is_shuffled, choices.map(choice => pieces[choice % pieces.size]).join(""))
+}
+
+test "so it is wherever the spaces and line breaks fall" {
+  for text in [
+    " From Ben\n3o",
+    "From \nBen\nMine 4",
+    "From\nBen",
+    "From\u{a0}Ben",
+    " 12,\n",
+    "12\n,",
+    "4 9",
+    " \n",
+  ] {
+    for page in Page.all { try_paste(page, true, text) }
+  }
+}
+
+test "a paste in a dialog isn't a message" {
+  (page, keys) =
+    each((Page.members, "a"), (Page.poems, "e"), (Page.picks, "oc"), (Page.discussion, "r"))
+  var user = Desk.on_page(page, ann_ben_and_cho())
+  user.press(keys)
+  before = copy user.state.circle
+  user.press(paste("From Ben\n3o"))
+  expect user.state.answer.ends_with("From Ben 3o")
+  expect user.state.circle == before and user.state.failed_entries.is_empty()
 }
