@@ -25,6 +25,7 @@ None.
     listed or printed.
 14. A poem is revealed as a member's only if the secretary chose their name, or chose `(unclaimed)`
     and they alone had claimed it.
+15. Outside a dialog, no message shows who claims an unrevealed poem, or is dropped without a word.
 
 ## Other rules
 - A new meeting allows each member 4 ordinary picks and 1 special pick.
@@ -57,13 +58,16 @@ None.
 - A new or corrected name or poem has to differ from the others by more than capitals and spaces.
   A saved meeting that has such twins still opens, and correcting either has to make them differ.
 - A member can be added at any time, but removed only if they have no picks and no poem is revealed.
-- A poem's number is just the digits 0 to 9, and may begin with zeros. A paste with fewer than two
-  lines of text goes into the entry whole, and is never taken for commands. A character with Alt goes
-  in as `?`.
+- A poem's number is just the digits 0 to 9, and may begin with zeros. A paste that's blank, or is
+  one line with just such digits and any spaces or commas around them, goes into the entry whole. A
+  character with Alt goes in as `?`.
 - An entry that's left by Enter, Tab, an arrow, Page Up, Page Down, `u`, `d`, `c` or a message is kept
   as unfinished. So `7c` opens the remark on No. 7, and leaves a warning to dismiss.
 - In a paste, a line ends at LF, CR, CR LF, VT, FF, NEL or Unicode's line or paragraph separator. A
   space is any of Unicode's, or a tab.
+- Spaces before a line's `From` don't stop a paste from being a message.
+- If a message reorders the invitations, a member who was moved down to stays selected. Otherwise the
+  first is.
 - A preview that's refused stays open. A paste while a preview is open is ignored.
 - In a message, `From`, `o` and `s` have just those capitals, and `3o7o` isn't two picks. Spare commas
   and spaces between or around picks are ignored. A colon needs a remark after it, and a second remark
@@ -80,7 +84,8 @@ None.
 - A message with a `Mine` line is always a change to undo, even if it alters nothing.
 - A `From` line that names no single member is in nobody's sheet. A refused message has its sender's
   name as it was then.
-- A message that's pasted before the shuffle is refused, and kept as a failed entry like any other.
+- A message that's pasted before the shuffle, on the Picks, Discussion or Booklet page, is refused, and
+  kept as a failed entry like any other.
 - Failed entries aren't saved, and undo neither removes them nor brings them back. Each has its
   reader's name as it was then. A refused `x` is kept too, and a pick that was made with the arrows
   is shown with its poem's number.

@@ -25,10 +25,15 @@ Every page says so while sheet.txt or booklet.txt isn't what `w` would write now
 ## Pasting
 A paste goes in whole, as one change to undo, or changes nothing.
 
-On the Members or Poems page, a paste shows a preview. Enter adds it, and Esc drops it. Each line is a
-name. Blank lines separate poems, or after `l`, each line is a poem.
+Outside a dialog, these pastes are messages:
+- On the Picks, Discussion and Booklet pages, any that has text, except a single number on the Picks page.
+- On the Members and Poems pages, after the shuffle, one in which any line begins with `From` and a space.
 
-On the Picks page, a paste of two or more lines is a message, with a sheet from each sender:
+Any other paste on the Members or Poems page shows a preview. Enter adds it, and Esc drops it. Each line
+is a name. Blank lines separate poems, or after `l`, each line is a poem.
+
+A message is entered or refused at once, and you stay on the same page and poem. It has a sheet from
+each sender:
 
     From Ben
     3o 7o, 12s
@@ -50,8 +55,10 @@ and it's revealed as its claimant's. If several have claimed it, it stays unclai
 page names them, so that you can take the reveal back and choose a name.
 
 A claim that's entered isn't shown before its poem's reveal. But the message and meeting.json have it
-in plain text, so don't read those if you're taking part. It can also reach the screen if the message
-is pasted on the wrong page or as one line.
+in plain text, so don't read those if you're taking part. A paste that isn't taken as a message can
+still show a claim. That's one in a dialog, a single number on the Picks page, or one on the Members or
+Poems page that comes before the shuffle or has no `From` line. A dialog with nowhere to type ignores
+a paste.
 
 NOTES.md has the finer rules, such as how ties are broken.
 
@@ -63,8 +70,8 @@ back an earlier meeting, so it isn't one of the changes below.
 - **Anonymity.** Only a reveal adds an author. The discussion order, the next poem, the order of
   invitations and the warnings about picks left don't depend on authors or claims. Nor does whether a
   change is refused, or why. That covers the changes that src/anonymity.stet lists, and a test fails if
-  one is missing. It doesn't cover what's shown of a paste, which can give a claim away (see
-  "Pasting"). That a message's notice and its undo give nothing away is only tested.
+  one is missing. It doesn't cover what's shown of a paste (see "Pasting"). That a message's notice,
+  its failed entry and its undo give nothing away is only tested.
 - **Claims.** A name that's chosen at a reveal stands. With `(unclaimed)`, the poem becomes a member's
   if they alone have claimed it, and otherwise stays unclaimed. If several have claimed it, all of them
   are listed as rivals, but only once it's revealed. After the shuffle, a member can claim any poems,
@@ -89,8 +96,9 @@ back an earlier meeting, so it isn't one of the changes below.
 - **Pastes.** A pasted list adds all of its names or poems, in order, or none. A message goes in whole,
   or else changes nothing and adds one failed entry. One undo takes a paste back. A sheet with picks
   replaces its sender's picks and remarks, one with a `Mine` line replaces their claims, and nothing
-  else changes. No sheet can go beyond an allowance, or alter a pick on a revealed poem. How a paste is
-  read, that a sound one is accepted, and which line is blamed in a refused one, are only tested.
+  else changes. No sheet can go beyond an allowance, or alter a pick on a revealed poem. Which pastes are
+  messages, how a paste is read, that a sound one is accepted, and which line is blamed in a refused
+  one, are only tested.
 - **Remarks.** Each belongs to a pick, stays when that changes kind and goes when it's cleared. A
   pick's remark can always be set or removed, which changes no pick and no other remark. The remarks
   that count for a poem are all of them until its reveal, and then all but the author's, by the list

@@ -64,6 +64,24 @@ spec fn has_same_settings(before: Meeting, after: Meeting) -> Bool {
     and after.is_shuffled == before.is_shuffled
 }
 
+// Returns true if this paste, made outside a dialog, is a message on the page that's open. A
+// message may claim poems, so it mustn't be shown as a list or an entry.
+pub fn App.is_message(self, paste: Str) -> Bool {
+  match @cursor.page {
+    :members | :poems => @circle.is_shuffled and pasted.has_from_line(paste)
+    :picks => match pasted.lines_of_text(paste) {
+      [] => false
+      [line] => not is_number(trimmed(line))
+      else => true
+    }
+    :discussion | :booklet => not pasted.lines_of_text(paste).is_empty()
+  }
+}
+
+fn is_number(text: Str) -> Bool {
+  not text.is_empty() and text.bytes.all(byte => byte.is_digit())
+}
+
 // Enters every sheet in the message, or else none, and keeps it as one failed entry.
 pub fn App.enter_message(edit self, paste: Str) {
   spec unfinished = if trimmed(old @entry).is_empty() { 0 } else { 1 }
@@ -107,7 +125,8 @@ fn receipt(circle: Meeting, sheets: Map<Size, SentSheet>) -> Notice {
 }
 
 fn App.refuse_message(edit self, take fault: Fault) {
-  @notice = :problem("The message is refused, so none of it was entered.")
+  hint = if @cursor.page == :picks { "" } else { " See the Picks page." }
+  @notice = :problem("The message is refused, so none of it was entered.{hint}")
   @failed_entries.push(:message(fault))
 }
 

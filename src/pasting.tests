@@ -1,6 +1,6 @@
 // Which pastes are taken as messages, on each page.
 import ./app { App, Page }
-import ./desk { Desk, back_tab, left, paste, right }
+import ./desk { Desk, back_tab, down, left, paste, right }
 import ./meeting { Meeting }
 import ./samples { ann_ben_and_cho }
 
@@ -38,6 +38,14 @@ test "a message is refused on any page, or as one line, and isn't shown" {
   expect user.state.circle == ann_ben_and_cho()
   screen = user.press("\t\t\t{paste("12")}o")
   expect screen.contains("4 entries failed") and screen.contains("Ann Ito:  ○ 12")
+}
+
+test "a message that reorders the invitations keeps a speaker who was moved to" {
+  (keys, speaker) = each(("", 2), (down, 1), (down.repeat(2), 2))
+  var user = Desk.on_page(:discussion, ann_ben_and_cho())
+  expect user.press("{keys}{paste("From Cho\n1o")}").contains("Invite Cho")
+  user.press("s")
+  expect user.state.circle.members[speaker].turns.has(0)
 }
 
 test "a list of names, or a poem before the shuffle, is still previewed" {

@@ -14,9 +14,17 @@ import ./pages/widgets
 pub fn show(edit state: App) {
   ui.intercept_keys(event => {
     state.notice = none
-    :key(:tab, mods) = event else return false
     if state.question is not none { return false }
-    state.turn_page(if mods.has_shift { -1 } else { 1 })
+    match event {
+      :key(:tab, mods) => state.turn_page(if mods.has_shift { -1 } else { 1 })
+      :paste(text) if state.is_message(text) => if state.cursor.page == :discussion {
+        discussion.enter_message(edit state, text)
+      } else {
+        state.enter_message(text)
+      }
+      else => return false
+    }
+
     true
   })
 

@@ -3,7 +3,6 @@ import extra/term_ui as ui
 import ../app { App, Mishap }
 import ../meeting { Meeting, Pick }
 import ../messages { Problem }
-import ../pasted
 import ./pick_table
 import ./remark_dialog
 import ./widgets
@@ -24,14 +23,6 @@ pub fn show(edit state: App) {
     state.dismiss_failure()
     state.leave_entry()
   }
-
-  // This is taken even when there's no table, so that a message is never passed over.
-  ui.on_event(event => {
-    :paste(text) = event else return false
-    if pasted.lines_of_text(text).size < 2 { return false }
-    state.enter_message(text)
-    true
-  })
 }
 
 fn oldest_failure(state: App) {
