@@ -268,3 +268,34 @@ test "a refused message gives its line and its sender, and no number but a pick'
     user.press("d")
   }
 }
+
+test "Ctrl-H takes back a character" {
+  var user = Desk(ann_ben_and_cho())
+  expect user.press("1\x082o").contains("Ann Ito:  ○ 2 (") and user.state.failed_entries.is_empty()
+}
+
+// These are Home, Shift-Right, Ctrl-J and Ctrl-U.
+test "a key that does nothing spoils an entry, but doesn't begin one" {
+  key = each("\x1b[H", "\x1b[1;2C", "\n", "\x15")
+  var user = Desk(ann_ben_and_cho())
+  screen = user.press("1{key}2o")
+  expect screen.contains("1 entry failed") and screen.contains(`"1?2o"`)
+  expect user.state.circle == ann_ben_and_cho()
+  expect user.press("{key}3o").contains("Ann Ito:  ○ 3 (") and user.state.failed_entries.size == 1
+}
+
+test "after a wrong number, no poem is chosen until one is typed or moved to" {
+  var user = Desk(ann_ben_and_cho())
+  user.press("1ocFine.\r")
+  before = copy user.state.circle
+  screen = user.press("13ox")
+  expect user.state.circle == before and screen.contains("2 entries failed")
+  for keys in ["c", "13c", "99oo"] {
+    expect user.press(keys).contains("No poem is chosen") and user.state.question is none
+    expect user.state.circle == before and not ui.highlighted_text(user.frame()).contains("○")
+  }
+
+  expect user.press("2o{down}o").contains("Ann Ito:  ○ 1 2 3 (")
+  expect user.press("d").contains(`Ann Ito's "x"`)
+    and user.press("").contains("No poem was chosen.")
+}
