@@ -37,7 +37,13 @@ fn App.follow_entry(edit self) {
   if @meant_poem() is some(poem) { @cursor.poem = poem }
 }
 
-pub fn App.drop_entry(edit self) { @entry.clear() }
+pub fn App.drop_entry(edit self) {
+  // However an entry ends, a poem is still meant just if one was. Otherwise the next key would go to
+  // a poem that the cursor passed on the way to a wrong number.
+  claim (@meant_poem() is none) == ((old self).meant_poem() is none)
+
+  @entry.clear()
+}
 
 // Gives the current reader this pick for the poem that's typed, or else for the one at the cursor.
 pub fn App.enter_pick(edit self, pick: Pick?) {
@@ -47,6 +53,8 @@ pub fn App.enter_pick(edit self, pick: Pick?) {
   } else {
     @failed_entries.size == old @failed_entries.size + 1 and identical(@circle, old @circle)
   }
+
+  claim (@meant_poem() is none) == ((old self).meant_poem() is none)
 
   // Either way, no other poem or reader is touched.
   claim @circle.members.size == old @circle.members.size
@@ -84,6 +92,8 @@ table key_for(pick: Pick?) -> Str {
 
 // Call this before going elsewhere, so that what's typed next isn't joined to the entry.
 pub fn App.leave_entry(edit self) {
+  claim (@meant_poem() is none) == ((old self).meant_poem() is none)
+
   if not trimmed(@entry).is_empty() { @keep_failure(trimmed(@entry), :unfinished) }
   @entry.clear()
 }

@@ -1,11 +1,13 @@
 // Types on the Picks page beside a plain model of its rule: a pick goes to just the poem that was
 // typed, or else the secretary is told until they dismiss it.
 import unicode
-import ./desk { Desk, back_tab, down, escape, right }
+import extra/tui
+import ./desk { Desk, back_tab, down, escape, home, right }
 import ./meeting { Meeting, Pick }
 import ./samples { twelve_poems }
 
 const backspace = "\x7f"
+const ctrl_h = "\x08"
 const characters = ["1", "2", "9", " ", ",", "+", "７"]
 
 const commands = [
@@ -17,15 +19,22 @@ const commands = [
   "u",
   "\r",
   backspace,
+  ctrl_h,
   escape,
   down,
   right,
   "\t{back_tab}",
 ]
 
-const keys = characters.map(key => Text(key)) + commands.map(key => Text(key))
+// These have no use on the page. The last is the keypad's 5, which the library doesn't know.
+const idle_keys = [home, "\x15", "\x1b[E"]
 
-type Typist { user: Desk, entry: Text = "", failed: List<Text> = [] }
+const keys = characters.map(key => Text(key))
+  + commands.map(key => Text(key))
+  + idle_keys.map(key => Text(key))
+
+// `is_lost` is true from an entry that names no poem until one is typed or moved to.
+type Typist { user: Desk, entry: Text = "", is_lost: Bool = false, failed: List<Text> = [] }
 
 // No. 2 is revealed, and Ann Ito has no ordinary pick left.
 fn Typist.new() -> Typist {
@@ -44,13 +53,21 @@ fn Typist.press(edit self, key: Str) {
   typed = copy @entry
   @entry.clear()
   trimmed = unicode.trim_where(typed, char => char is ',' or char.is_space())
-  if not commands.has(key) {
+  is_backspace = key == backspace or key == ctrl_h
+  if commands.has(key) and trimmed != "" {
+    @is_lost = poem_named(trimmed) is none or (is_backspace and @is_lost)
+  }
+
+  if key == "\r" or key == down or key == right { @is_lost = false }
+  number = if trimmed == "" and not @is_lost { "{cursor.poem + 1}" } else { Text(trimmed) }
+  if idle_keys.has(key) {
+    @entry = if trimmed == "" { typed } else { typed + "?" }
+  } else if not commands.has(key) {
     @entry = typed + key
-  } else if key == backspace {
+  } else if is_backspace {
     @entry = typed
     _ = @entry.pop()
   } else if key is "o" | "s" | "x" {
-    number = if trimmed == "" { "{cursor.poem + 1}" } else { Text(trimmed) }
     if not enter(edit expected, number, cursor.member, key) {
       @failed.push("{reader}'s \"{number}{key}\"")
     }
@@ -59,8 +76,15 @@ fn Typist.press(edit self, key: Str) {
     if trimmed != "" { @failed.push("{reader}'s \"{trimmed}\"") }
   }
 
-  // A c may open a dialog, which would take the keys that follow.
-  screen = @user.press(if key == "c" { "c{escape}" } else { Text(key) })
+  var screen = @user.press(key)
+  if key == "c"
+      and poem_named(number) is some(poem)
+      and expected.entered_pick(poem, cursor.member) is not none {
+    expect screen.contains("Remark on No. {poem + 1} by")
+    screen = @user.press(escape)
+  }
+
+  expect @user.state.question is none
   expect key == "u" or @user.state.circle == expected
   expect @entry == "" or screen.contains("\"{@entry}\"".first_bytes(40))
   if @failed.first() is some(oldest) {
@@ -71,12 +95,15 @@ fn Typist.press(edit self, key: Str) {
   }
 }
 
+fn poem_named(number: Str) -> Size? {
+  List.filled_by(12, id => Size(id)).first_where(id => {
+    number.ends_with("{id + 1}") and number.trim_suffix("{id + 1}").bytes.all(byte => byte == '0')
+  })
+}
+
 // Returns false if the pick can't be made.
 fn enter(edit circle: Meeting, number: Str, reader: Size, key: Str) -> Bool {
-  poem = List.filled_by(12, id => Size(id)).first_where(id => {
-    number.ends_with("{id + 1}") and number.trim_suffix("{id + 1}").bytes.all(byte => byte == '0')
-  }) else return false
-
+  poem = poem_named(number) else return false
   pick = Pick.all.first_where(kind => kind.name.starts_with(key))
   circle.set_pick(poem, reader, pick) catch _ { return false }
   true
@@ -90,7 +117,7 @@ fn type_and_dismiss(typed: [Text]) {
 }
 
 test "after any two keys, a pick is entered as typed or kept as failed" {
-  type_and_dismiss([each("1", "9", " ", "o"), each(keys), each(keys)])
+  type_and_dismiss([each("1", "9", " ", "o", "+"), each(keys), each(keys)])
 }
 
 test "so it is after any number of keys" (choices: List<u8>) {
@@ -117,4 +144,37 @@ test "a paste, or a character with Alt, isn't passed over" {
   user.session.send_keys(each("\x1b7o", "1\x1bo2o", "\x1b[200~3o7o\x1b[201~\r"))
   expect user.press("").contains("1 entry failed") and user.state.circle == twelve_poems()
   expect user.press("\x1b[200~11\x1b[201~s").contains("★ 11")
+}
+
+const named_keys: List<tui.Key> = [
+  :enter,
+  :tab,
+  :backspace,
+  :escape,
+  :up,
+  :down,
+  :left,
+  :right,
+  :home,
+  :end,
+  :page_up,
+  :page_down,
+  :insert,
+  :delete,
+  :function(1),
+  :function(12),
+]
+
+// The keys that quit, suspend or redraw are left to do that.
+test "no other key is passed over between two digits" {
+  mods = each(tui.Mods.all)
+  for key in named_keys + List.filled_by(95, at => tui.Key.char(Char(u8(32 + at)))) {
+    if key is :char('q') and mods is :plain { continue }
+    if key is :char('c' | 'z' | 'l') and mods is :ctrl { continue }
+    var user = Desk(twelve_poems())
+    user.press("1")
+    user.session.send_event(:key(key, mods))
+    user.press("2o")
+    expect user.state.circle.members.all(member => not member.picks.has(11))
+  }
 }
