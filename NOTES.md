@@ -17,7 +17,8 @@ None.
 7. What the secretary has entered isn't lost, even if the program is killed. If it can't be saved,
    the screen says so.
 8. Taking back a turn changes no pick, author or other turn.
-9. A pick that I type goes to just the poem that I typed, or else I'm told until I dismiss it.
+9. A typed pick or remark changes only the poem that I typed or moved to. If a pick can't be entered,
+   I'm told until I dismiss it.
 10. While sheet.txt or booklet.txt exists and isn't what `w` would write now, every page says so.
 11. A paste of names, poems or a message goes in whole, as one change to undo, or changes nothing.
 12. A message alters only its senders' picks, remarks and claims, and no pick on a revealed poem.
@@ -60,7 +61,11 @@ None.
 - A member can be added at any time, but removed only if they have no picks and no poem is revealed.
 - A poem's number is just the digits 0 to 9, and may begin with zeros. A paste that's blank, or is
   one line with just such digits and any spaces or commas around them, goes into the entry whole. A
-  character with Alt goes in as `?`.
+  character with Alt goes in as `?`, even if no entry is begun. Spaces and commas don't begin one.
+  Ctrl-C, Ctrl-Z and Ctrl-L quit, suspend and redraw even within an entry.
+- An entry that names no poem leaves none chosen, even if it's dropped or wholly taken back. Any arrow,
+  Page Up, Page Down or Enter on the Picks page chooses the poem where it leaves the cursor, even at
+  the table's edge. Undo and the other pages choose none.
 - An entry that's left by Enter, Tab, an arrow, Page Up, Page Down, `u`, `d`, `c` or a message is kept
   as unfinished. So `7c` opens the remark on No. 7, and leaves a warning to dismiss.
 - In a paste, a line ends at LF, CR, CR LF, VT, FF, NEL or Unicode's line or paragraph separator. A

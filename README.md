@@ -16,7 +16,7 @@ Tab and Shift-Tab turn the page, `u` undoes a change, Esc closes a dialog and `q
 |-|-|
 | Members | `a` adds names, one after another, until an empty one. `e` renames and `x` removes. `m` marks a member absent, or present again. `t` sets the title, and `o` and `s` the allowances of ordinary and special picks. |
 | Poems | `a` adds poems, with `/` between their lines. `e` corrects and `x` removes. `s` shuffles and numbers them, and `w` writes sheet.txt for the members to choose from. `r` reopens the list for a late poem. |
-| Picks | Type a poem's number, or use the arrows. Any character that isn't a command is part of the entry, but spaces and commas at its ends are ignored. Backspace takes back a character, and Esc drops the entry. Then `o` is an ordinary pick (○, 1 point), `s` a special one (★, 2 points), and `x` clears it. Enter goes to the next reader. So `3o7o12s` and Enter is one member's sheet. `c` edits the remark of the pick at the cursor, and an empty one removes it. An entry that's refused or left unfinished is counted here and on the Discussion page. The oldest is shown with its reason, until `d` dismisses it. |
+| Picks | Type a poem's number, or use the arrows. Any character that isn't a command is part of the entry, but spaces and commas at its ends are ignored. Once an entry is begun, a key that has no use goes in as `?`. Backspace or Ctrl-H takes back a character, and Esc drops the entry. Then `o` is an ordinary pick (○, 1 point), `s` a special one (★, 2 points), and `x` clears it. Enter goes to the next reader. So `3o7o12s` and Enter is one member's sheet. `c` edits the remark of the pick at the cursor, and an empty one removes it. After an entry that names no poem, none is chosen until you type a number or move the cursor, so `o`, `s` and `x` fail and `c` opens nothing. An entry that's refused or left unfinished is counted here and on the Discussion page. The oldest is shown with its reason, until `d` dismisses it. |
 | Discussion | Invite the member at the top, and press `s` if they spoke or `p` if they passed. Absent members aren't invited. `v` lists the poem's remarks, and the arrows scroll them. `t` takes back someone's turn on this poem. `r` asks who wrote the poem: type enough of the name to tell it from the others, or use the arrows. Enter then removes their own pick (× in the table). Then `n` goes to the next poem, or `b` takes the reveal back. Left and Right go to other poems. |
 | Booklet | Shows the revealed poems with their authors, selectors and remarks. An author's own remark is left out. `w` writes booklet.txt. |
 
@@ -92,7 +92,8 @@ back an earlier meeting, so it isn't one of the changes below.
 - **Entries.** Entering a pick either puts it in the table or adds a failed entry, and touches no
   other poem or reader. An entry that's left unfinished is kept as failed, unless it's blank or was
   taken back. A failed entry stays until it's dismissed or the program ends, since it isn't saved.
-  Which poem an entry's characters name is only tested.
+  Entering, leaving or dropping an entry that names no poem leaves none chosen, and a pick then fails.
+  Which poem an entry's keys name, what chooses one again, and which remark `c` opens, are only tested.
 - **Pastes.** A pasted list adds all of its names or poems, in order, or none. A message goes in whole,
   or else changes nothing and adds one failed entry. One undo takes a paste back. A sheet with picks
   replaces its sender's picks and remarks, one with a `Mine` line replaces their claims, and nothing

@@ -22,6 +22,9 @@ pub data Cursor {
   page: Page = :members,
   member: Size = 0,
   poem: Size = 0,
+  // This is false after an entry that names no poem, until one is typed or moved to on the Picks
+  // page.
+  is_poem_chosen: Bool = true,
   // A row in the list of those who are waiting to speak.
   speaker: Size = 0,
 }
@@ -177,7 +180,11 @@ pub fn App.undo_without_asking(edit self) {
   last = @past.pop() else panic("there's a change to undo")
   @notice = :news("Undone.")
   @question = none
-  @cursor = last.cursor
+  @cursor = Cursor {
+    ..last.cursor,
+    is_poem_chosen: last.cursor.is_poem_chosen and @cursor.is_poem_chosen,
+  }
+
   @circle = last.circle.into_owned()
   @stale_papers = papers.stale(@circle, @paper_files)
 }

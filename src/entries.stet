@@ -2,7 +2,7 @@
 // kept as failed until they dismiss it.
 part of app
 
-pub type Mishap = unfinished | no_such_poem | none_left(Pick) | refused(Refusal)
+pub type Mishap = unfinished | no_such_poem | no_poem_chosen | none_left(Pick) | refused(Refusal)
 
 pub type FailedEntry =
   // `reader` is a name, since members can change places. `typed` ends with its o, s or x, if it has
@@ -14,11 +14,16 @@ fn trimmed(entry: Str) -> Text {
   unicode.trim_where(entry, char => char is ',' or char.is_space())
 }
 
-// Returns the poem whose number has been typed, or the one at the cursor if nothing has. On the way
-// to a wrong number such as 99, the cursor has stopped at 9, which nobody picked.
+pub fn App.has_begun_entry(self) -> Bool { not trimmed(@entry).is_empty() }
+
+// Returns the poem whose number has been typed, or if nothing has, the one that's chosen. On the
+// way to a wrong number such as 99, the cursor has stopped at 9, which nobody picked.
 pub fn App.meant_poem(self) -> Size? {
-  if trimmed(@entry).is_empty() { return @cursor.poem }
-  meeting.poem_numbered(trimmed(@entry), @circle.poems.size)
+  if @has_begun_entry() {
+    return meeting.poem_numbered(trimmed(@entry), @circle.poems.size)
+  }
+
+  if @cursor.is_poem_chosen { @cursor.poem } else { none }
 }
 
 pub fn App.extend_entry(edit self, typed: Str) {
@@ -29,6 +34,7 @@ pub fn App.extend_entry(edit self, typed: Str) {
 }
 
 pub fn App.shorten_entry(edit self) {
+  if @meant_poem() is none { @cursor.is_poem_chosen = false }
   _ = @entry.pop()
   @follow_entry()
 }
@@ -38,14 +44,15 @@ fn App.follow_entry(edit self) {
 }
 
 pub fn App.drop_entry(edit self) {
-  // However an entry ends, a poem is still meant just if one was. Otherwise the next key would go to
-  // a poem that the cursor passed on the way to a wrong number.
+  // However an entry ends, a poem is still meant just if one was. Otherwise the next key would go
+  // to a poem that the cursor passed on the way to a wrong number.
   claim (@meant_poem() is none) == ((old self).meant_poem() is none)
 
+  @cursor.is_poem_chosen = @meant_poem() is not none
   @entry.clear()
 }
 
-// Gives the current reader this pick for the poem that's typed, or else for the one at the cursor.
+// Gives the current reader this pick for the poem that's typed, or else for the one that's chosen.
 pub fn App.enter_pick(edit self, pick: Pick?) {
   // The pick is in the table, or else nothing has changed and there's one more failed entry.
   claim if @failed_entries.size == old @failed_entries.size {
@@ -65,13 +72,20 @@ pub fn App.enter_pick(edit self, pick: Pick?) {
     }
   }
 
-  number = if trimmed(@entry).is_empty() { "{@cursor.poem + 1}" } else { trimmed(@entry) }
-  typed = "{number}{key_for(pick)}"
-  poem = @meant_poem() else {
-    @notice = :problem("There's no poem {number}, so nothing was entered.")
-    return @keep_failure(typed, :no_such_poem)
+  (entry, meant) = (trimmed(@entry), @meant_poem())
+  @drop_entry()
+  poem = meant else {
+    if entry.is_empty() {
+      @notice = :problem("No poem is chosen, so nothing was entered.")
+      return @keep_failure(key_for(pick), :no_poem_chosen)
+    }
+
+    @notice = :problem("There's no poem {entry}, so nothing was entered.")
+    return @keep_failure("{entry}{key_for(pick)}", :no_such_poem)
   }
 
+  number = if entry.is_empty() { "{poem + 1}" } else { entry }
+  typed = "{number}{key_for(pick)}"
   @apply(:set_pick(poem, @cursor.member, pick)) catch refusal {
     @notice = :problem(refusal.message)
     if refusal is :none_left and pick is some(kind) {
@@ -80,8 +94,6 @@ pub fn App.enter_pick(edit self, pick: Pick?) {
 
     return @keep_failure(typed, :refused(refusal))
   }
-
-  @entry.clear()
 }
 
 table key_for(pick: Pick?) -> Str {
@@ -94,14 +106,13 @@ table key_for(pick: Pick?) -> Str {
 pub fn App.leave_entry(edit self) {
   claim (@meant_poem() is none) == ((old self).meant_poem() is none)
 
-  if not trimmed(@entry).is_empty() { @keep_failure(trimmed(@entry), :unfinished) }
-  @entry.clear()
+  if @has_begun_entry() { @keep_failure(trimmed(@entry), :unfinished) }
+  @drop_entry()
 }
 
 fn App.keep_failure(edit self, typed: Str, mishap: Mishap) {
   reader = @circle.members[@cursor.member].name
   @failed_entries.push(:pick(reader, typed, mishap))
-  @entry.clear()
 }
 
 pub fn App.dismiss_failure(edit self) {

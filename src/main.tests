@@ -28,6 +28,12 @@ test "Ctrl-C isn't a success" {
   expect main() == 130
 }
 
+test "Ctrl-C still quits within an entry, and Ctrl-L doesn't spoil one" {
+  run_as_written()
+  Stdin.after(1s, "aAnn\r\r\tafrog\r\rs\t1\x0co1\x03")
+  expect main() == 130 and storage.load("may").entered_pick(0, 0) == :ordinary
+}
+
 test "the terminal is put back after SIGTERM" {
   run_as_written()  // If the signal were lost, the program would rightly keep running.
   Signals.after(1s, :term)

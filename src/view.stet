@@ -39,7 +39,7 @@ pub fn show(edit state: App) {
 
   if ui.is_pressed(:char('u'), help: "undo") { state.undo() }
   if ui.is_pressed(:char('q'), help: "quit") { ui.quit() }
-  if state.cursor.page == :picks { picks.take_other_characters(edit state) }
+  if state.cursor.page == :picks { picks.take_other_keys(edit state) }
   if state.question is some(:undo_shuffle) { confirm_undoing_shuffle(edit state) }
   footer(state)
 }

@@ -1,5 +1,6 @@
 // The page for entering each reader's picks.
 import extra/term_ui as ui
+import extra/tui { Style }
 import ../app { App, Mishap }
 import ../meeting { Meeting, Pick }
 import ../messages { Problem }
@@ -48,6 +49,7 @@ fn explanation(mishap: Mishap) -> Text {
   match mishap {
     :unfinished => "It was left unfinished, with no o or s."
     :no_such_poem => "There's no such poem."
+    :no_poem_chosen => "No poem was chosen."
     :none_left(kind) => "No {kind.name} pick was left."
     :refused(refusal) => refusal.message
   }
@@ -78,22 +80,26 @@ fn show_table(edit state: App) {
     ui.text("Type a poem's number or use the arrows, and then press o or s.")
   }
 
-  ui.canvas((edit frame) => pick_table.draw(edit frame, state.circle, state.cursor))
+  ui.canvas(
+    (edit frame) => pick_table.draw(edit frame, state.circle, state.cursor, state.meant_poem())
+  )
   ui.separator()
-  if state.entry.is_empty() {
-    ui.label(widgets.numbered_poem(state.circle, state.cursor.poem))
-  } else if state.meant_poem() is some(poem) {
-    ui.label(
-      "\"{state.entry}\"  {widgets.numbered_poem(state.circle, poem)}",
-      style: widgets.strong,
-    )
-  } else {
-    ui.label("There's no poem \"{state.entry}\".", style: widgets.alarm)
-  }
-
+  show_entry(state)
   ui.label(sheet_summary(state.circle, state.cursor.member))
   handle_keys(edit state)
   if state.question is some(:remark) { remark_dialog.show(edit state) }
+}
+
+fn show_entry(state: App) {
+  typed = if state.entry.is_empty() { "" } else { "\"{state.entry}\"  " }
+  if state.meant_poem() is some(poem) {
+    style = Style { bold: not state.entry.is_empty() }
+    ui.label("{typed}{widgets.numbered_poem(state.circle, poem)}", style: style)
+  } else if state.has_begun_entry() {
+    ui.label("There's no poem \"{state.entry}\".", style: widgets.alarm)
+  } else {
+    ui.label("{typed}No poem is chosen. Type a number or use the arrows.", style: widgets.caution)
+  }
 }
 
 // Returns a reader's picks by number, to check against the sheet that they handed in.
@@ -124,17 +130,20 @@ fn handle_keys(edit state: App) {
   if ui.is_pressed(:page_up) { move(edit state, -rows_in_a_leap, 0) }
   if ui.is_pressed(:page_down) { move(edit state, rows_in_a_leap, 0) }
   if ui.is_pressed(:escape) { state.drop_entry() }
-  if ui.is_pressed(:backspace) { state.shorten_entry() }
+  if ui.is_pressed(:backspace) or ui.is_pressed(:char('h'), mods: :ctrl) { state.shorten_entry() }
 }
 
-// Call this after every command's handler, since it takes all the characters that get this far.
-// One that was passed over would join the digits on either side of it.
-pub fn take_other_characters(edit state: App) {
+// Call this after every command's handler, since it takes the keys that get this far. One that was
+// passed over would join the digits on either side of it.
+pub fn take_other_keys(edit state: App) {
   if not state.circle.is_shuffled or state.circle.members.is_empty() { return }
   ui.on_event(event => {
     match event {
       :key(:char(char), :plain) => state.extend_entry("{char}")
       :key(:char(_), mods) if mods.has_alt => state.extend_entry("?")
+      // The library quits, suspends and redraws at these.
+      :key(:char('c' | 'z' | 'l'), :ctrl) => return false
+      :key(_, _) | :unknown(_) if state.has_begun_entry() => state.extend_entry("?")
       :paste(text) => state.extend_entry(text)
       else => return false
     }
@@ -146,6 +155,7 @@ pub fn take_other_characters(edit state: App) {
 // The cursor stops at the table's edges.
 fn move(edit state: App, down: Int, right: Int) {
   state.leave_entry()
+  state.cursor.is_poem_chosen = true
   state.cursor.poem = (state.cursor.poem + down).clamp(0, state.circle.poems.size - 1)
   state.cursor.member = (state.cursor.member + right).clamp(0, state.circle.members.size - 1)
 }

@@ -1,4 +1,4 @@
-import ../desk { Desk, back_tab, down, left, paste, right, up }
+import ../desk { Desk, back_tab, down, escape, left, paste, right, up }
 import ../meeting { Author }
 import ../samples { ann_ben_and_cho, twelve_poems, with_picks }
 
@@ -298,4 +298,29 @@ test "after a wrong number, no poem is chosen until one is typed or moved to" {
   expect user.press("2o{down}o").contains("Ann Ito:  ○ 1 2 3 (")
   expect user.press("d").contains(`Ann Ito's "x"`)
     and user.press("").contains("No poem was chosen.")
+}
+
+test "however a wrong number is left, it doesn't choose the poem that the cursor passed" {
+  var user = Desk(ann_ben_and_cho())
+  user.press("1o13")
+  user.press(
+    each(
+      escape,
+      "\x7f\x7f",
+      "d",
+      "o ",
+      "\t{back_tab}",
+      "o5o13ou",
+      "{paste("From Ben\n2o")}5{escape}u",
+    )
+  )
+  user.press("x")
+  expect user.state.circle.entered_pick(0, 0) == :ordinary
+  expect user.state.failed_entries.last() is some(:pick(_, _, :no_poem_chosen))
+}
+
+test "a number that's corrected, or undone, still chooses its poem" {
+  var user = Desk(ann_ben_and_cho())
+  expect user.press(each("29\x7fo", "29\x7fso", "13o2suo", "2{escape}o"))
+    .contains("Ann Ito:  ○ 2 (")
 }

@@ -5,7 +5,11 @@ import ./widgets
 // Opens the dialog, or says that there's no pick to remark on.
 pub fn open(edit state: App) {
   state.leave_entry()
-  poem = state.cursor.poem
+  poem = state.meant_poem() else {
+    state.notice = :problem("No poem is chosen, so there's no remark to open.")
+    return
+  }
+
   member = state.circle.members[state.cursor.member]
   if member.picks.has(poem) {
     state.ask(:remark, member.remarks.get(poem) else "")
