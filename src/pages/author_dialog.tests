@@ -153,3 +153,28 @@ test "a poem is left unclaimed by typing the beginning of that word" {
   typed = each("u", "Uncl", "unclaimed", "(unclaimed)")
   expect matching_authors(with_picks([".."]), typed) == [:unclaimed]
 }
+
+test "a name is found whatever its spaces, and un may be Una or unclaimed" {
+  var circle = with_picks(["....."])
+  for id, name in ["Ann\u{a0}Ito", "Joann Ito", "山田 太郎", "Una", "Ben"] {
+    circle.rename_member(id, name)
+  }
+
+  circle.replace_claims(4, Set.of([0]))
+  outcomes: List<(Text, Author?)> = [
+    ("Ann Ito", :member(0)),
+    ("annito", :member(0)),
+    ("山田太郎", :member(2)),
+    ("山田\u{3000}太郎", :member(2)),
+    ("un", none),
+    ("una", :member(3)),
+    ("unc", :member(4)),
+    ("(", :member(4)),
+  ]
+
+  for (typed, author) in outcomes {
+    var user = Desk.on_page(:discussion, circle)
+    user.press("r{typed}\r")
+    expect user.state.circle.poems[0].author == author
+  }
+}
