@@ -1,3 +1,4 @@
+import json
 import ../desk { Desk, down, escape, up }
 import ../samples { twelve_poems, with_picks }
 
@@ -177,4 +178,79 @@ test "a name is found whatever its spaces, and un may be Una or unclaimed" {
     user.press("r{typed}\r")
     expect user.state.circle.poems[0].author == author
   }
+}
+
+const syllables = ["ann", "Jo", "Ito", "un", "a", "山田"]
+const gaps = ["", " ", "  ", "\u{a0}", "\u{3000}", " \u{2009}"]
+
+// Each part is a syllable and the gap after it.
+type Name = List<(u8, u8)> where 1 <= it.size <= 3
+type Roster = List<Name> where 1 <= it.size <= 5
+
+fn spelled(name: Name) -> Text {
+  name.map(((part, gap)) => "{syllables[part % syllables.size]}{gaps[gap % gaps.size]}").join("")
+}
+
+fn with_plain_spaces(name: Name) -> Text {
+  spelled(name.map(((part, gap)) => (part, u8(min(gap % gaps.size, 1)))))
+}
+
+// Returns the meeting's one author after typing this and Enter.
+fn revealed_by(roster: [Text], typed: Str) -> Author? {
+  var circle = Meeting.new()
+  for name in roster { circle.add_member(name) }
+  circle.add_poem("frog")
+  circle.shuffle(1)
+  var user = Desk.on_page(:discussion, circle)
+  user.press("r{typed}\r")
+  user.state.circle.poems[0].author
+}
+
+fn without_twins(roster: Roster) -> List<Name> {
+  var circle = Meeting.new(), kept = List<Name>()
+  for name in roster {
+    circle.add_member(spelled(name)) catch :name_taken { continue }
+    kept.push(name)
+  }
+
+  kept
+}
+
+test "a whole name credits its member, however it's spaced" (roster: Roster, spacing: [u8; 3]) {
+  members = without_twins(roster)
+  for id, name in members {
+    typed = spelled(List.filled_by(name.size, at => (name[at].0, spacing[at]))).upper_ascii()
+    expect revealed_by(members.map(each => spelled(each)), typed) == :member(id)
+  }
+}
+
+test "who is credited by part of a name never depends on the kind or number of spaces" (
+  roster: Roster,
+) {
+  members = without_twins(roster)
+  for name in members {
+    part = with_plain_spaces(name).trim().char_list()
+    typed = part[1..].map(char => "{char}").join("")
+    plain = revealed_by(members.map(each => with_plain_spaces(each)), typed)
+    for gap in [" ", "\u{3000} "] {
+      expect revealed_by(members.map(each => spelled(each)), typed.replace(" ", gap)) == plain
+    }
+  }
+}
+
+test "the beginning of unclaimed counts as it would for a member of that name" {
+  other = Text(each("Una", "Un", "Un Kim", "Jun", "Uncle Al", "Unclaimed Poet", "Ben"))
+  typed = "unclaimed".first_bytes(each(1..=8))
+  as_member = revealed_by([other, "Unclaimedx"], typed)
+  expected: Author? = if as_member == :member(1) { :unclaimed } else { as_member }
+  expect revealed_by([other], typed) == expected
+  expect revealed_by([other], each("unclaimed", "(Unclaimed)")) == :unclaimed
+}
+
+test "a whole name that fits two credits neither" {
+  twins = json.decode_saved<Meeting>(
+    `{"members":[{"name":"Ann Lee"},{"name":"AnnLee"},{"name":"Unclaimed"}],"poems":[{"text":"a"}],"is_shuffled":true}`
+  )
+  var user = Desk.on_page(:discussion, twins)
+  expect user.press("r{each("Ann Lee", "annlee", "unclaimed")}\r").contains("Type more letters")
 }
