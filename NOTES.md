@@ -56,6 +56,8 @@ None.
 - At a reveal, Enter takes the selected name, which is the closest to what was typed: the whole name,
   then whole words of it, then its beginning, then any part. If nothing is typed, or the closest are
   equally close, nobody is selected until Down selects the first name, or Up the last.
+- There, a whole name is matched as in a message, apart from capitals and spaces. In part of a name, any
+  run of spaces counts as one. `(unclaimed)` is found by its beginning, with or without its brackets.
 - A new or corrected name or poem has to differ from the others by more than capitals and spaces.
   A saved meeting that has such twins still opens, and correcting either has to make them differ.
 - A member can be added at any time, but removed only if they have no picks and no poem is revealed.

@@ -135,7 +135,7 @@ pub fn Meeting.set_title(edit self, typed: Str) {
 
 // Two names or poems are twins, and have the same key, if they differ only in capitals or spaces.
 // No change makes twins, but that isn't a claim on Meeting, since a saved one may have some.
-fn twin_key(text: Str) -> Text { unicode.words(unicode.name_key(text)).join("") }
+pub fn twin_key(text: Str) -> Text { unicode.words(unicode.name_key(text)).join("") }
 
 // `replaced` is the position of the name or poem that this one would take the place of.
 fn has_twin(known: [Line], text: Str, replaced: Size? = none) -> Bool {

@@ -7,6 +7,9 @@ import ./widgets
 
 const visible_names = 8
 
+// The distance to a name that doesn't match at all.
+const no_match = 4
+
 pub fn show(edit state: App, poem: Size) {
   widgets.dialog(edit state, "Who wrote No. {poem + 1}?", (edit inner) => {
     ui.label(inner.circle.poems[poem].text, style: widgets.strong)
@@ -61,30 +64,40 @@ fn author_list(circle: Meeting, authors: [Author], choice: Size?) -> Size? {
 
 // Returns true if something was typed, and the first of its matches is closer than the rest.
 fn has_clear_match(circle: Meeting, matches: [Author], typed: Str) -> Bool {
-  wanted = unicode.name_key(typed)
-  if wanted.is_empty() or matches.is_empty() { return false }
-  matches.size == 1 or distance(circle, matches[0], wanted) < distance(circle, matches[1], wanted)
+  if search_key(typed).is_empty() or matches.is_empty() { return false }
+  matches.size == 1 or distance(circle, matches[0], typed) < distance(circle, matches[1], typed)
 }
 
-// Returns the authors whose names contain what was typed, the closest first, so that typing "Ann"
+// Returns the authors whose names match what was typed, the closest first, so that typing "Ann"
 // doesn't credit Anna Smith or Joanne when there's an Ann Lee.
 fn matching_authors(circle: Meeting, typed: Str) -> List<Author> {
-  wanted = unicode.name_key(typed)
   var authors = List.filled_by(circle.members.size, id => Author.member(id))
 
   // This is found only by its beginning, since it has names such as Ed inside it.
-  if "unclaimed".starts_with(wanted.trim_prefix("(").trim_suffix(")")) { authors.push(:unclaimed) }
-  authors.retain(author => unicode.name_key(circle.author_name(author)).contains(wanted))
-  authors.sorted_by(author => distance(circle, author, wanted))
+  if "unclaimed".starts_with(search_key(typed).trim_prefix("(").trim_suffix(")")) {
+    authors.push(:unclaimed)
+  }
+
+  authors.retain(author => distance(circle, author, typed) != no_match)
+  authors.sorted_by(author => distance(circle, author, typed))
+}
+
+fn distance(circle: Meeting, author: Author, typed: Str) -> Int {
+  as_shown = distance_to(circle.author_name(author), typed)
+  if author is :unclaimed { min(as_shown, distance_to("unclaimed", typed)) } else { as_shown }
 }
 
 // The whole name is closest, then whole words of it, then its beginning, then any part.
-fn distance(circle: Meeting, author: Author, wanted: Str) -> Int {
-  name = unicode.name_key(circle.author_name(author))
-  if name == wanted { return 0 }
-  if words(wanted).all(word => words(name).has(word)) { return 1 }
-  if name.starts_with(wanted) { 2 } else { 3 }
+fn distance_to(name: Str, typed: Str) -> Int {
+  if meeting.twin_key(name) == meeting.twin_key(typed) { return 0 }
+  (key, wanted) = (search_key(name), search_key(typed))
+  if not key.contains(wanted) { return no_match }
+  if words(wanted).all(word => words(key).has(word)) { return 1 }
+  if key.starts_with(wanted) { 2 } else { 3 }
 }
+
+// Capitals don't count, and any run of spaces is one.
+fn search_key(text: Str) -> Text { unicode.words(unicode.name_key(text)).join(" ") }
 
 fn words(name: Str) -> List<Str> {
   unicode

@@ -240,8 +240,11 @@ test "who is credited by part of a name never depends on the kind or number of s
 
 test "the beginning of unclaimed counts as it would for a member of that name" {
   other = Text(each("Una", "Un", "Un Kim", "Jun", "Uncle Al", "Unclaimed Poet", "Ben"))
-  typed = "unclaimed".first_bytes(each(1..=8))
-  as_member = revealed_by([other, "Unclaimedx"], typed)
+  typed = "unclaimed".first_bytes(each(1..=9))
+
+  // With v for u, the real (unclaimed) is out of the way.
+  as_member =
+    revealed_by([other.lower_ascii().replace("u", "v"), "vnclaimed"], typed.replace("u", "v"))
   expected: Author? = if as_member == :member(1) { :unclaimed } else { as_member }
   expect revealed_by([other], typed) == expected
   expect revealed_by([other], each("unclaimed", "(Unclaimed)")) == :unclaimed
