@@ -1,12 +1,14 @@
 // These tests run several copies of the real main on a simulated machine.
+import io
 import json
 import extra/tui
 import server/scenarios {
-  DiskFault, HostProcess, becomes_true, main_host, power_loss, read_file, set_disk_fault,
-  start_command, write_file,
+  DiskFault, HostProcess, becomes_true, main_host, power_loss, read_file, remove_file,
+  set_disk_fault, start_command, write_file,
 }
 import ./desk { back_tab, down, home, paste, right }
 import ./main
+import ./meeting { Meeting }
 import ./samples { ann_ben_and_cho, twelve_poems }
 
 pub fn screen(program: HostProcess) -> Text {
@@ -172,5 +174,66 @@ test "on a failing disk, a change is saved or the screen says that it isn't" wit
     power_loss()
     set_disk_fault(:ok)
     press(start(), "", "Ann")
+  })
+}
+
+fn saved_in(folder: Str) -> Meeting {
+  json.decode_saved<Meeting>(read_file("{folder}/meeting.json") else panic("it's saved"))
+}
+
+fn rename(from: Path, to: Path) {
+  main_host().run_function(() => io.rename(from, to) catch e { panic("{e}") })
+}
+
+fn quit(program: HostProcess) -> Int? {
+  program.type_text("q")
+  program.wait_for_exit(1s)
+}
+
+test "a run follows its folder, and leaves a new meeting of the same name alone" with scenarios {
+  scenarios.run(main.main, autostart: false, () => {
+    write_file("may/meeting.json", json.encode(ann_ben_and_cho()))
+    first = start()
+    rename("may", "may.old")
+    second = start()
+    press(second, "aDev\r\r\tafrog\r\rsw", "Wrote sheet.txt")
+    (theirs, sheet) = (saved_in("may"), read_file("may/sheet.txt"))
+
+    press(first, "5o{back_tab}w", "Wrote sheet.txt")
+    expect quit(first) == 0 and quit(second) == 0
+    expect saved_in("may") == theirs and read_file("may/sheet.txt") == sheet
+    expect saved_in("may.old").entered_pick(4, 0) == :ordinary
+    expect (read_file("may.old/sheet.txt") else "").contains("12. poem 12")
+  })
+}
+
+test "a run leaves a copy of its folder alone" with scenarios {
+  scenarios.run(main.main, autostart: false, () => {
+    write_file("may/meeting.json", json.encode(ann_ben_and_cho()))
+    first = start()
+    rename("may", "may.old")
+    write_file("may/meeting.json", json.encode(saved_in("may.old")))
+    second = start()
+    press(second, "\r7o", "Ben:  ○ 7")
+    press(first, "5o", "Ann Ito:  ○ 5")
+    expect quit(first) == 0 and quit(second) == 0
+    expect saved_in("may").members.map(member => member.picks.keys()) == [[], [6], []]
+    expect saved_in("may.old").members.map(member => member.picks.keys()) == [[4], [], []]
+  })
+}
+
+test "however the program ends, it writes a deleted meeting.json again" with scenarios {
+  ending = each(Ending.all)
+  scenarios.run(main.main, autostart: false, () => {
+    var circle = ann_ben_and_cho()
+    write_file("may/meeting.json", json.encode(circle))
+    first = start()
+    press(first, "5o", "Ann Ito:  ○ 5")
+    remove_file("may/meeting.json")
+    end(first, ending)
+    expect first.wait_for_exit(1s) is some(code) and (code == 0 or ending != :quit)
+    circle.set_pick(4, 0, :ordinary)
+    expect saved_in("may") == circle
+    press(start(), "", "12 poem 12")
   })
 }
