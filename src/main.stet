@@ -14,6 +14,11 @@ import ./papers { Paper }
 import ./storage
 import ./view
 
+// Once the folder is opened, nothing is written by a path, which may have come to name another run's
+// folder. And no other folder is opened.
+claim never uses files except [storage.reserve, io.Folder.save, files.read]
+claim before storage.reserve(_) { not storage.reserve called }
+
 // Tallies a haiku meeting's picks and orders its discussion. FOLDER keeps one meeting.
 data Options { folder: cli.File }
 

@@ -1,6 +1,7 @@
 // These tests run several copies of the real main on a simulated machine.
 import io
 import json
+import tasks
 import extra/tui
 import server/scenarios {
   DiskFault, HostProcess, becomes_true, main_host, power_loss, read_file, remove_file,
@@ -235,5 +236,59 @@ test "however the program ends, it writes a deleted meeting.json again" with sce
     circle.set_pick(4, 0, :ordinary)
     expect saved_in("may") == circle
     press(start(), "", "12 poem 12")
+  })
+}
+
+type Event = change | write_sheet | move_folder | delete_folder | delete_file | start_another
+type Events = List<Event> where it.size <= 6
+
+fn files_in_may() -> List<Text?> { [read_file("may/meeting.json"), read_file("may/sheet.txt")] }
+
+test "whatever happens to its folder, a run keeps or prints its meeting, and harms no other" (
+  events: Events,
+) with scenarios {
+  scenarios.run(main.main, autostart: false, () => {
+    var circle = ann_ben_and_cho()
+    write_file("may/meeting.json", json.encode(circle))
+    first = start()
+    press(first, back_tab, "Poems (12)")
+
+    // These are the name that the first run's folder has now, and what another has left in may.
+    var ours: Text? = "may", theirs: List<Text?> = [none, none]
+    for step, event in events {
+      match event {
+        :change => {
+          first.type_text("e!\r")
+          circle.correct_poem(0, "{circle.poems[0].text}!")
+        }
+        :write_sheet => first.type_text("w")
+        :move_folder => if ours is some(name) {
+          rename("./{name}", "./moved{step}")
+          ours = "moved{step}"
+        }
+        :delete_folder => if ours.take() is some(name) {
+          main_host().run_function(() => io.remove_tree("./{name}") catch e { panic("{e}") })
+        }
+        :delete_file => if ours is some(name) and read_file("{name}/meeting.json") is not none {
+          remove_file("{name}/meeting.json")
+        }
+        :start_another => if ours != "may" and theirs[0] is none {
+          second = start()
+          press(second, "\tafrog\r\rsw", "Wrote sheet.txt")
+          expect quit(second) == 0
+          theirs = files_in_may()
+        }
+      }
+
+      _ = tasks.sleep(1s)
+    }
+
+    code = quit(first)
+    expect ours == "may" or files_in_may() == theirs
+    if ours is some(name) {
+      expect code == 0 and saved_in(name) == circle
+    } else {
+      expect code == 1 and first.terminal_output().contains(json.encode(circle))
+    }
   })
 }
