@@ -27,6 +27,7 @@ None.
 14. A poem is revealed as a member's only if the secretary chose their name, or chose `(unclaimed)`
     and they alone had claimed it.
 15. Outside a dialog, no message shows who claims an unrevealed poem, or is dropped without a word.
+16. A run never writes over another run's meeting.
 
 ## Other rules
 - A new meeting allows each member 4 ordinary picks and 1 special pick.
@@ -105,7 +106,7 @@ None.
   out of date.
 - Undo goes back as far as the start of this run. There's no redo, so it asks before it takes back
   the shuffle.
-- meeting.json isn't watched during a run. If it's deleted, it's written again at the next change.
+- Quitting doesn't write a missing meeting.json for a meeting that's just like a new one.
 - Only one run can have a meeting open. A failed save is tried again every 2 seconds. If it still
   fails at the end, the program prints the contents for meeting.json, and exits with 1, or by the
   signal that stopped it.

@@ -9,6 +9,16 @@ wrote a poem until that poem's reveal, so the secretary can take part too.
 
 The folder keeps one meeting, which is saved after every change. Run the same command to carry on.
 
+A run writes only in the folder that it opened, and follows it if it's renamed. If meeting.json is
+deleted, it's written again at the next change, or on quitting. These limits remain:
+- If the folder is deleted, or moved to another disk, the next change shows NOT SAVED. Quitting then
+  prints the meeting, with its claims, and exits with 1. Save that text as meeting.json to carry on.
+- A run doesn't notice if meeting.json is edited or replaced from outside. Its next change writes over
+  that file, and if it quits without one, that file stays.
+- If meeting.json is deleted, and the run is killed before it's written again, the meeting is lost.
+- meeting.json may be a link only to a file in the folder, by a relative path with no `..` and no
+  further link. Any other is refused.
+
 ## A meeting, page by page
 Tab and Shift-Tab turn the page, `u` undoes a change, Esc closes a dialog and `q` quits.
 
@@ -124,10 +134,11 @@ back an earlier meeting, so it isn't one of the changes below.
   tells nothing of a poem whose reveal was taken back, are only tested.
 - **Saving.** After each autosave, the meeting has been saved or else there's a warning for the screen
   to show. When the screen closes, an unsaved meeting gets one more try. Before anything is saved, the
-  folder has been locked, and any meeting in it has been read and opened. That a change is saved before
-  it's shown, that the lock is kept to the end, and that the file reads back the same, are only tested.
-  All of this assumes that nothing else moves, replaces or deletes the folder or meeting.json during a
-  run. If something does, work can be lost with no warning.
+  folder has been locked, and any meeting in it has been read and opened. A run reserves one folder,
+  and then writes only through an open folder, never by a path. That a change is saved before it's
+  shown, that the lock is kept to the end, that a renamed folder is followed, that a deleted
+  meeting.json is written again, and that the file reads back the same, are only tested. The limits at
+  the top of this page apply.
 
 ## What's checked as a meeting is opened
 meeting.json is refused, and left as it is, if it can't be read, is cut short, has a field that's
@@ -150,7 +161,8 @@ pick, isn't noticed.
   how ties are broken in the invitations and the booklet, that the shuffle is even, which member a
   typed name finds at a reveal, how a poem is split into lines, and the layout of the sheet and the
   booklet.
-- Saving through a kill, a power cut, a full or failing disk, and a second window.
+- Saving through a kill, a power cut, a full or failing disk, a second window, and a folder that's
+  moved or deleted.
 
 The tests also include a model of the rules, and a meeting of 60 members and 300 poems typed and
 pasted into the built program.

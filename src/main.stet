@@ -11,11 +11,11 @@ import extra/term_ui as ui
 import ./app { App }
 import ./meeting { Meeting, Refusal }
 import ./papers { Paper }
-import ./storage
+import ./storage { Folder }
 import ./view
 
-// Once the folder is opened, nothing is written by a path, which may have come to name another run's
-// folder. And no other folder is opened.
+// Once the folder is opened, nothing is written by a path, which may have come to name another
+// run's folder. And no other folder is opened.
 claim never uses files except [storage.reserve, io.Folder.save, files.read]
 claim before storage.reserve(_) { not storage.reserve called }
 
@@ -37,7 +37,7 @@ type Failure { message: LogLine }
 // `saved` is what the folder holds. That isn't known after a save has failed.
 type State { app: App, saved: Meeting? }
 
-fn save_changes(folder: Path, edit state: State) {
+fn save_changes(folder: Folder, edit state: State) {
   claim identical(state.app, old state.app)
   claim if succeeds { state.saved == some(state.app.circle) }
   claim if state.saved is some(saved) {
@@ -55,7 +55,7 @@ fn save_changes(folder: Path, edit state: State) {
 }
 
 // A full disk doesn't stop the meeting. The screen says so until a later try succeeds.
-fn autosave(folder: Path, edit state: State) {
+fn autosave(folder: Folder, edit state: State) {
   // Afterward the meeting is saved, or else the screen has a problem to show.
   claim state.saved == some(state.app.circle) or state.app.save_problem is not none
   claim identical(state.app.circle, old state.app.circle)
@@ -67,7 +67,7 @@ fn autosave(folder: Path, edit state: State) {
   save_changes(folder, edit state) catch e { state.app.save_problem = "{e.unquoted()}" }
 }
 
-fn write_requested_paper(folder: Path, edit state: App) {
+fn write_requested_paper(folder: Folder, edit state: App) {
   paper = state.paper_to_write.take() else return
   state.notice = :news("Wrote {paper.name}.txt in the meeting's folder.")
   storage.write_paper(folder, paper, state.circle) catch e {
@@ -82,7 +82,7 @@ fn write_requested_paper(folder: Path, edit state: App) {
 }
 
 // Takes over the terminal, runs the view until it ends, and then puts the terminal back.
-fn run_on_screen(folder: Path, edit state: State) -> ui.Ending {
+fn run_on_screen(folder: Folder, edit state: State) -> ui.Ending {
   (ending, received) = terminal.full_screen(time_to_stop, screen => with ScreenIo = screen.io() {
     ui.run(edit state, screen_options, (edit draft, edit provider) => with ui.View = edit provider {
       // This comes first, so that a change is on the disk before it's on the screen.
@@ -98,14 +98,21 @@ fn run_on_screen(folder: Path, edit state: State) -> ui.Ending {
 }
 
 // This is the last chance to keep what the secretary has entered.
-fn save_or_print(folder: Path, edit state: State) {
+fn save_or_print(folder: Folder, edit state: State) {
+  // If meeting.json has been deleted, the next run would start a new meeting.
+  {
+    if not storage.has_meeting(folder) { state.saved = Meeting.new() }
+  } catch _ {
+    state.saved = none
+  }
+
   save_changes(folder, edit state) catch e {
     Console.print(json.encode(state.app.circle))
     fail Failure { message: "can't save meeting.json, so it's printed above: {e}" }
   }
 }
 
-fn run(folder: Path) -> ui.Ending {
+fn run(path: Path) -> ui.Ending {
   // Nothing is written over a meeting that couldn't be read, or that's open in another window.
   claim before run_on_screen(_, _) { storage.reserve returned _ and storage.load returned _ }
   claim before save_changes(_, _) { storage.reserve returned _ and storage.load returned _ }
@@ -119,7 +126,7 @@ fn run(folder: Path) -> ui.Ending {
   claim after run_on_screen(_, _) returned _ { save_changes called }
   claim after run_on_screen(_, _) failed _ { save_changes called }
 
-  _lock = storage.reserve(folder) catch e {
+  folder = storage.reserve(path) catch e {
     if e.reason is :busy {
       fail Failure { message: "that meeting is open in another window" }
     }

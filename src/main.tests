@@ -1,4 +1,5 @@
 // These tests run the real main on a fake terminal. Time is simulated, so waiting takes no time.
+import file_details
 import sockets { FakeSignals }
 import system { FakeDisk, FakeEnv, FakeLog, FakeStdin, FakeStdout }
 import unix { FakeTerminal }
@@ -11,7 +12,8 @@ with Env = FakeEnv { vars: Map(), arguments: ["may"] },
   Stdout, Console = FakeStdout.new(),
   Terminal = FakeTerminal.new()
 
-fn saved_names() -> List<Text> { storage.load("may").members.map(member => "{member.name}") }
+fn saved_meeting() -> Meeting { storage.load(storage.reserve("may")) }
+fn saved_names() -> List<Text> { saved_meeting().members.map(member => "{member.name}") }
 
 test "q quits, and the terminal is put back" {
   // If the q were lost, the program would rightly keep running.
@@ -31,7 +33,7 @@ test "Ctrl-C isn't a success" {
 test "Ctrl-C still quits within an entry, and Ctrl-L doesn't spoil one" {
   run_as_written()
   Stdin.after(1s, "aAnn\r\r\tafrog\r\rs\t1\x0co1\x03")
-  expect main() == 130 and storage.load("may").entered_pick(0, 0) == :ordinary
+  expect main() == 130 and saved_meeting().entered_pick(0, 0) == :ordinary
 }
 
 test "the terminal is put back after SIGTERM" {
@@ -94,7 +96,7 @@ test "a file that already has twins still opens, and they can be told apart" {
   Fs.files["may/meeting.json"] = copy contents.bytes
   Stdin.after(1s, "eb\r\x1b[ZaBen\r\rq")
   expect main() == 0 and saved_names() == ["Ann Lee", "Ann  Lee", "Ben"]
-  expect storage.load("may").poems.map(poem => "{poem.text}") == ["ab", "a"]
+  expect saved_meeting().poems.map(poem => "{poem.text}") == ["ab", "a"]
 }
 
 test "a file that can't be read isn't taken for a new meeting" {
@@ -102,6 +104,23 @@ test "a file that can't be read isn't taken for a new meeting" {
   Fs.files["may/meeting.json/in the way"] = []
   Stdin.after(1s, "q")
   expect main() == 1 and Log.lines.any(line => line.contains("can't read meeting.json"))
+}
+
+test "a new meeting that's left empty writes no file" {
+  run_as_written()
+  Stdin.after(1s, "q")
+  expect main() == 0 and not Fs.files.has("may/meeting.json")
+}
+
+test "meeting.json may link to a file in the folder, but a paper isn't written through a link" {
+  run_as_written()
+  Fs.files["may/kept/today.json"] = copy `{"members":[{"name":"Ann"}]}`.bytes
+  file_details.make_symlink("kept/today.json", "may/meeting.json")
+  file_details.make_symlink("kept/today.json", "may/sheet.txt")
+  Stdin.after(1s, "\tafrog\r\rsw")
+  Stdin.after(2s, "q")
+  expect main() == 0 and saved_names() == ["Ann"] and Stdout.out.contains("Can't write")
+  expect Fs.files["may/kept/today.json"].contains("frog")
 }
 
 test "a whole meeting leaves a sheet and a booklet" {
@@ -127,7 +146,7 @@ test "Alt-Backspace in a dialog deletes a word, and what's typed next isn't take
   Stdin.after(1s, "\tafrog\rold pnod\x1b\x7fpond / six crows\r\r")
   Stdin.after(2s, "\x03")
   expect main() == 130
-  circle = storage.load("may")
+  circle = saved_meeting()
   expect circle.poems.map(poem => "{poem.text}") == ["frog", "old pond / six crows"]
   expect not circle.is_shuffled
 }
