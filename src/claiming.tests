@@ -149,3 +149,13 @@ test "a rival claim on a revealed poem is told as it's entered, and leaves the r
   expect not user.send(each("From Cho\n1o", "From Ann Ito\nMine 6")).contains("claim")
   expect user.on_poem(4, "").contains("— Ben") and user.press("").contains("Ben, Cho")
 }
+
+test "a message's notice lists each revealed poem that it disputes, by number" {
+  var user = Desk(ann_ben_and_cho())
+  user.send("From Ben\nMine 4 9")
+  for number in [9, 4] { user.reveal_as(number) }
+  user.turn_to(:booklet)
+  screen = user.press(paste("From Cho\nMine 9 4 5"))
+  expect screen.contains("More than one member claims No. 4, No. 9. See the Discussion page.")
+  expect screen.contains("Entered the message from Cho.")
+}

@@ -10,7 +10,9 @@ pub const down = "\x1b[B"
 pub const right = "\x1b[C"
 pub const left = "\x1b[D"
 pub const home = "\x1b[H"
+pub const page_up = "\x1b[5~"
 pub const page_down = "\x1b[6~"
+pub const delete = "\x1b[3~"
 pub const back_tab = "\x1b[Z"
 pub const escape = "\x1b"
 

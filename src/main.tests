@@ -48,6 +48,17 @@ test "it says so if there's no terminal" {
   expect main() == 1 and Log.lines.any(line => line.contains("can't use the terminal"))
 }
 
+test "it has to be given a folder" {
+  Env.arguments = []
+  expect main() == 2
+}
+
+test "a plain file can't be the folder" {
+  run_as_written()
+  Fs.files["may"] = []
+  expect main() == 1 and Log.lines.any(line => line.contains("can't use the folder"))
+}
+
 test "a meeting carries on where it was left" {
   run_as_written()
   Stdin.after(1s, "aAnn\r\rq")
@@ -121,6 +132,18 @@ test "meeting.json may link to a file in the folder, but a paper isn't written t
   Stdin.after(2s, "q")
   expect main() == 0 and saved_names() == ["Ann"] and Stdout.out.contains("Can't write")
   expect Fs.files["may/kept/today.json"].contains("frog")
+}
+
+test "meeting.json can't link out of the folder, and the link and its file are left alone" {
+  run_as_written()
+  contents = `{"members":[{"name":"Ann"}]}`
+  Fs.files["kept.json"] = copy contents.bytes
+  io.make_folders("may")
+  file_details.make_symlink("../kept.json", "may/meeting.json")
+  Stdin.after(1s, "aBen\r\rq")
+  expect main() == 1 and Log.lines.any(line => line.contains("can't read meeting.json"))
+  expect file_details.link_target("may/meeting.json") == "../kept.json"
+  expect Fs.files["kept.json"] == contents
 }
 
 test "a whole meeting leaves a sheet and a booklet" {

@@ -14,6 +14,10 @@ test "the sheet has the allowances and the numbered poems, and no names" {
     """
 }
 
+test "the sheet's numbers line up" {
+  expect sheet(with_picks(List.filled(12, "."))).contains("\n 9. poem 9\n10. poem 10\n")
+}
+
 test "there's no sheet in the order that the poems were handed in" {
   var circle = Meeting.new()
   circle.add_poem("frog")

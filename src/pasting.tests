@@ -40,6 +40,22 @@ test "a message is refused on any page, or as one line, and isn't shown" {
   expect screen.contains("4 entries failed") and screen.contains("Ann Ito:  ○ 12")
 }
 
+test "a refusal points to the Picks page from any other" {
+  page = each(Page.all)
+  var user = Desk.on_page(page, ann_ben_and_cho())
+  screen = user.press(paste("From Cho\n13o"))
+  expect screen.contains("The message is refused, so none of it was entered.")
+  expect screen.contains("was entered. See the Picks page.") == (page != :picks)
+}
+
+test "repeating a message with no Mine line leaves nothing more to undo" {
+  var user = Desk(ann_ben_and_cho())
+  message = paste("From Ben\n3o")
+  expect user.press("{message}5o{message}").contains("Entered the picks from Ben.")
+  user.press("u")
+  expect user.state.circle.members.map(member => member.picks.keys()) == [[], [2], []]
+}
+
 test "a message that reorders the invitations keeps a speaker who was moved to" {
   (keys, speaker) = each(("", 2), (down, 1), (down.repeat(2), 2))
   var user = Desk.on_page(:discussion, ann_ben_and_cho())

@@ -1,5 +1,7 @@
-import ../desk { Desk }
-import ../samples { with_picks }
+import ../agenda
+import ../desk { Desk, paste }
+import ../papers
+import ../samples { ann_ben_and_cho, with_picks }
 
 const end_key = "\x1b[F"
 
@@ -15,4 +17,15 @@ test "the booklet can be read to its end" {
   var user = Desk.on_page(:booklet, circle)
   expect user.press("").contains("poem 1") and not user.press("").contains("poem 9")
   expect user.press(end_key).contains("poem 9")
+}
+
+test "poems that tie once their authors' picks are gone keep the order of the discussion" {
+  var user = Desk(ann_ben_and_cho())
+  user.press(paste("From Ann Ito\n2o 5o 9s\nFrom Ben\n2o 5o 7s\nFrom Cho\n5o 9o"))
+  expect agenda.order(user.state.circle)[..4].map(poem => poem + 1) == [9, 5, 7, 2]
+  user.press("\trCho\rnrBen\rnrCho\rnrCho\r")
+  booklet = papers.booklet(user.state.circle)
+  expect booklet.lines().filter(line => line.starts_with("No. "))
+    == ["No. 9, 2 points", "No. 5, 2 points", "No. 7, 2 points", "No. 2, 2 points"]
+  expect booklet.ends_with("\n8 poems are still to be revealed.\n")
 }

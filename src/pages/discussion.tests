@@ -1,4 +1,4 @@
-import ../desk { Desk, back_tab, down, escape, home, left, right }
+import ../desk { Desk, back_tab, down, escape, home, left, paste, right }
 import ../samples { ann_ben_and_cho, with_picks }
 
 test "the discussion begins with the favorite, and the arrows follow the order" {
@@ -27,6 +27,17 @@ test "someone who speaks out of turn doesn't take the next invitation away" {
 test "the page names those who have picks left" {
   var user = Desk.on_page(:discussion, with_picks(["so.", "o.."]))
   expect user.press("").contains("Picks left (2): Ben, Cho")
+}
+
+test "picks left are told of just while no poem is revealed, even an absent member's" {
+  var user = Desk(ann_ben_and_cho())
+  screen = user.press("{paste("From Cho\n1o 2o 3o 4o 5s")}{back_tab}{back_tab}{down}m\t\t\t")
+  expect screen.contains("Picks left (2): Ann Ito, Ben") and screen.contains("No. 5, 2 points")
+  expect screen.contains("Not yet heard (2): Ann Ito, Cho")
+  revealed = user.press("rCho\r")
+  expect not revealed.contains("Picks left")
+    and revealed.contains("Not yet heard (2): Ann Ito, Cho")
+  expect user.press("b").contains("Picks left (2): Ann Ito, Ben")
 }
 
 test "there's no discussion before the shuffle" {

@@ -1,4 +1,4 @@
-import ../desk { Desk, back_tab, down, escape, left, paste, right, up }
+import ../desk { Desk, back_tab, delete, down, escape, left, page_down, page_up, paste, right, up }
 import ../meeting { Author }
 import ../samples { ann_ben_and_cho, twelve_poems, with_picks }
 
@@ -6,6 +6,14 @@ test "picks are entered by number or with the arrows" {
   var user = Desk.on_page(:picks, with_picks(["..", "..", ".."]))
   user.press("3s1o2o\r{down}s{down}{down}o{left}{up}x")
   expect user.state.circle == with_picks(["o.", ".s", "so"])
+}
+
+test "Page Up and Page Down move ten poems, as far as the table's edge, and Delete is x" {
+  var user = Desk(ann_ben_and_cho())
+  screen = user.press("{page_down}o{page_down}s{page_up}o{page_up}o")
+  expect screen.contains("Ann Ito:  ○ 1 2 11 (1 left)  ★ 12")
+  expect user.press("11{delete}").contains("Ann Ito:  ○ 1 2 (2 left)  ★ 12")
+  expect user.press("13{delete}").contains(`1 entry failed. The oldest is Ann Ito's "13x".`)
 }
 
 test "the table opens at the first reader who has no picks, and says when there are no more" {
@@ -111,6 +119,21 @@ test "the table follows the cursor down and across" {
   screen = user.press("{right}{right}{right}{right}27s")
   expect screen.contains("27 poem 27") and screen.contains("Eli") and not screen.contains("Ann")
   expect ui.highlighted_text(user.frame()).contains("★")
+}
+
+fn heading(screen: Str) -> Text {
+  line = screen.lines().first_where(line => line.contains("Pts")) else panic("there's a table")
+  (line.cut_text("Pts").1 else "").words().list().join(" ")
+}
+
+test "the heading cuts a long name short, and points to the readers that don't fit" {
+  var circle = with_picks(List.filled(12, "."))
+  circle.rename_member(0, "Bartholomew")
+  for number in 2..=10 { circle.add_member("M{number}") }
+  var user = Desk(circle)
+  expect heading(user.press("")) == "Bartho… M2 M3 M4 M5 M6 M7 ›"
+  expect user.press("").contains("Bartholomew:  ○")
+  expect heading(user.press(right.repeat(9))) == "‹ M4 M5 M6 M7 M8 M9 M10"
 }
 
 test "there's no table until there are numbers and readers" {

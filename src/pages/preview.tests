@@ -44,6 +44,12 @@ test "Esc drops a paste, and a blank one adds nothing" {
   expect user.press("u").contains("nothing to undo") and not user.session.has_quit()
 }
 
+test "a paste is ignored while a preview is open" {
+  var user = Desk(Meeting.new())
+  user.press("{paste("Ann\nBen")}{paste("Cho")}\r")
+  expect names(user) == ["Ann", "Ben"]
+}
+
 test "a paste into a dialog is still one line" {
   var user = Desk(Meeting.new())
   user.press("a{paste("Ann\nIto")}\r")
