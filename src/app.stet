@@ -5,7 +5,7 @@ import unicode
 import ./agenda
 import ./anonymity { Change }
 import ./meeting { Meeting, Member, Pick, Refusal }
-import ./messages { Fault, SentSheet }
+import ./messages { RefusedMessage, SentSheet }
 import ./papers { Paper, PaperFile }
 import ./pasted
 

@@ -99,11 +99,11 @@ pub fn App.enter_message(edit self, paste: Str) {
   @leave_entry()
   prove @failed_entries.size == failures_before and identical(@circle, old @circle)
   lines = pasted.lines(paste)
-  sheets = messages.read(lines, @circle.members, @circle.poems.size) catch fault {
-    return @refuse_message(fault)
+  sheets = messages.read(lines, @circle.members, @circle.poems.size) catch refused {
+    return @refuse_message(refused)
   }
 
-  changed = with_sheets(@circle, sheets) catch fault { return @refuse_message(fault) }
+  changed = with_sheets(@circle, sheets) catch refused { return @refuse_message(refused) }
   proof entered_already(@circle, changed, sheets)
 
   // If claims that were only repeated left nothing to undo, u would tell what had been claimed.
@@ -124,10 +124,10 @@ fn receipt(circle: Meeting, sheets: Map<Size, SentSheet>) -> Notice {
   :problem("More than one member claims {disputed.join(", ")}. See the Discussion page.\n{entered}")
 }
 
-fn App.refuse_message(edit self, take fault: Fault) {
+fn App.refuse_message(edit self, take refused: RefusedMessage) {
   hint = if @cursor.page == :picks { "" } else { " See the Picks page." }
   @notice = :problem("The message is refused, so none of it was entered.{hint}")
-  @failed_entries.push(:message(fault))
+  @failed_entries.push(:message(refused))
 }
 
 fn with_sheets(circle: Meeting, sheets: Map<Size, SentSheet>) -> Meeting {
@@ -168,7 +168,7 @@ fn with_sheets(circle: Meeting, sheets: Map<Size, SentSheet>) -> Meeting {
 
       if sent.claims is some(poems) { Change.replace_claims(reader, poems).apply(edit changed) }
     } catch refusal {
-      fail sent.fault(circle, reader, refusal)
+      fail sent.blame(circle, reader, refusal)
     }
   }
 

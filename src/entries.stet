@@ -2,13 +2,19 @@
 // kept as failed until they dismiss it.
 part of app
 
-pub type Mishap = unfinished | no_such_poem | no_poem_chosen | none_left(Pick) | refused(Refusal)
+// Why a typed entry didn't become a pick.
+pub type EntryProblem =
+  | unfinished
+  | no_such_poem
+  | no_poem_chosen
+  | none_left(Pick)
+  | refused(Refusal)
 
 pub type FailedEntry =
   // `reader` is a name, since members can change places. `typed` ends with its o, s or x, if it has
   // one.
-  | pick(reader: Text, typed: Text, Mishap)
-  | message(Fault)
+  | pick(reader: Text, typed: Text, EntryProblem)
+  | message(RefusedMessage)
 
 fn trimmed(entry: Str) -> Text {
   unicode.trim_where(entry, char => char is ',' or char.is_space())
@@ -110,9 +116,9 @@ pub fn App.leave_entry(edit self) {
   @drop_entry()
 }
 
-fn App.keep_failure(edit self, typed: Str, mishap: Mishap) {
+fn App.keep_failure(edit self, typed: Str, problem: EntryProblem) {
   reader = @circle.members[@cursor.member].name
-  @failed_entries.push(:pick(reader, typed, mishap))
+  @failed_entries.push(:pick(reader, typed, problem))
 }
 
 pub fn App.dismiss_failure(edit self) {

@@ -32,7 +32,8 @@ const retry_interval = 2s
 // first part would be taken for a whole message.
 const screen_options = ui.Options { uses_mouse: false, max_paste_bytes: Size.largest() }
 
-type Failure { message: LogLine }
+// Why the program couldn't start, or couldn't end cleanly.
+type RunFailure { message: LogLine }
 
 // `saved` is what the folder holds. That isn't known after a save has failed.
 type State { app: App, saved: Meeting? }
@@ -108,7 +109,7 @@ fn save_or_print(folder: Folder, edit state: State) {
 
   save_changes(folder, edit state) catch e {
     Console.print(json.encode(state.app.circle))
-    fail Failure { message: "can't save meeting.json, so it's printed above: {e}" }
+    fail RunFailure { message: "can't save meeting.json, so it's printed above: {e}" }
   }
 }
 
@@ -128,13 +129,15 @@ fn run(path: Path) -> ui.Ending {
 
   folder = storage.reserve(path) catch e {
     if e.reason is :busy {
-      fail Failure { message: "that meeting is open in another window" }
+      fail RunFailure { message: "that meeting is open in another window" }
     }
 
-    fail Failure { message: "can't use the folder: {e}" }
+    fail RunFailure { message: "can't use the folder: {e}" }
   }
 
-  circle = storage.load(folder) catch e { fail Failure { message: "can't read meeting.json: {e}" } }
+  circle = storage.load(folder) catch e {
+    fail RunFailure { message: "can't read meeting.json: {e}" }
+  }
 
   var state = State { app: App.new(circle), saved: circle }
   for paper in Paper.all {
@@ -143,7 +146,7 @@ fn run(path: Path) -> ui.Ending {
 
   ending = run_on_screen(folder, edit state) catch e {
     save_or_print(folder, edit state)
-    fail Failure { message: "can't use the terminal: {e}" }
+    fail RunFailure { message: "can't use the terminal: {e}" }
   }
 
   save_or_print(folder, edit state)

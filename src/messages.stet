@@ -2,12 +2,12 @@
 import unicode
 import ./meeting { Line, Meeting, Member, Pick, PickSheet, Refusal }
 
-// Why a message is refused. `line` is a position in its lines, and `sender` is the member whose
-// sheet that's in. It's a name, since members can change places.
-pub data Fault { line: Size, sender: Line? = none, problem: Problem }
+// Where and why a message is refused. `line` is a position in its lines, and `sender` is the member
+// whose sheet that's in. It's a name, since members can change places.
+pub data RefusedMessage { line: Size, sender: Line? = none, problem: MessageProblem }
 
 // This repeats nothing from the message but a pick's number, since anything else may be a claim.
-pub type Problem =
+pub type MessageProblem =
   | no_sender
   | no_single_member
   | second_sheet
@@ -43,21 +43,21 @@ pub fn read(lines: [Text], members: [Member], poem_count: Size) -> Map<Size, Sen
     if text.is_empty() { continue }
     if sender_name(text) is some(name) {
       reader = meeting.member_named(members, name)
-        else fail Fault { line, problem: :no_single_member }
-      if sheets.has(reader) { fail sheets[reader].fault_at(line, :second_sheet) }
+        else fail RefusedMessage { line, problem: :no_single_member }
+      if sheets.has(reader) { fail sheets[reader].refused_at(line, :second_sheet) }
       sheets[reader] = SentSheet { sender: members[reader].name, from_line: line }
       sender = reader
     } else {
-      reader = sender else fail Fault { line, problem: :no_sender }
+      reader = sender else fail RefusedMessage { line, problem: :no_sender }
       sheets[reader].read_line(line, text, poem_count) catch problem {
-        fail sheets[reader].fault_at(line, problem)
+        fail sheets[reader].refused_at(line, problem)
       }
     }
   }
 
   for _, sent in sheets {
     if sent.sheet.picks.is_empty() and sent.claims is none {
-      fail sent.fault_at(sent.from_line, :no_picks)
+      fail sent.refused_at(sent.from_line, :no_picks)
     }
   }
 
@@ -74,14 +74,14 @@ fn SentSheet.read_line(edit self, line: Size, text: Str, poem_count: Size) {
   (picks, after_colon) = text.cut(':')
   if after_colon is some(typed) {
     poem = @read_pick(line, unicode.trim(picks), poem_count)
-    remark = Line.of(unicode.trim(typed)) else fail Problem.not_a_remark
-    if @sheet.remarks.has(poem) { fail Problem.second_remark(poem) }
+    remark = Line.of(unicode.trim(typed)) else fail MessageProblem.not_a_remark
+    if @sheet.remarks.has(poem) { fail MessageProblem.second_remark(poem) }
     @sheet.remarks[poem] = remark
     return
   }
 
   words = listed_words(picks)
-  if words.is_empty() { fail Problem.not_picks }
+  if words.is_empty() { fail MessageProblem.not_picks }
   for word in words { _ = @read_pick(line, word, poem_count) }
 }
 
@@ -95,14 +95,17 @@ fn listed_words(list: Str) -> List<Str> {
 fn SentSheet.read_claims(edit self, rest: Str, poem_count: Size) {
   (gap, list) = unicode.split_prefix_where(rest, char => char.is_space())
   numbers = listed_words(list)
-  if not rest.is_empty() and (gap.is_empty() or numbers.is_empty()) { fail Problem.not_claims }
+  if not rest.is_empty() and (gap.is_empty() or numbers.is_empty()) {
+    fail MessageProblem.not_claims
+  }
+
   if not numbers.all(number => number.bytes.all(byte => byte.is_digit())) {
-    fail Problem.not_claims
+    fail MessageProblem.not_claims
   }
 
   var poems = @claims.take() else Set<Size>()
   for number in numbers {
-    poems.add(meeting.poem_numbered(number, poem_count) else fail Problem.claims_no_poem)
+    poems.add(meeting.poem_numbered(number, poem_count) else fail MessageProblem.claims_no_poem)
   }
 
   @claims = poems
@@ -111,10 +114,10 @@ fn SentSheet.read_claims(edit self, rest: Str, poem_count: Size) {
 // Adds a pick such as 3o or 12s, and returns its poem.
 fn SentSheet.read_pick(edit self, line: Size, word: Str, poem_count: Size) -> Size {
   (digits, letter) = unicode.split_prefix_where(word, char => char is '0'..='9')
-  kind = kind_for(letter) else fail Problem.not_picks
-  if digits.is_empty() { fail Problem.not_picks }
-  poem = meeting.poem_numbered(digits, poem_count) else fail Problem.no_such_poem(digits)
-  if @sheet.picks.get_or_insert(poem, kind) != kind { fail Problem.both_kinds(poem) }
+  kind = kind_for(letter) else fail MessageProblem.not_picks
+  if digits.is_empty() { fail MessageProblem.not_picks }
+  poem = meeting.poem_numbered(digits, poem_count) else fail MessageProblem.no_such_poem(digits)
+  if @sheet.picks.get_or_insert(poem, kind) != kind { fail MessageProblem.both_kinds(poem) }
   _ = @pick_lines.get_or_insert(poem, line)
   poem
 }
@@ -125,23 +128,23 @@ table kind_for(letter: Str) -> Pick? {
   else => none
 }
 
-fn SentSheet.fault_at(self, line: Size, take problem: Problem) -> Fault {
-  Fault { line, sender: @sender, problem }
+fn SentSheet.refused_at(self, line: Size, take problem: MessageProblem) -> RefusedMessage {
+  RefusedMessage { line, sender: @sender, problem }
 }
 
 // Finds the line that made the meeting refuse this sheet. A pick that's dropped has no line of its
 // own, so that's put down to the From.
-pub fn SentSheet.fault(self, circle: Meeting, reader: Size, refusal: Refusal) -> Fault {
+pub fn SentSheet.blame(self, circle: Meeting, reader: Size, refusal: Refusal) -> RefusedMessage {
   if circle.revealed_poem_altered_by(reader, @sheet) is some(poem) {
-    return @fault_at(@pick_lines.get(poem) else @from_line, :alters_revealed(poem))
+    return @refused_at(@pick_lines.get(poem) else @from_line, :alters_revealed(poem))
   }
 
   for kind in Pick.all {
     poems = @sheet.picks.keys().filter(poem => @sheet.picks[poem] == kind)
     if poems.get(circle.allowance.limit(kind)) is some(extra) {
-      return @fault_at(@pick_lines[extra], :beyond_allowance(kind))
+      return @refused_at(@pick_lines[extra], :beyond_allowance(kind))
     }
   }
 
-  @fault_at(@from_line, :refused(refusal))
+  @refused_at(@from_line, :refused(refusal))
 }

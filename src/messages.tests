@@ -7,13 +7,13 @@ fn sheets_in(paste: Str, circle: Meeting = ann_ben_and_cho()) -> List<(Size, Pic
     .map((reader, sent) => (reader, sent.sheet))
 }
 
-fn fault_in(paste: Str, circle: Meeting = ann_ben_and_cho()) -> Fault? {
-  _ = sheets_in(paste, circle) catch fault { return fault }
+fn refusal_of(paste: Str, circle: Meeting = ann_ben_and_cho()) -> RefusedMessage? {
+  _ = sheets_in(paste, circle) catch refused { return refused }
   none
 }
 
-fn in_bens_sheet(line: Size, take problem: Problem) -> Fault {
-  Fault { line, sender: "Ben", problem }
+fn in_bens_sheet(line: Size, take problem: MessageProblem) -> RefusedMessage {
+  RefusedMessage { line, sender: "Ben", problem }
 }
 
 test "a message has a sheet for each sender" {
@@ -30,15 +30,15 @@ test "a line of any other form is refused" {
     "3", "o", "3x", "3O", "3o7o", "3 o", "3oo", "-3o", "+3o", "７o", "3o.", "3o;7o", ",", "Thanks!",
     "3o 7o: Both fine.", "3o,: Fine.", ": Fine.", "From", "FromCho", "from Cho", "From: Cho",
   ] {
-    expect fault_in("From Ben\n1o\n{text}") == in_bens_sheet(2, :not_picks)
+    expect refusal_of("From Ben\n1o\n{text}") == in_bens_sheet(2, :not_picks)
   }
 
-  expect fault_in("From Ben\n{each("3o:", "3o: a\tb")}") == in_bens_sheet(1, :not_a_remark)
+  expect refusal_of("From Ben\n{each("3o:", "3o: a\tb")}") == in_bens_sheet(1, :not_a_remark)
 }
 
-test "each other fault is found at its line, and in its sheet" {
+test "each other problem is found at its line, and in its sheet" {
   huge = "9".repeat(30)
-  faults: List<(Text, Size, Line?, Problem)> = [
+  refusals: List<(Text, Size, Line?, MessageProblem)> = [
     ("Hello\nFrom Ben\n3o", 0, none, :no_sender),
     ("\n3o\n4o", 1, none, :no_sender),
     ("From Cho\n1o\nFrom Ann\n2o", 2, none, :no_single_member),
@@ -54,8 +54,8 @@ test "each other fault is found at its line, and in its sheet" {
     ("From Ben\n3o: Fine.\n3o: Fine.", 2, "Ben", :second_remark(2)),
   ]
 
-  for (paste, line, sender, problem) in faults {
-    expect fault_in(paste) == Fault { line, sender, problem }
+  for (paste, line, sender, problem) in refusals {
+    expect refusal_of(paste) == RefusedMessage { line, sender, problem }
   }
 }
 
@@ -76,19 +76,20 @@ test "a Mine line of any other form is refused" {
     "Mine4", "Mine,4", "Mine ,", "Mine: 4", "Mine 4: Sorry.", "Mine four", "Mine 4o", "Mine 4.",
     "Mine -4", "Mine +4", "Mine ４", "Mine 4;9", "Mine 4 and 9", "Mines 4",
   ] {
-    expect fault_in("From Ben\n1o\n{text}") == in_bens_sheet(2, :not_claims)
+    expect refusal_of("From Ben\n1o\n{text}") == in_bens_sheet(2, :not_claims)
   }
 
-  expect fault_in("From Ben\n{each("mine 4", "3o Mine 4")}") == in_bens_sheet(1, :not_picks)
+  expect refusal_of("From Ben\n{each("mine 4", "3o Mine 4")}") == in_bens_sheet(1, :not_picks)
   number = each("0", "13", "99999999999999999999999")
-  expect fault_in("From Ben\nMine 4 {number}") == in_bens_sheet(1, :claims_no_poem)
+  expect refusal_of("From Ben\nMine 4 {number}") == in_bens_sheet(1, :claims_no_poem)
 }
 
 test "a name that fits both of a saved meeting's twins names nobody" {
   twins = json.decode_saved<Meeting>(
     `{"members":[{"name":"Ann Lee"},{"name":"AnnLee"}],"poems":[{"text":"a"}],"is_shuffled":true}`
   )
-  expect fault_in("From Ann Lee\n1o", twins) == Fault { line: 0, problem: :no_single_member }
+  expect refusal_of("From Ann Lee\n1o", twins)
+    == RefusedMessage { line: 0, problem: :no_single_member }
 }
 
 type Poem = Int where 0 <= it < 12

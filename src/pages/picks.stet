@@ -1,9 +1,9 @@
 // The page for entering each reader's picks.
 import extra/term_ui as ui
 import extra/tui { Style }
-import ../app { App, Mishap }
+import ../app { App, EntryProblem }
 import ../meeting { Meeting, Pick }
-import ../messages { Problem }
+import ../messages { MessageProblem }
 import ./pick_table
 import ./remark_dialog
 import ./widgets
@@ -30,23 +30,26 @@ fn oldest_failure(state: App) {
   oldest = state.failed_entries.first() else return
   count = widgets.failure_count(state)
   match oldest {
-    :pick(reader, typed, mishap) => {
+    :pick(reader, typed, problem) => {
       ui.label("{count} The oldest is {reader}'s \"{typed}\".", style: widgets.alarm)
-      ui.label(explanation(mishap), style: widgets.alarm)
+      ui.label(explain_entry(problem), style: widgets.alarm)
     }
-    :message(fault) => {
+    :message(refused) => {
       ui.label(
-        "{count} The oldest is a message, at its line {fault.line + 1}.",
+        "{count} The oldest is a message, at its line {refused.line + 1}.",
         style: widgets.alarm,
       )
-      if fault.sender is some(name) { ui.label("That's in {name}'s sheet.", style: widgets.alarm) }
-      ui.label(objection(fault.problem), style: widgets.alarm)
+      if refused.sender is some(name) {
+        ui.label("That's in {name}'s sheet.", style: widgets.alarm)
+      }
+
+      ui.label(explain_message(refused.problem), style: widgets.alarm)
     }
   }
 }
 
-fn explanation(mishap: Mishap) -> Text {
-  match mishap {
+fn explain_entry(problem: EntryProblem) -> Text {
+  match problem {
     :unfinished => "It was left unfinished, with no o or s."
     :no_such_poem => "There's no such poem."
     :no_poem_chosen => "No poem was chosen."
@@ -55,7 +58,7 @@ fn explanation(mishap: Mishap) -> Text {
   }
 }
 
-fn objection(problem: Problem) -> Text {
+fn explain_message(problem: MessageProblem) -> Text {
   match problem {
     :no_sender => "A message has to begin with From and a member's name."
     :no_single_member => "What follows From isn't the whole name of just one member."
