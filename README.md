@@ -79,7 +79,7 @@ back an earlier meeting, so it isn't one of the changes below.
 
 - **Anonymity.** Only a reveal adds an author. The discussion order, the next poem, the order of
   invitations and the warnings about picks left don't depend on authors or claims. Nor does whether a
-  change is refused, or why. That covers the changes that src/anonymity.stet lists, and a test fails if
+  change is refused, or why. That covers the changes that src/changes.stet lists, and a test fails if
   one is missing. It doesn't cover what's shown of a paste (see "Pasting"). That a message's notice,
   its failed entry and its undo give nothing away is only tested.
 - **Claims.** A name that's chosen at a reveal stands. With `(unclaimed)`, the poem becomes a member's

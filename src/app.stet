@@ -3,7 +3,7 @@ part batches, entries
 
 import unicode
 import ./agenda
-import ./anonymity { Change }
+import ./changes { Change }
 import ./meeting { Meeting, Member, Pick, Refusal }
 import ./messages { RefusedMessage, SentSheet }
 import ./papers { Paper, PaperFile }

@@ -1,4 +1,4 @@
-// The picks that members hand in, and their allowances.
+// The picks that members hand in, their allowances and their points.
 part of meeting
 
 pub table Pick | points: Size {
@@ -76,6 +76,21 @@ pub fn Meeting.entered_pick(self, poem: Size, reader: Size) -> Pick? {
   require reader < @members.size
 
   @members[reader].picks.get(poem)
+}
+
+fn points_for(pick: Pick?) -> Size { pick?.points else 0 }
+
+pub fn points_given(readers: [Member], poem: Size) -> Size {
+  readers.sum(reader => points_for(reader.picks.get(poem)))
+}
+
+// Returns a poem's total as the picks were handed in, which no reveal changes.
+pub fn Meeting.entered_points(self, poem: Size) -> Size {
+  claim result
+    == @members.count(member => member.picks.get(poem) == some(:ordinary))
+      + 2 * @members.count(member => member.picks.get(poem) == some(:special))
+
+  points_given(@members, poem)
 }
 
 // Fills one cell of the table, or clears it if `pick` is none.

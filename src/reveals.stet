@@ -37,21 +37,6 @@ pub fn Meeting.counted_pick(self, poem: Size, reader: Size) -> Pick? {
   if @poems[poem].author == some(:member(reader)) { none } else { @entered_pick(poem, reader) }
 }
 
-fn points_for(pick: Pick?) -> Size { pick?.points else 0 }
-
-pub fn points_given(readers: [Member], poem: Size) -> Size {
-  readers.sum(reader => points_for(reader.picks.get(poem)))
-}
-
-// Returns a poem's total as the picks were handed in, which no reveal changes.
-pub fn Meeting.entered_points(self, poem: Size) -> Size {
-  claim result
-    == @members.count(member => member.picks.get(poem) == some(:ordinary))
-      + 2 * @members.count(member => member.picks.get(poem) == some(:special))
-
-  points_given(@members, poem)
-}
-
 // Returns the pick that a poem's reveal removed.
 pub fn Meeting.own_pick(self, poem: Size) -> Pick? {
   require poem < @poems.size

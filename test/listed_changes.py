@@ -1,5 +1,5 @@
 #!/usr/bin/env python3
-"""Checks that every function that changes a meeting is on the list in src/anonymity.stet.
+"""Checks that every function that changes a meeting is on the list in src/changes.stet.
 
 The compiler notices a missing change once a key makes it. This notices it even before then.
 """
@@ -17,6 +17,6 @@ for file in src.rglob("*.stet"):
             ):
                 declared.add(name.split(".")[-1])
 
-listed = set(re.findall(r"=> circle\.(\w+)\(", (src / "anonymity.stet").read_text(encoding="utf-8")))
-assert declared <= listed, f"src/anonymity.stet doesn't list {sorted(declared - listed)}"
+listed = set(re.findall(r"=> circle\.(\w+)\(", (src / "changes.stet").read_text(encoding="utf-8")))
+assert declared <= listed, f"src/changes.stet doesn't list {sorted(declared - listed)}"
 assert listed <= declared, f"this script didn't find {sorted(listed - declared)}"
