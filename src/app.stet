@@ -1,5 +1,5 @@
 // The state of the interface. This module knows nothing about the screen or the disk.
-part batches, entries
+part additions, entries, message_entry, message_notices
 
 import unicode
 import ./agenda
@@ -37,8 +37,8 @@ pub type Question =
   | allowance(Pick)
   | new_poem
   | poem_text
-  // The answer is what was pasted.
-  | preview(Addition, is_by_line: Bool)
+  // The answer is what was pasted, and the page that's open says whether it's names or poems.
+  | preview(is_by_line: Bool)
   | reopen
   | undo_shuffle
   | remark
@@ -135,6 +135,12 @@ spec fn App.is_one_change_from(self, before: App) -> Bool {
   @circle == before.circle
     or (@past.size == before.past.size + 1
       and identical(@past[before.past.size].circle, before.circle))
+}
+
+spec fn has_same_settings(before: Meeting, after: Meeting) -> Bool {
+  after.title == before.title
+    and after.allowance == before.allowance
+    and after.is_shuffled == before.is_shuffled
 }
 
 fn App.apply(edit self, change: Change) {

@@ -116,7 +116,7 @@ fn try_paste(page: Page, is_shuffled: Bool, text: Str) {
     )
     expect user.state.cursor == cursor and user.state.question is none and user.state.entry == ""
   } else {
-    expect (user.state.question is some(:preview(_, _))) == (page is :members | :poems)
+    expect (user.state.question is some(:preview(_))) == (page is :members | :poems)
     expect user.state.entry == if page == :picks and is_shuffled { text } else { "" }
   }
 

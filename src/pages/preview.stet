@@ -7,11 +7,11 @@ import ./widgets
 pub fn handle_paste(edit state: App, kind: Addition) {
   ui.on_event(event => {
     :paste(text) = event else return false
-    state.ask(:preview(kind, is_by_line: kind is :names), text)
+    state.ask(:preview(is_by_line: kind is :names), text)
     true
   })
 
-  if state.question is some(:preview(_, is_by_line)) { show(edit state, kind, is_by_line) }
+  if state.question is some(:preview(is_by_line)) { show(edit state, kind, is_by_line) }
 }
 
 fn show(edit state: App, kind: Addition, is_by_line: Bool) {
@@ -21,7 +21,7 @@ fn show(edit state: App, kind: Addition, is_by_line: Bool) {
     if ui.is_pressed(:enter, help: "add") { add(edit inner, kind, texts) }
     help = if is_by_line { "split at blank lines" } else { "one poem for each line" }
     if kind is :poems and ui.is_pressed(:char('l'), help: help) {
-      inner.question = :preview(kind, not is_by_line)
+      inner.question = :preview(not is_by_line)
     }
   })
 }

@@ -1,68 +1,5 @@
-// Pastes that make several changes. Each goes in whole, as one change to undo, or changes nothing.
+// Enters a pasted message. It goes in whole, as one change to undo, or changes nothing.
 part of app
-
-// The start of a poem is enough to find it by, and more would push the reason off the screen.
-const max_quote_width = 120
-
-// What a pasted list adds.
-pub table Addition | one: Str | many: Str {
-  names            | "name"   | "names"
-  poems            | "poem"   | "poems"
-}
-
-// Adds these as if they were typed in turn. If any is refused, it adds none, says why and returns
-// false.
-pub fn App.add_all(edit self, kind: Addition, texts: [Text]) -> Bool {
-  claim result or (identical(@circle, old @circle) and @notice is some(:problem(_)))
-  claim @is_one_change_from(old self)
-  claim if result { has_added(old @circle, @circle, kind, texts) }
-
-  var changed = copy @circle
-  for done, text in texts {
-    // The copy has just the texts that are done. The meeting gets none until they all are.
-    invariant has_added(@circle, changed, kind, texts[..done])
-
-    change: Change = match kind {
-      :names => :add_member(text)
-      :poems => :add_poem(text)
-    }
-
-    change.apply(edit changed) catch refusal {
-      quote = unicode.truncate(text, max_quote_width)
-      @notice = :problem("Nothing was added, since \"{quote}\" is refused.\n{refusal.message}")
-      return false
-    }
-  }
-
-  @commit(changed)
-  true
-}
-
-// The list ends with just these, in order, and the rest of the meeting is as it was.
-spec fn has_added(before: Meeting, after: Meeting, kind: Addition, texts: [Text]) -> Bool {
-  meeting.keeps_claims(before, after) and match kind {
-    :names => has_same_settings(before, after)
-      and after.poems == before.poems
-      and after.members.size == before.members.size + texts.size
-      and (every id, member in before.members { after.members[id] == member })
-      and every at, text in texts {
-        after.members[before.members.size + at].name == unicode.trim(text)
-      }
-    :poems => has_same_settings(before, after)
-      and after.members == before.members
-      and after.poems.size == before.poems.size + texts.size
-      and (every id, poem in before.poems { after.poems[id] == poem })
-      and every at, text in texts {
-        after.poems[before.poems.size + at].text == unicode.trim(text)
-      }
-  }
-}
-
-spec fn has_same_settings(before: Meeting, after: Meeting) -> Bool {
-  after.title == before.title
-    and after.allowance == before.allowance
-    and after.is_shuffled == before.is_shuffled
-}
 
 // Returns true if this paste, made outside a dialog, is a message on the page that's open. A
 // message may claim poems, so it mustn't be shown as a list or an entry.
@@ -108,25 +45,11 @@ pub fn App.enter_message(edit self, paste: Str) {
 
   // If claims that were only repeated left nothing to undo, u would tell what had been claimed.
   @commit(changed, is_secret: sheets.any((_, sent) => sent.claims is not none))
-  @notice = receipt(@circle, sheets)
-}
-
-// The discussion has moved on from a revealed poem, so this is where a rival claim on it is told.
-fn receipt(circle: Meeting, sheets: Map<Size, SentSheet>) -> Notice {
-  names = sheets.keys().map(reader => "{circle.members[reader].name}")
-  what = if sheets.any((_, sent) => sent.sheet.picks.is_empty()) { "message" } else { "picks" }
-  entered = "Entered the {what} from {names.join(", ")}."
-  disputed = List
-    .filled_by(circle.poems.size, poem => Size(poem))
-    .filter(poem => circle.rivals(poem).any(id => sheets.get(id)?.claims is not none))
-    .map(poem => "No. {poem + 1}")
-  if disputed.is_empty() { return :news(entered) }
-  :problem("More than one member claims {disputed.join(", ")}. See the Discussion page.\n{entered}")
+  @notice = entered_notice(@circle, sheets)
 }
 
 fn App.refuse_message(edit self, take refused: RefusedMessage) {
-  hint = if @cursor.page == :picks { "" } else { " See the Picks page." }
-  @notice = :problem("The message is refused, so none of it was entered.{hint}")
+  @notice = refusal_notice(@cursor.page)
   @failed_entries.push(:message(refused))
 }
 
