@@ -5,18 +5,14 @@ part of app
 // message may claim poems, so it mustn't be shown as a list or an entry.
 pub fn App.is_message(self, paste: Str) -> Bool {
   match @cursor.page {
-    :members | :poems => @circle.is_shuffled and pasted.has_from_line(paste)
+    :members | :poems => @circle.is_shuffled and messages.has_from_line(paste)
     :picks => match pasted.lines_of_text(paste) {
       [] => false
-      [line] => not is_number(trimmed(line))
+      [line] => not messages.is_number(trimmed(line))
       else => true
     }
     :discussion | :booklet => not pasted.lines_of_text(paste).is_empty()
   }
-}
-
-fn is_number(text: Str) -> Bool {
-  not text.is_empty() and text.bytes.all(byte => byte.is_digit())
 }
 
 // Enters every sheet in the message, or else none, and keeps it as one failed entry.
@@ -35,8 +31,7 @@ pub fn App.enter_message(edit self, paste: Str) {
 
   @leave_entry()
   prove @failed_entries.size == failures_before and identical(@circle, old @circle)
-  lines = pasted.lines(paste)
-  sheets = messages.read(lines, @circle.members, @circle.poems.size) catch refused {
+  sheets = messages.read(paste, @circle.members, @circle.poems.size) catch refused {
     return @refuse_message(refused)
   }
 

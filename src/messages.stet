@@ -1,6 +1,7 @@
-// Reads the picks, remarks and claims that members send by message.
+// Recognizes the messages that members send, and reads their picks, remarks and claims.
 import unicode
 import ./meeting { Line, Meeting, Member, Pick, PickSheet, Refusal }
+import ./pasted
 
 // Where and why a message is refused. `line` is a position in its lines, and `sender` is the member
 // whose sheet that's in. It's a name, since members can change places.
@@ -37,9 +38,9 @@ pub type SentSheet {
 
 // Returns the sheets by reader, in the order of the message. This is given the number of poems and
 // not the poems, so it can't see an author.
-pub fn read(lines: [Text], members: [Member], poem_count: Size) -> Map<Size, SentSheet> {
+pub fn read(paste: Str, members: [Member], poem_count: Size) -> Map<Size, SentSheet> {
   var sheets = Map<Size, SentSheet>(), sender: Size? = none
-  for line, text in lines {
+  for line, text in pasted.lines(paste) {
     if text.is_empty() { continue }
     if sender_name(text) is some(name) {
       reader = meeting.member_named(members, name)
@@ -64,13 +65,33 @@ pub fn read(lines: [Text], members: [Member], poem_count: Size) -> Map<Size, Sen
   sheets
 }
 
-fn sender_name(text: Str) -> Str? {
-  (gap, name) = unicode.split_prefix_where(try text.strip_prefix("From"), char => char.is_space())
-  if gap.is_empty() { none } else { name }
+// From and a space count even with no name after them, so that such a message is refused and not
+// shown. That's why these lines aren't trimmed.
+pub fn has_from_line(paste: Str) -> Bool {
+  pasted.raw_lines(paste).any(line => sender_name(line) is not none)
+}
+
+// Returns the rest of a line that begins with From and a space.
+fn sender_name(line: Str) -> Str? { after_word("From", without_leading_spaces(line)) }
+
+// Returns what comes after this word and its spaces, if the text begins with it and a space.
+fn after_word(word: Str, text: Str) -> Str? {
+  rest = try text.strip_prefix(word)
+  after_spaces = without_leading_spaces(rest)
+  if after_spaces.size < rest.size { after_spaces } else { none }
+}
+
+fn without_leading_spaces(text: Str) -> Str {
+  unicode.split_prefix_where(text, char => char.is_space()).1
+}
+
+// Returns true if this has the form of a poem's number, whether or not there's such a poem.
+pub fn is_number(text: Str) -> Bool {
+  not text.is_empty() and text.bytes.all(byte => byte.is_digit())
 }
 
 fn SentSheet.read_line(edit self, line: Size, text: Str, poem_count: Size) {
-  if text.strip_prefix("Mine") is some(rest) { return @read_claims(rest, poem_count) }
+  if text.starts_with("Mine") { return @read_claims(text, poem_count) }
   (picks, after_colon) = text.cut(':')
   if after_colon is some(typed) {
     poem = @read_pick(line, unicode.trim(picks), poem_count)
@@ -91,17 +112,11 @@ fn listed_words(list: Str) -> List<Str> {
     .filter(word => not word.is_empty())
 }
 
-// Adds the poems that come after the word Mine.
-fn SentSheet.read_claims(edit self, rest: Str, poem_count: Size) {
-  (gap, list) = unicode.split_prefix_where(rest, char => char.is_space())
-  numbers = listed_words(list)
-  if not rest.is_empty() and (gap.is_empty() or numbers.is_empty()) {
-    fail MessageProblem.not_claims
-  }
-
-  if not numbers.all(number => number.bytes.all(byte => byte.is_digit())) {
-    fail MessageProblem.not_claims
-  }
+// Adds the poems on a Mine line. The word alone claims nothing.
+fn SentSheet.read_claims(edit self, text: Str, poem_count: Size) {
+  numbers = listed_words(after_word("Mine", text) else "")
+  if numbers.is_empty() and text != "Mine" { fail MessageProblem.not_claims }
+  if not numbers.all(is_number) { fail MessageProblem.not_claims }
 
   var poems = @claims.take() else Set<Size>()
   for number in numbers {
@@ -113,9 +128,9 @@ fn SentSheet.read_claims(edit self, rest: Str, poem_count: Size) {
 
 // Adds a pick such as 3o or 12s, and returns its poem.
 fn SentSheet.read_pick(edit self, line: Size, word: Str, poem_count: Size) -> Size {
-  (digits, letter) = unicode.split_prefix_where(word, char => char is '0'..='9')
-  kind = kind_for(letter) else fail MessageProblem.not_picks
-  if digits.is_empty() { fail MessageProblem.not_picks }
+  kind = kind_for(word.last_bytes(1)) else fail MessageProblem.not_picks
+  digits = word[..word.size - 1]
+  if not is_number(digits) { fail MessageProblem.not_picks }
   poem = meeting.poem_numbered(digits, poem_count) else fail MessageProblem.no_such_poem(digits)
   if @sheet.picks.get_or_insert(poem, kind) != kind { fail MessageProblem.both_kinds(poem) }
   _ = @pick_lines.get_or_insert(poem, line)

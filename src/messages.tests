@@ -1,10 +1,8 @@
 import json
-import ./pasted
 import ./samples { ann_ben_and_cho }
 
 fn sheets_in(paste: Str, circle: Meeting = ann_ben_and_cho()) -> List<(Size, PickSheet)> {
-  read(pasted.lines(paste), circle.members, circle.poems.size)
-    .map((reader, sent) => (reader, sent.sheet))
+  read(paste, circle.members, circle.poems.size).map((reader, sent) => (reader, sent.sheet))
 }
 
 fn refusal_of(paste: Str, circle: Meeting = ann_ben_and_cho()) -> RefusedMessage? {
@@ -61,7 +59,7 @@ test "each other problem is found at its line, and in its sheet" {
 
 fn claims_in(lines: Str) -> List<Size>? {
   circle = ann_ben_and_cho()
-  sheets = read(pasted.lines("From Ben\n{lines}"), circle.members, circle.poems.size)
+  sheets = read("From Ben\n{lines}", circle.members, circle.poems.size)
   (try sheets[1].claims).keys().sorted()
 }
 
