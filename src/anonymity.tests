@@ -41,7 +41,7 @@ fn Twins.press(edit self, keys: Str) {
 }
 
 fn Twins.compare(edit self) {
-  expect @first.state.cursor == @second.state.cursor
+  expect @first.position() == @second.position()
   expect @first.state.failed_entries == @second.state.failed_entries
   expect @first.state.notice == @second.state.notice
   expect without_reveals(edit @first) == without_reveals(edit @second)

@@ -1,5 +1,5 @@
 // The state of the interface. This module knows nothing about the screen or the disk.
-part additions, entries, message_entry, message_notices
+part additions, chosen_poem, entries, message_entry, message_notices
 
 import unicode
 import ./agenda
@@ -22,9 +22,6 @@ pub data Cursor {
   page: Page = :members,
   member: Size = 0,
   poem: Size = 0,
-  // This is false after an entry that names no poem, until one is typed or moved to on the Picks
-  // page.
-  is_poem_chosen: Bool = true,
   // A row in the list of those who are waiting to speak.
   speaker: Size = 0,
 }
@@ -41,7 +38,7 @@ pub type Question =
   | preview(is_by_line: Bool)
   | reopen
   | undo_shuffle
-  | remark
+  | remark(poem: Size)
   | author
   | mistaken_turn
   | remark_list
@@ -51,7 +48,7 @@ pub type Notice = news(Text) | problem(Text)
 
 // The meeting before a change, and where that change was made. It's frozen because the App is
 // copied for every key.
-type Snapshot { circle: Frozen<Meeting>, cursor: Cursor }
+type Snapshot { circle: Frozen<Meeting>, place: Place }
 
 pub type App {
   pub readonly circle: Meeting,
@@ -62,8 +59,10 @@ pub type App {
   pub answer: Text = "",
   // The row that's been selected, if the question has a list.
   pub choice: Size? = none,
-  // What's been typed in the table, which should be a poem's number.
+  // What's been typed in the table, which should be a poem's number, and whether the poem at the
+  // cursor counts as chosen when nothing has. Both belong to chosen_poem.stet.
   pub readonly entry: Text = "",
+  is_cursor_chosen: Bool = true,
   // The oldest is first.
   pub readonly failed_entries: List<FailedEntry> = [],
   pub notice: Notice? = none,
@@ -159,7 +158,7 @@ fn App.commit(edit self, take changed: Meeting, is_secret: Bool = false) {
   }
 
   if is_secret or changed != @circle {
-    @past.push(Snapshot { circle: Frozen.of(replace(edit @circle, changed)), cursor: @cursor })
+    @past.push(Snapshot { circle: Frozen.of(replace(edit @circle, changed)), place: @place() })
     @stale_papers = papers.stale(@circle, @paper_files)
   }
 }
@@ -186,11 +185,7 @@ pub fn App.undo_without_asking(edit self) {
   last = @past.pop() else panic("there's a change to undo")
   @notice = :news("Undone.")
   @question = none
-  @cursor = Cursor {
-    ..last.cursor,
-    is_poem_chosen: last.cursor.is_poem_chosen and @cursor.is_poem_chosen,
-  }
-
+  @return_to(last.place)
   @circle = last.circle.into_owned()
   @stale_papers = papers.stale(@circle, @paper_files)
 }

@@ -1,7 +1,7 @@
 // Runs the view with no terminal, for tests to type into.
 import extra/term_ui as ui
 import extra/tui { Frame }
-import ./app { App, Page }
+import ./app { App, Cursor, Page }
 import ./meeting { Meeting }
 import ./view
 
@@ -74,6 +74,9 @@ pub fn Desk.press(edit self, keys: Str) -> ignorable Text {
   @session.send_keys(keys, uses_alt: false)
   @frame().text()
 }
+
+// Returns all that says where the next key would go.
+pub fn Desk.position(self) -> (Cursor, Size?) { (@state.cursor, @state.chosen_poem()) }
 
 // Starts on this page, having reached it with Tab.
 pub fn Desk.on_page(page: Page, take circle: Meeting, size: (Int, Int) = (80, 24)) -> Desk {

@@ -1,5 +1,5 @@
-// What's typed on the Picks page. Each entry becomes a pick, is taken back by the secretary, or is
-// kept as failed until they dismiss it.
+// What becomes of an entry on the Picks page. It's made a pick, is taken back by the secretary, or
+// is kept as failed until they dismiss it.
 part of app
 
 // Why a typed entry didn't become a pick.
@@ -16,71 +16,30 @@ pub type FailedEntry =
   | pick(reader: Text, typed: Text, EntryProblem)
   | message(RefusedMessage)
 
-fn trimmed(entry: Str) -> Text {
-  unicode.trim_where(entry, char => char is ',' or char.is_space())
-}
-
-pub fn App.has_begun_entry(self) -> Bool { not trimmed(@entry).is_empty() }
-
-// Returns the poem whose number has been typed, or if nothing has, the one that's chosen. On the
-// way to a wrong number such as 99, the cursor has stopped at 9, which nobody picked.
-pub fn App.meant_poem(self) -> Size? {
-  if @has_begun_entry() {
-    return meeting.poem_numbered(trimmed(@entry), @circle.poems.size)
-  }
-
-  if @cursor.is_poem_chosen { @cursor.poem } else { none }
-}
-
-pub fn App.extend_entry(edit self, typed: Str) {
-  claim @entry == old @entry + typed
-
-  @entry.add(typed)
-  @follow_entry()
-}
-
-pub fn App.shorten_entry(edit self) {
-  if @meant_poem() is none { @cursor.is_poem_chosen = false }
-  _ = @entry.pop()
-  @follow_entry()
-}
-
-fn App.follow_entry(edit self) {
-  if @meant_poem() is some(poem) { @cursor.poem = poem }
-}
-
-pub fn App.drop_entry(edit self) {
-  // However an entry ends, a poem is still meant just if one was. Otherwise the next key would go
-  // to a poem that the cursor passed on the way to a wrong number.
-  claim (@meant_poem() is none) == ((old self).meant_poem() is none)
-
-  @cursor.is_poem_chosen = @meant_poem() is not none
-  @entry.clear()
-}
-
-// Gives the current reader this pick for the poem that's typed, or else for the one that's chosen.
+// Gives the current reader this pick for the chosen poem.
 pub fn App.enter_pick(edit self, pick: Pick?) {
   // The pick is in the table, or else nothing has changed and there's one more failed entry.
   claim if @failed_entries.size == old @failed_entries.size {
-    (old self).meant_poem() is some(poem) and @circle.entered_pick(poem, old @cursor.member) == pick
+    (old self).chosen_poem() is some(poem)
+      and @circle.entered_pick(poem, old @cursor.member) == pick
   } else {
     @failed_entries.size == old @failed_entries.size + 1 and identical(@circle, old @circle)
   }
 
-  claim (@meant_poem() is none) == ((old self).meant_poem() is none)
+  claim (@chosen_poem() is none) == ((old self).chosen_poem() is none)
 
   // Either way, no other poem or reader is touched.
   claim @circle.members.size == old @circle.members.size
   claim every poem in 0..@circle.poems.size {
     every reader in 0..@circle.members.size {
-      ((old self).meant_poem() == poem and reader == old @cursor.member)
+      ((old self).chosen_poem() == poem and reader == old @cursor.member)
         or @circle.entered_pick(poem, reader) == (old @circle).entered_pick(poem, reader)
     }
   }
 
-  (entry, meant) = (trimmed(@entry), @meant_poem())
+  (entry, chosen) = (trimmed(@entry), @chosen_poem())
   @drop_entry()
-  poem = meant else {
+  poem = chosen else {
     if entry.is_empty() {
       @notice = :problem("No poem is chosen, so nothing was entered.")
       return @keep_failure(key_for(pick), :no_poem_chosen)
@@ -110,7 +69,7 @@ table key_for(pick: Pick?) -> Str {
 
 // Call this before going elsewhere, so that what's typed next isn't joined to the entry.
 pub fn App.leave_entry(edit self) {
-  claim (@meant_poem() is none) == ((old self).meant_poem() is none)
+  claim (@chosen_poem() is none) == ((old self).chosen_poem() is none)
 
   if @has_begun_entry() { @keep_failure(trimmed(@entry), :unfinished) }
   @drop_entry()

@@ -7,10 +7,10 @@ import ./samples { ann_ben_and_cho }
 test "a message is entered on any page, which stays where it was" {
   page = each(Page.all)
   var user = Desk.on_page(page, ann_ben_and_cho())
-  cursor = user.state.cursor
+  position = user.position()
   screen = user.press(paste("From Ben\n3o 7o\nMine 4, 9"))
   expect screen.contains("Entered the picks from Ben.") and not screen.contains("Mine")
-  expect user.state.question is none and user.state.cursor == cursor
+  expect user.state.question is none and user.position() == position
   expect user.state.circle.members[1].picks == Map.of_pairs([(2, :ordinary), (6, :ordinary)])
 
   // The order is now 3, 7, 1, 2, 4, 5, 6, 8, 9 and so on.
@@ -19,7 +19,7 @@ test "a message is entered on any page, which stays where it was" {
   expect [3, 8].all(poem => later.state.circle.poems[poem].author == some(:member(1)))
 
   user.press("u")
-  expect user.state.circle == ann_ben_and_cho() and user.state.cursor == cursor
+  expect user.state.circle == ann_ben_and_cho() and user.position() == position
 }
 
 test "a message is refused on any page, or as one line, and isn't shown" {
@@ -107,14 +107,14 @@ fn try_paste(page: Page, is_shuffled: Bool, text: Str) {
   var circle = ann_ben_and_cho()
   if not is_shuffled { circle.reopen() }
   var user = Desk.on_page(page, circle), expected = App.new(circle)
-  cursor = user.state.cursor
+  position = user.position()
   screen = user.press(paste(text))
   if is_message_on(page, is_shuffled, text) {
     expected.enter_message(text)
     expect screen.contains(
       if expected.failed_entries.is_empty() { "Entered the" } else { "is refused" }
     )
-    expect user.state.cursor == cursor and user.state.question is none and user.state.entry == ""
+    expect user.position() == position and user.state.question is none and user.state.entry == ""
   } else {
     expect (user.state.question is some(:preview(_))) == (page is :members | :poems)
     expect user.state.entry == if page == :picks and is_shuffled { text } else { "" }

@@ -19,8 +19,8 @@ fn span_around(cursor: Size, count: Size, room: Int) -> Span {
   Span { start, end: min(start + size, count) }
 }
 
-// `meant` is the poem that a pick would go to, which has its cell highlighted.
-pub fn draw(edit frame: Frame, circle: Meeting, cursor: Cursor, meant: Size?) {
+// `chosen` is the poem that a pick would go to, which has its cell highlighted.
+pub fn draw(edit frame: Frame, circle: Meeting, cursor: Cursor, chosen: Size?) {
   // A long name is cut short, since the page shows the current reader's in full.
   longest_name = circle.members.map(member => tui.display_width(member.name)).max() else 0
   cell_width = longest_name.clamp(5, 7) + 1
@@ -50,7 +50,7 @@ pub fn draw(edit frame: Frame, circle: Meeting, cursor: Cursor, meant: Size?) {
 
   for reader in readers.start..readers.end {
     left = first_cell + (reader - readers.start) * cell_width
-    for row, cell in reader_column(circle, reader, poems, cursor, meant) {
+    for row, cell in reader_column(circle, reader, poems, cursor, chosen) {
       frame.put(left, row, centered(cell.text, cell_width), cell.style)
     }
   }
@@ -61,7 +61,7 @@ fn reader_column(
   reader: Size,
   poems: Span,
   cursor: Cursor,
-  meant: Size?,
+  chosen: Size?,
 ) -> List<tui.Run> {
   member = circle.members[reader]
   is_current = reader == cursor.member
@@ -73,7 +73,7 @@ fn reader_column(
   ]
   for poem in poems.start..poems.end {
     var cell = pick_cell(circle, poem, reader)
-    cell.style.reverse = is_current and meant == poem
+    cell.style.reverse = is_current and chosen == poem
     cells.push(cell)
   }
 

@@ -84,18 +84,18 @@ fn show_table(edit state: App) {
   }
 
   ui.canvas(
-    (edit frame) => pick_table.draw(edit frame, state.circle, state.cursor, state.meant_poem())
+    (edit frame) => pick_table.draw(edit frame, state.circle, state.cursor, state.chosen_poem())
   )
   ui.separator()
   show_entry(state)
   ui.label(sheet_summary(state.circle, state.cursor.member))
   handle_keys(edit state)
-  if state.question is some(:remark) { remark_dialog.show(edit state) }
+  if state.question is some(:remark(poem)) { remark_dialog.show(edit state, poem) }
 }
 
 fn show_entry(state: App) {
   typed = if state.entry.is_empty() { "" } else { "\"{state.entry}\"  " }
-  if state.meant_poem() is some(poem) {
+  if state.chosen_poem() is some(poem) {
     style = Style { bold: not state.entry.is_empty() }
     ui.label("{typed}{widgets.numbered_poem(state.circle, poem)}", style: style)
   } else if state.has_begun_entry() {
@@ -126,12 +126,12 @@ fn handle_keys(edit state: App) {
   if ui.is_pressed(:char('x'), help: "clear") or ui.is_pressed(:delete) { state.enter_pick(none) }
   if ui.is_pressed(:char('c'), help: "remark") { remark_dialog.open(edit state) }
   if ui.is_pressed(:enter, help: "next reader") { next_reader(edit state) }
-  if ui.is_pressed(:up) { move(edit state, -1, 0) }
-  if ui.is_pressed(:down) { move(edit state, 1, 0) }
-  if ui.is_pressed(:left) { move(edit state, 0, -1) }
-  if ui.is_pressed(:right) { move(edit state, 0, 1) }
-  if ui.is_pressed(:page_up) { move(edit state, -rows_in_a_leap, 0) }
-  if ui.is_pressed(:page_down) { move(edit state, rows_in_a_leap, 0) }
+  if ui.is_pressed(:up) { state.move_in_table(-1, 0) }
+  if ui.is_pressed(:down) { state.move_in_table(1, 0) }
+  if ui.is_pressed(:left) { state.move_in_table(0, -1) }
+  if ui.is_pressed(:right) { state.move_in_table(0, 1) }
+  if ui.is_pressed(:page_up) { state.move_in_table(-rows_in_a_leap, 0) }
+  if ui.is_pressed(:page_down) { state.move_in_table(rows_in_a_leap, 0) }
   if ui.is_pressed(:escape) { state.drop_entry() }
   if ui.is_pressed(:backspace) or ui.is_pressed(:char('h'), mods: :ctrl) { state.shorten_entry() }
 }
@@ -155,18 +155,10 @@ pub fn take_other_keys(edit state: App) {
   })
 }
 
-// The cursor stops at the table's edges.
-fn move(edit state: App, down: Int, right: Int) {
-  state.leave_entry()
-  state.cursor.is_poem_chosen = true
-  state.cursor.poem = (state.cursor.poem + down).clamp(0, state.circle.poems.size - 1)
-  state.cursor.member = (state.cursor.member + right).clamp(0, state.circle.members.size - 1)
-}
-
 fn next_reader(edit state: App) {
   if state.cursor.member == state.circle.members.size - 1 {
     state.notice = :news("That was the last reader.")
   }
 
-  move(edit state, -state.cursor.poem, 1)
+  state.move_in_table(-state.cursor.poem, 1)
 }
