@@ -4,6 +4,7 @@ part additions, chosen_poem, entries, message_entry, message_notices
 import unicode
 import ./agenda
 import ./changes { Change }
+import ./invitations
 import ./meeting { Meeting, Member, Pick, Refusal }
 import ./messages { RefusedMessage, SentSheet }
 import ./papers { Paper, PaperFile }

@@ -37,10 +37,23 @@ pub fn App.enter_message(edit self, paste: Str) {
 
   changed = with_sheets(@circle, sheets) catch refused { return @refuse_message(refused) }
   proof entered_already(@circle, changed, sheets)
+  speaker = @speaker_moved_to()
 
   // If claims that were only repeated left nothing to undo, u would tell what had been claimed.
   @commit(changed, is_secret: sheets.any((_, sent) => sent.claims is not none))
   @notice = entered_notice(@circle, sheets)
+  if speaker is some(member) { @select_speaker(member) }
+}
+
+// A message can reorder the invitations. If the secretary has moved down to someone, that member
+// stays selected, so that their turn doesn't go to another.
+fn App.speaker_moved_to(self) -> Size? {
+  if @cursor.page != :discussion or @cursor.speaker == 0 { return none }
+  invitations.queue(@circle, @cursor.poem).get(@cursor.speaker)
+}
+
+fn App.select_speaker(edit self, member: Size) {
+  if invitations.queue(@circle, @cursor.poem).find(member) is some(row) { @cursor.speaker = row }
 }
 
 fn App.refuse_message(edit self, take refused: RefusedMessage) {

@@ -7,7 +7,7 @@ import ./pages/discussion
 import ./pages/members
 import ./pages/picks
 import ./pages/poems
-import ./pages/widgets
+import ./pages/widgets { CommonCommand }
 
 // This runs again after every key or timer, so change the state only inside a handler, such as
 // `if ui.is_pressed(…)` or `if ui.every(…)`.
@@ -17,11 +17,7 @@ pub fn show(edit state: App) {
     if state.question is not none { return false }
     match event {
       :key(:tab, mods) => state.turn_page(if mods.has_shift { -1 } else { 1 })
-      :paste(text) if state.is_message(text) => if state.cursor.page == :discussion {
-        discussion.enter_message(edit state, text)
-      } else {
-        state.enter_message(text)
-      }
+      :paste(text) if state.is_message(text) => state.enter_message(text)
       else => return false
     }
 
@@ -37,9 +33,15 @@ pub fn show(edit state: App) {
     :booklet => booklet.show(edit state)
   })
 
-  if ui.is_pressed(:char('u'), help: "undo") { state.undo() }
-  if ui.is_pressed(:char('q'), help: "quit") { ui.quit() }
-  if state.cursor.page == :picks { picks.take_other_keys(edit state) }
+  // These come after the page, so that they're last in the list of keys.
+  for command in CommonCommand.all {
+    if not ui.is_pressed(:char(command.key), help: command.name) { continue }
+    match command {
+      :undo => state.undo()
+      :quit => ui.quit()
+    }
+  }
+
   if state.question is some(:undo_shuffle) { confirm_undoing_shuffle(edit state) }
   footer(state)
 }

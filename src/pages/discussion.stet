@@ -46,18 +46,6 @@ pub fn show(edit state: App) {
   if state.question is some(:remark_list) { remark_list.show(edit state, poem) }
 }
 
-// A message can reorder the invitations. If the secretary has moved down to someone, that member
-// stays selected, so that their turn doesn't go to another.
-pub fn enter_message(edit state: App, paste: Str) {
-  (poem, row) = (state.cursor.poem, state.cursor.speaker)
-  selected = if row > 0 { invitations.queue(state.circle, poem).get(row) } else { none }
-  state.enter_message(paste)
-  if selected is some(member)
-      and invitations.queue(state.circle, poem).find(member) is some(moved) {
-    state.cursor.speaker = moved
-  }
-}
-
 fn order_panel(circle: Meeting, order: [Size], place: Size) {
   ui.panel("Order ← →", width: :fixed(19), padding: (1, 0), () => ui.canvas((edit frame) => {
     first = max(min(place - frame.rows / 2, order.size - frame.rows), 0)

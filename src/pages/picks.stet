@@ -6,24 +6,29 @@ import ../meeting { Meeting, Pick }
 import ../messages { MessageProblem }
 import ./pick_table
 import ./remark_dialog
-import ./widgets
+import ./widgets { CommonCommand }
 
 const rows_in_a_leap = 10
 
 pub fn show(edit state: App) {
   oldest_failure(state)
-  if not state.circle.is_shuffled {
-    ui.text("Shuffle the poems first, on the Poems page.")
-  } else if state.circle.members.is_empty() {
-    ui.text("Add the readers first, on the Members page.")
-  } else {
-    show_table(edit state)
+  if step_before_table(state.circle) is some(advice) {
+    ui.text(advice)
+    return handle_dismissal(edit state)
   }
 
-  if ui.is_pressed(:char('d'), help: if state.failed_entries.is_empty() { "" } else { "dismiss" }) {
-    state.dismiss_failure()
-    state.leave_entry()
-  }
+  show_table(state)
+  handle_commands(edit state)
+  handle_dismissal(edit state)
+  take_other_keys(edit state)
+  if state.question is some(:remark(poem)) { remark_dialog.show(edit state, poem) }
+}
+
+// Returns what has to be done before there's a table, if anything.
+fn step_before_table(circle: Meeting) -> Text? {
+  if not circle.is_shuffled { return "Shuffle the poems first, on the Poems page." }
+  if circle.members.is_empty() { return "Add the readers first, on the Members page." }
+  none
 }
 
 fn oldest_failure(state: App) {
@@ -78,7 +83,7 @@ fn explain_message(problem: MessageProblem) -> Text {
   }
 }
 
-fn show_table(edit state: App) {
+fn show_table(state: App) {
   if state.failed_entries.is_empty() {
     ui.text("Type a poem's number or use the arrows, and then press o or s.")
   }
@@ -89,8 +94,6 @@ fn show_table(edit state: App) {
   ui.separator()
   show_entry(state)
   ui.label(sheet_summary(state.circle, state.cursor.member))
-  handle_keys(edit state)
-  if state.question is some(:remark(poem)) { remark_dialog.show(edit state, poem) }
 }
 
 fn show_entry(state: App) {
@@ -120,7 +123,7 @@ fn sheet_summary(circle: Meeting, reader: Size) -> Text {
   summary
 }
 
-fn handle_keys(edit state: App) {
+fn handle_commands(edit state: App) {
   if ui.is_pressed(:char('o'), help: "ordinary") { state.enter_pick(:ordinary) }
   if ui.is_pressed(:char('s'), help: "special") { state.enter_pick(:special) }
   if ui.is_pressed(:char('x'), help: "clear") or ui.is_pressed(:delete) { state.enter_pick(none) }
@@ -136,12 +139,20 @@ fn handle_keys(edit state: App) {
   if ui.is_pressed(:backspace) or ui.is_pressed(:char('h'), mods: :ctrl) { state.shorten_entry() }
 }
 
-// Call this after every command's handler, since it takes the keys that get this far. One that was
+fn handle_dismissal(edit state: App) {
+  if ui.is_pressed(:char('d'), help: if state.failed_entries.is_empty() { "" } else { "dismiss" }) {
+    state.dismiss_failure()
+    state.leave_entry()
+  }
+}
+
+// This comes after the page's commands, since it takes the keys that get this far. One that was
 // passed over would join the digits on either side of it.
-pub fn take_other_keys(edit state: App) {
-  if not state.circle.is_shuffled or state.circle.members.is_empty() { return }
+fn take_other_keys(edit state: App) {
   ui.on_event(event => {
     match event {
+      :key(:char(char), :plain) if CommonCommand.all.any(command => command.key == char) =>
+        return false
       :key(:char(char), :plain) => state.extend_entry("{char}")
       :key(:char(_), mods) if mods.has_alt => state.extend_entry("?")
       // The library quits, suspends and redraws at these.

@@ -10,6 +10,12 @@ pub const good = Style { color: :green }
 pub const caution = Style { color: :yellow }
 pub const alarm = Style { color: :red, bold: true }
 
+// The frame handles these on every page, so a page that takes all other keys has to pass them on.
+pub table CommonCommand | key: Char {
+  undo                  | 'u'
+  quit                  | 'q'
+}
+
 pub table mark(kind: Pick) -> Str {
   :ordinary => "○"
   :special  => "★"
