@@ -7,8 +7,14 @@ import ./widgets
 
 const visible_names = 8
 
-// The distance to a name that doesn't match at all.
-const no_match = 4
+// How what was typed fits a name.
+table Fit     | distance: Int {
+  whole_name  | 0
+  whole_words | 1
+  beginning   | 2
+  any_part    | 3
+  not_at_all  | 4
+}
 
 pub fn show(edit state: App, poem: Size) {
   widgets.dialog(edit state, "Who wrote No. {poem + 1}?", (edit inner) => {
@@ -65,35 +71,41 @@ fn author_list(circle: Meeting, authors: [Author], choice: Size?) -> Size? {
 // Returns true if something was typed, and the first of its matches is closer than the rest.
 fn has_clear_match(circle: Meeting, matches: [Author], typed: Str) -> Bool {
   if search_key(typed).is_empty() or matches.is_empty() { return false }
-  matches.size == 1 or distance(circle, matches[0], typed) < distance(circle, matches[1], typed)
+  matches.size == 1
+    or author_fit(circle, matches[0], typed).distance
+      < author_fit(circle, matches[1], typed).distance
 }
 
 // Returns the authors whose names match what was typed, the closest first, so that typing "Ann"
 // doesn't credit Anna Smith or Joanne when there's an Ann Lee.
 fn matching_authors(circle: Meeting, typed: Str) -> List<Author> {
   var authors = List.filled_by(circle.members.size, id => Author.member(id))
+  authors.push(:unclaimed)
+  authors.retain(author => author_fit(circle, author, typed) != :not_at_all)
+  authors.sorted_by(author => author_fit(circle, author, typed).distance)
+}
 
-  // This is found only by its beginning, since it has names such as Ed inside it.
-  if "unclaimed".starts_with(search_key(typed).trim_prefix("(").trim_suffix(")")) {
-    authors.push(:unclaimed)
+fn author_fit(circle: Meeting, author: Author, typed: Str) -> Fit {
+  as_shown = name_fit(circle.author_name(author), typed)
+  if author is :member(_) { return as_shown }
+
+  // (unclaimed) is found only by its beginning, since it has names such as Ed inside it. Its
+  // brackets needn't be typed, so "un" fits it as closely as it does Una.
+  bare = "unclaimed"
+  if not bare.starts_with(search_key(typed).trim_prefix("(").trim_suffix(")")) {
+    return :not_at_all
   }
 
-  authors.retain(author => distance(circle, author, typed) != no_match)
-  authors.sorted_by(author => distance(circle, author, typed))
+  as_bare = name_fit(bare, typed)
+  if as_bare.distance < as_shown.distance { as_bare } else { as_shown }
 }
 
-fn distance(circle: Meeting, author: Author, typed: Str) -> Int {
-  as_shown = distance_to(circle.author_name(author), typed)
-  if author is :unclaimed { min(as_shown, distance_to("unclaimed", typed)) } else { as_shown }
-}
-
-// The whole name is closest, then whole words of it, then its beginning, then any part.
-fn distance_to(name: Str, typed: Str) -> Int {
-  if meeting.twin_key(name) == meeting.twin_key(typed) { return 0 }
+fn name_fit(name: Str, typed: Str) -> Fit {
+  if meeting.twin_key(name) == meeting.twin_key(typed) { return :whole_name }
   (key, wanted) = (search_key(name), search_key(typed))
-  if not key.contains(wanted) { return no_match }
-  if words(wanted).all(word => words(key).has(word)) { return 1 }
-  if key.starts_with(wanted) { 2 } else { 3 }
+  if not key.contains(wanted) { return :not_at_all }
+  if words(wanted).all(word => words(key).has(word)) { return :whole_words }
+  if key.starts_with(wanted) { :beginning } else { :any_part }
 }
 
 // Capitals don't count, and any run of spaces is one.
