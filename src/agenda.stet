@@ -1,5 +1,6 @@
 // The order in which poems are discussed.
 import ./meeting { Meeting, Member }
+import ./positions
 
 // Returns every poem, with the most points first. A tie goes to the poem with more special picks,
 // and then to the lower number. The points are those that were handed in, so a reveal moves
@@ -43,7 +44,7 @@ fn ranked(poem_count: Size, readers: [Member]) -> List<Size> {
     every earlier in 0..later { outranks(readers, result[earlier], result[later]) }
   }
 
-  var poems = List.filled_by(poem_count, poem => Size(poem))
+  var poems = positions.below(poem_count)
   poems.sort_by(poem => {
     specials = readers.count(reader => reader.picks.get(poem) == :special)
     (-meeting.points_given(readers, poem), -specials)

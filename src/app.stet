@@ -9,6 +9,7 @@ import ./meeting { Meeting, Member, Pick, Refusal }
 import ./messages { RefusedMessage, SentSheet }
 import ./papers { Paper, PaperFile }
 import ./pasted
+import ./positions
 
 pub table Page | title: Str {
   members      | "Members"

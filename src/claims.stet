@@ -38,9 +38,7 @@ fn Meeting.claimants(self, poem: Size) -> List<Size> {
     every earlier in 0..later { result[earlier] < result[later] }
   }
 
-  List
-    .filled_by(@members.size, id => Size(id))
-    .filter(id => @claims.get(id) is some(poems) and poems.has(poem))
+  positions.below(@members.size).filter(id => @claims.get(id) is some(poems) and poems.has(poem))
 }
 
 // Returns those who have claimed this poem, if there are several and it's revealed. Telling of them

@@ -1,5 +1,6 @@
 // The order in which members are invited to speak about a poem.
 import ./meeting { Meeting, Member }
+import ./positions
 
 // Returns everyone present who hasn't had a turn on this poem. Its admirers come first, and then
 // the others, so that a member who picked nothing still gets to speak.
@@ -35,7 +36,7 @@ spec fn may_precede(first: Member, second: Member, poem: Size) -> Bool {
 // goes first, since they have the fewest chances left. Then a special pick goes before an ordinary
 // one. This is told which poems are still to be discussed, but it can't see an author.
 fn ranked(members: [Member], is_pending: [Bool], poem: Size) -> List<Size> {
-  var waiting = List.filled_by(members.size, id => Size(id))
+  var waiting = positions.below(members.size)
   waiting.retain(id => members[id].awaits_turn(poem))
   waiting.sort_by(id => {
     member = members[id]

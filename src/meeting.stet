@@ -5,6 +5,7 @@ part claims, picks, remarks, reveals, sheets, turns, unchanged
 import json { Json }
 import random
 import unicode
+import ./positions
 
 // A name, a title, a poem or a remark.
 pub type Line = Text

@@ -7,8 +7,7 @@ fn entered_notice(circle: Meeting, sheets: Map<Size, SentSheet>) -> Notice {
   names = sheets.keys().map(reader => "{circle.members[reader].name}")
   what = if sheets.any((_, sent) => sent.sheet.picks.is_empty()) { "message" } else { "picks" }
   entered = "Entered the {what} from {names.join(", ")}."
-  disputed = List
-    .filled_by(circle.poems.size, poem => Size(poem))
+  disputed = positions.below(circle.poems.size)
     .filter(poem => circle.rivals(poem).any(id => sheets.get(id)?.claims is not none))
     .map(poem => "No. {poem + 1}")
   if disputed.is_empty() { return :news(entered) }

@@ -1,6 +1,7 @@
 // What's printed for the members: the sheet that they choose from, and the booklet.
 import ./agenda
 import ./meeting { Meeting, Pick, Poem, Refusal }
+import ./positions
 
 pub type Paper = sheet | booklet
 
@@ -74,9 +75,7 @@ fn selectors(circle: Meeting, poem: Size, kind: Pick) -> List<Size> {
       == (member.picks.get(poem) == some(kind) and circle.poems[poem].author != some(:member(id)))
   }
 
-  List
-    .filled_by(circle.members.size, reader => Size(reader))
-    .filter(reader => circle.counted_pick(poem, reader) == kind)
+  positions.below(circle.members.size).filter(reader => circle.counted_pick(poem, reader) == kind)
 }
 
 pub fn booklet(circle: Meeting) -> Text {

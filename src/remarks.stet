@@ -44,7 +44,7 @@ pub fn Meeting.remarkers(self, poem: Size) -> List<Size> {
     result.has(id) == (member.remarks.has(poem) and @poems[poem].author != some(:member(id)))
   }
 
-  List.filled_by(@members.size, reader => Size(reader)).filter(reader => {
+  positions.below(@members.size).filter(reader => {
     @members[reader].remarks.has(poem) and @counted_pick(poem, reader) is not none
   })
 }

@@ -3,6 +3,7 @@ import unicode
 import extra/term_ui as ui
 import ../app { App }
 import ../meeting { Author, Meeting }
+import ../positions
 import ./widgets
 
 const visible_names = 8
@@ -79,7 +80,7 @@ fn has_clear_match(circle: Meeting, matches: [Author], typed: Str) -> Bool {
 // Returns the authors whose names match what was typed, the closest first, so that typing "Ann"
 // doesn't credit Anna Smith or Joanne when there's an Ann Lee.
 fn matching_authors(circle: Meeting, typed: Str) -> List<Author> {
-  var authors = List.filled_by(circle.members.size, id => Author.member(id))
+  var authors = positions.below(circle.members.size).map(id => Author.member(id))
   authors.push(:unclaimed)
   authors.retain(author => author_fit(circle, author, typed) != :not_at_all)
   authors.sorted_by(author => author_fit(circle, author, typed).distance)

@@ -2,6 +2,7 @@
 import extra/term_ui as ui
 import ../app { App }
 import ../meeting { Meeting, Refusal }
+import ../positions
 import ./widgets
 
 // Opens the dialog, or says why there's no turn to take back.
@@ -35,7 +36,5 @@ pub fn show(edit state: App, poem: Size) {
 }
 
 fn members_with_turns(circle: Meeting, poem: Size) -> List<Size> {
-  List
-    .filled_by(circle.members.size, id => Size(id))
-    .filter(id => circle.members[id].turns.has(poem))
+  positions.below(circle.members.size).filter(id => circle.members[id].turns.has(poem))
 }
