@@ -160,7 +160,8 @@ fn App.commit(edit self, take changed: Meeting, is_secret: Bool = false) {
   }
 
   if is_secret or changed != @circle {
-    @past.push(Snapshot { circle: Frozen.of(replace(edit @circle, changed)), place: @place() })
+    place = @place()
+    @past.push(Snapshot { circle: Frozen.of(replace(edit @circle, changed)), place })
     @stale_papers = papers.stale(@circle, @paper_files)
   }
 }
