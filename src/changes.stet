@@ -42,6 +42,7 @@ pub fn Change.apply(self, edit circle: Meeting) {
     :set_remark(poem, reader, typed) => circle.set_remark(poem, reader, typed)
     // allow(slow-guard): this looks once at each pick on one member's sheet.
     :replace_sheet(reader, sheet) => circle.replace_sheet(reader, sheet)
+    // allow(slow-guard): this looks once at each poem that one member claims.
     :replace_claims(member, poems) => circle.replace_claims(member, poems)
     :record_turn(poem, member, turn) => circle.record_turn(poem, member, turn)
     :take_back_turn(poem, member) => circle.take_back_turn(poem, member)

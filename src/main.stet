@@ -100,7 +100,9 @@ fn run_on_screen(folder: Folder, edit state: State) -> ui.Ending {
 
 // This is the last chance to keep what the secretary has entered.
 fn save_or_print(folder: Folder, edit state: State) {
-  // If meeting.json has been deleted, the next run would start a new meeting.
+  // With no meeting.json, the next run would open a new meeting, so in effect that's what the
+  // folder holds. Any other meeting is then written again, and one that's still like new needs no
+  // file. If the folder can't be looked at, what it holds isn't known, so a save is tried.
   {
     if not storage.has_meeting(folder) { state.saved = Meeting.new() }
   } catch _ {
