@@ -112,6 +112,13 @@ test "picks wait for the shuffle, and then hold the numbers and their readers in
   expect circle.set_pick(0, 0, :ordinary) fails :not_shuffled
 }
 
+test "a remark that isn't one line of text is refused" {
+  var circle = with_picks(["o."])
+  expect circle.set_remark(0, 0, each("a\nb", "a\u{2028}b", "\x1b[2J")) fails :not_a_line
+  expect circle.set_remark(0, 1, "Fine.") fails :no_pick
+  expect circle == with_picks(["o."])
+}
+
 test "a pick for one's own poem counts until that poem's reveal" {
   var circle = with_picks(["soo", "oo."])
   expect circle.points(0) == 4 and circle.points(1) == 2

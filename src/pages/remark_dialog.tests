@@ -39,10 +39,3 @@ test "a remark can be edited after the reveal, even the author's own" {
   user.press("cFine.\r")
   expect remarks(user) == [(0, "Fine.")]
 }
-
-test "a remark that isn't one line of text is refused" {
-  var circle = with_picks(["o."])
-  expect circle.set_remark(0, 0, each("a\nb", "a\u{2028}b", "\x1b[2J")) fails :not_a_line
-  expect circle.set_remark(0, 1, "Fine.") fails :no_pick
-  expect circle == with_picks(["o."])
-}
