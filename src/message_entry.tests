@@ -203,77 +203,67 @@ test "a refusal points to the Picks page from any other" {
   expect screen.contains("was entered. See the Picks page.") == (page != :picks)
 }
 
-test "each refused message is kept as one failed entry, which says where and why" {
-  refused: List<(Text, Int, Text?, Text)> = [
-    ("From Cho\n1o\nFrom Ann\n2o", 3, none, "just one member"),
-    ("From Ben\n1s 2s", 2, "Ben", "allowance of special picks"),
-    ("From Ben\n13o", 2, "Ben", "no poem 13"),
-    ("From Ben\n3o\n3s", 3, "Ben", "No. 3 both kinds"),
-    ("From Ben\n3o 7o: Both fine.", 2, "Ben", "a colon and a remark."),
-    ("Hello\nFrom Ben\n3o", 1, none, "begin with From"),
-    ("From Ben\nFrom Cho\n1o", 1, "Ben", "has no picks"),
-    ("From Ben\n1o\nFrom Ben\n2o", 3, "Ben", "two sheets"),
-  ]
+const no_member = "What follows From isn't the whole name of just one member."
+const not_picks = "A line has picks such as 3o 12s, or else one pick, a colon and a remark."
+const not_claims = "A Mine line has just that word, a space and poem numbers."
+const claims_no_poem = "A Mine line has a number that isn't a poem's."
 
+// Each has a message, the line that's blamed, whose sheet that's in, and the reason.
+const refusals: List<(Text, Int, Text?, Text)> = [
+  ("Hello\nFrom Ben\n3o", 1, none, "A message has to begin with From and a member's name."),
+  ("From Cho\n1o\nFrom Ann\n2o", 3, none, no_member),
+  ("From Ben\nFrom Cho Mine 4", 2, none, no_member),
+  ("From Ben\nFrom Jasmine", 2, none, no_member),
+  ("From Ben\nFrom Mineko", 2, none, no_member),
+  ("From Ben\n1o\nFrom Ben\n2o", 3, "Ben", "That member has two sheets in the message."),
+  ("From Ben\nFrom Cho\n1o", 1, "Ben", "That sheet has no picks."),
+  ("From Ben\n1s 2s", 2, "Ben", "The sheet goes beyond the allowance of special picks."),
+  ("From Ben\n3o\n3s", 3, "Ben", "The sheet gives No. 3 both kinds of pick."),
+  ("From Ben\n13o", 2, "Ben", "There's no poem 13."),
+  ("From Ben\n13o: I wish it were mine.", 2, "Ben", "There's no poem 13."),
+  ("From Cho\n1o\nFrom Ben\n13o", 4, "Ben", "There's no poem 13."),
+  ("From Ben\n3o 7o: Both fine.", 2, "Ben", not_picks),
+  ("From Ben\nmine 4", 2, "Ben", not_picks),
+  ("From Ben\nMINE4", 2, "Ben", not_picks),
+  ("From Ben\n3o Mine 4", 2, "Ben", not_picks),
+  ("From Ben\n4 is mine", 2, "Ben", not_picks),
+  ("From Ben\n4: mine", 2, "Ben", not_picks),
+  ("From Ben\nMy poems: 4, 9", 2, "Ben", not_picks),
+  ("From Ben\nMine\n4, 9", 3, "Ben", not_picks),
+  ("From Ben\nMine four", 2, "Ben", not_claims),
+  ("From Ben\nMine: 4", 2, "Ben", not_claims),
+  ("From Ben\nMine 4, 13", 2, "Ben", claims_no_poem),
+  ("From Ben\nMine 49", 2, "Ben", claims_no_poem),
+]
+
+// Returns the lines between the header and the table.
+fn failure_report(screen: Str) -> List<Text> {
+  lines = screen.lines().map(line => Text(line.trim()))
+  lines[2..lines.find_where(line => line.contains("Pts")) else panic("there's a table")].list()
+}
+
+test "a refused message is kept as one failed entry, which says where and why, and nothing else" {
   var user = Desk(ann_ben_and_cho())
-  for (message, _, _, _) in refused { user.press(paste(message)) }
-  expect user.state.circle == ann_ben_and_cho() and user.press("").contains("8 entries failed")
-  expect user.press("\t").contains("8 entries failed")
-  expect user.press("{back_tab}{paste(each("12", "\n12\r\n"))}o").contains("Ann Ito:  ○ 12")
-  for (_, line, sender, reason) in refused {
-    screen = user.press("")
-    expect screen.contains("at its line {line}.") and screen.contains(reason)
-    expect if sender is some(name) {
-      screen.contains("in {name}'s sheet")
-    } else {
-      not screen.contains("'s sheet")
-    }
+  for (message, _, _, _) in refusals {
+    screen = user.press(paste(message))
+    expect message.lines().all(line => not screen.contains(line))
+  }
 
+  expect user.state.circle == ann_ben_and_cho()
+  expect user.press("\t").contains("{refusals.size} entries failed")
+  expect user.press("{back_tab}{paste(each("12", "\n12\r\n"))}o").contains("Ann Ito:  ○ 12")
+  for dismissed, (message, line, sender, reason) in refusals {
+    count = (refusals.size - dismissed).with_noun("entry", "entries")
+    var report: List<Text> = ["{count} failed. The oldest is a message, at its line {line}."]
+    if sender is some(name) { report.push("That's in {name}'s sheet.") }
+    report.push(reason)
+    screen = user.press("")
+    expect failure_report(screen) == report
+    expect message.lines().all(text => not screen.contains(text))
     user.press("d")
   }
 
   expect user.state.failed_entries.is_empty()
-}
-
-test "a refused line is never quoted" {
-  var user = Desk(ann_ben_and_cho())
-  line = each(
-    "Mine 4, 13",
-    "Mine four",
-    "mine 4",
-    "MINE4",
-    "Mine: 4",
-    "3o Mine 4",
-    "4 is mine",
-    "From Cho Mine 4",
-    "From Jasmine",
-    "From Mineko",
-    "13o: I wish it were mine.",
-  )
-  screen = user.press(paste("From Ben\n{line}"))
-  expect screen.contains("at its line 2") and not screen.contains(line)
-}
-
-test "a refused message gives its line and its sender, and no number but a pick's" {
-  refused = [
-    ("From Ben\nMine\n4, 9", 3),
-    ("From Ben\nMy poems: 4, 9", 2),
-    ("From Ben\n4: mine", 2),
-    ("From Ben\nMine 49", 2),
-    ("From Cho\n1o\nFrom Ben\n13o", 4),
-  ]
-
-  var user = Desk(ann_ben_and_cho())
-  for (message, _) in refused { user.press(paste(message)) }
-  expect user.state.circle == ann_ben_and_cho() and user.press("").contains("5 entries failed")
-  for (message, line) in refused {
-    report = user.press("").lines()[2..5].join("\n").cut_text("failed.").1 else panic("it failed")
-    expect message.lines().all(text => not report.contains(text) or text == "Mine")
-    expect if line == 4 { report.contains("There's no poem 13.") } else { not report.has('4') }
-    expect not report.has('9')
-    expect report.contains("at its line {line}") and report.contains("Ben's sheet")
-    user.press("d")
-  }
 }
 
 test "a sheet that the meeting refuses stops the sheets before it too" {
