@@ -338,7 +338,8 @@ test "generated keys show the same screens, whoever wrote or claimed the poems" 
       :key(choice) => twins.press(any_keys[choice % any_keys.size])
       :reveal_as(first_choice, second_choice) => {
         twins.press(escape)
-        while twins.first.state.cursor.page != :discussion { twins.press("\t") }
+        for _ in 0..twins.first.tabs_to(:discussion) { twins.press("\t") }
+        expect twins.first.state.cursor.page == :discussion
         twins.press("r")
         if twins.first.state.question is some(:author) {
           twins.press_each(

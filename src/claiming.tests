@@ -1,13 +1,8 @@
 // Pastes messages that claim poems, and reveals those poems on the Discussion page.
 import ./agenda
-import ./app { Page }
 import ./desk { Desk, left, paste, right }
 import ./papers
 import ./samples { ann_ben_and_cho }
-
-fn Desk.turn_to(edit self, page: Page) {
-  while @state.cursor.page != page { @press("\t") }
-}
 
 fn Desk.send(edit self, message: Str) -> ignorable Text {
   @turn_to(:picks)

@@ -78,9 +78,22 @@ pub fn Desk.press(edit self, keys: Str) -> ignorable Text {
 // Returns all that says where the next key would go.
 pub fn Desk.position(self) -> (Cursor, Size?) { (@state.cursor, @state.chosen_poem()) }
 
+// Returns how many times Tab has to be pressed to reach this page.
+pub fn Desk.tabs_to(self, page: Page) -> Int {
+  (Int(page) - Int(@state.cursor.page)).floor_mod(Page.all.size)
+}
+
+pub fn Desk.turn_to(edit self, page: Page) {
+  for _ in 0..@tabs_to(page) { @press("\t") }
+  expect @state.cursor.page == page
+}
+
 // Starts on this page, having reached it with Tab.
 pub fn Desk.on_page(page: Page, take circle: Meeting, size: (Int, Int) = (80, 24)) -> Desk {
   var user = Desk(circle, size)
-  while user.state.cursor.page != page { user.press("\t") }
+  user.turn_to(page)
   user
 }
+
+pub fn Desk.names(self) -> List<Text> { @state.circle.members.map(member => "{member.name}") }
+pub fn Desk.poems(self) -> List<Text> { @state.circle.poems.map(poem => "{poem.text}") }

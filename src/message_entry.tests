@@ -138,10 +138,6 @@ test "a paste in a dialog isn't a message" {
 
 // What a sound message does.
 
-fn remarks(user: Desk) -> List<Text> {
-  user.state.circle.members.flat_map(member => member.remarks.map((_, remark) => Text(remark)))
-}
-
 test "a message replaces its senders' picks, as one change" {
   var user = Desk(ann_ben_and_cho())
   user.press("9o\r1o2o3o4o")
@@ -151,7 +147,8 @@ test "a message replaces its senders' picks, as one change" {
   expect user.press(left).contains("Ann Ito:  ○ 9 (3 left)  ★ (1 left)\n")
   expect user.press(right).contains("Ben:  ○ 5 6 (2 left)  ★ 7\n")
   expect user.press(right).contains("Cho:  ○ 7 (3 left)  ★ (1 left)\n")
-  expect user.state.circle.members[1].remarks[6] == "One sound: splash." and remarks(user).size == 1
+  expect user.state.circle.members[1].remarks[6] == "One sound: splash."
+  expect user.state.circle.members.map(member => member.remarks.size) == [0, 1, 0]
   expect user.state.circle.points(6) == 3
   user.press("u")
   expect user.state.circle == before

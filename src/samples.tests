@@ -20,17 +20,16 @@ pub fn with_picks(rows: [Str]) -> Meeting {
   circle
 }
 
-// Ann Ito, Ben and Ann Lee, with 12 shuffled poems and no picks.
-pub fn twelve_poems() -> Meeting {
+// Ann Ito, Ben and Cho, with 12 shuffled poems and no picks.
+pub fn ann_ben_and_cho() -> Meeting {
   var circle = with_picks(List.filled(12, "..."))
   circle.rename_member(0, "Ann Ito")
-  circle.rename_member(2, "Ann Lee")
   circle
 }
 
-// The same, with Cho in place of Ann Lee.
-pub fn ann_ben_and_cho() -> Meeting {
-  var circle = twelve_poems()
-  circle.rename_member(2, "Cho")
+// The same, with Ann Lee in place of Cho, so that "Ann" fits two members.
+pub fn two_anns_and_ben() -> Meeting {
+  var circle = ann_ben_and_cho()
+  circle.rename_member(2, "Ann Lee")
   circle
 }

@@ -7,12 +7,12 @@ import ./desk { down, escape, home, paste, right }
 import ./main
 import ./meeting { Meeting }
 import ./papers { Paper }
-import ./samples { ann_ben_and_cho, twelve_poems }
+import ./samples { ann_ben_and_cho, two_anns_and_ben }
 import ./storage { screen, start }
 
 type Window { program: HostProcess }
 
-fn Window.new(circle: Meeting = twelve_poems()) -> Window {
+fn Window.new(circle: Meeting = two_anns_and_ben()) -> Window {
   write_file("may/meeting.json", json.encode(circle))
   Window { program: start() }
 }

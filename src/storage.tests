@@ -10,7 +10,7 @@ import server/scenarios {
 import ./desk { back_tab, down, home, paste, right }
 import ./main
 import ./meeting { Meeting }
-import ./samples { ann_ben_and_cho, twelve_poems }
+import ./samples { ann_ben_and_cho, two_anns_and_ben }
 
 pub fn screen(program: HostProcess) -> Text {
   var pane = tui.Pane.new(80, 24, 0)
@@ -42,7 +42,7 @@ test "what the screen has shown survives a kill" with scenarios {
 
 test "a turn that was taken back stays so after a kill" with scenarios {
   scenarios.run(main.main, autostart: false, () => {
-    write_file("may/meeting.json", json.encode(twelve_poems()))
+    write_file("may/meeting.json", json.encode(two_anns_and_ben()))
     first = start()
     press(first, "\ts\x1b[Z5s\r5s\t", "Not yet heard (2)")
     press(first, "t\r", "Not yet heard (3)")

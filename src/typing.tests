@@ -4,7 +4,7 @@ import unicode
 import extra/tui
 import ./desk { Desk, back_tab, down, escape, home, right }
 import ./meeting { Meeting, Pick }
-import ./samples { twelve_poems }
+import ./samples { two_anns_and_ben }
 
 const backspace = "\x7f"
 const ctrl_h = "\x08"
@@ -38,7 +38,7 @@ type Typist { user: Desk, entry: Text = "", is_lost: Bool = false, failed: List<
 
 // No. 2 is revealed, and Ann Ito has no ordinary pick left.
 fn Typist.new() -> Typist {
-  var circle = twelve_poems()
+  var circle = two_anns_and_ben()
   for poem in 3..7 { circle.set_pick(poem, 0, :ordinary) }
   circle.reveal_author(1, :unclaimed)
   var user = Desk.on_page(:picks, circle)
@@ -140,9 +140,9 @@ test "so it is with any character of the keyboard" {
 }
 
 test "a paste, or a character with Alt, isn't passed over" {
-  var user = Desk.on_page(:picks, twelve_poems())
+  var user = Desk.on_page(:picks, two_anns_and_ben())
   user.session.send_keys(each("\x1b7o", "1\x1bo2o", "\x1b[200~3o7o\x1b[201~\r"))
-  expect user.press("").contains("1 entry failed") and user.state.circle == twelve_poems()
+  expect user.press("").contains("1 entry failed") and user.state.circle == two_anns_and_ben()
   expect user.press("\x1b[200~11\x1b[201~s").contains("★ 11")
 }
 
@@ -171,7 +171,7 @@ test "no other key is passed over between two digits" {
   for key in named_keys + List.filled_by(95, at => tui.Key.char(Char(u8(32 + at)))) {
     if key is :char('q') and mods is :plain { continue }
     if key is :char('c' | 'z' | 'l') and mods is :ctrl { continue }
-    var user = Desk(twelve_poems())
+    var user = Desk(two_anns_and_ben())
     user.press("1")
     user.session.send_event(:key(key, mods))
     user.press("2o")

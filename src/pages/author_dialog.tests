@@ -1,6 +1,6 @@
 import json
 import ../desk { Desk, down, escape, up }
-import ../samples { twelve_poems, with_picks }
+import ../samples { two_anns_and_ben, with_picks }
 
 test "a reveal names the author, removes their pick, and leads to the next poem" {
   var user = Desk.on_page(:discussion, with_picks(["oso", "o.."]))
@@ -13,10 +13,10 @@ test "a reveal names the author, removes their pick, and leads to the next poem"
 }
 
 test "a reveal doesn't guess between members" {
-  var user = Desk.on_page(:discussion, twelve_poems())
+  var user = Desk.on_page(:discussion, two_anns_and_ben())
   for keys in ["r\r", "Ann\r"] {
     screen = user.press(keys)
-    expect user.state.circle == twelve_poems() and user.state.question is some(:author)
+    expect user.state.circle == two_anns_and_ben() and user.state.question is some(:author)
     expect screen.contains("Type more letters, or choose a name with the arrows.")
     expect not ui.highlighted_text(user.frame()).contains("Ann")
   }
@@ -26,7 +26,7 @@ test "a reveal doesn't guess between members" {
 }
 
 test "a choice by the arrows goes when the typed name changes" {
-  var user = Desk.on_page(:discussion, twelve_poems())
+  var user = Desk.on_page(:discussion, two_anns_and_ben())
   user.press("r{down}")
   expect ui.highlighted_text(user.frame()).contains("Ann Ito")
   expect user.press(each("Ann\r", "I\x7f\r")).contains("Type more letters")
@@ -114,40 +114,44 @@ test "whoever is called what was typed comes before anyone whose name only conta
   }
 }
 
-// These have "Ann" as the whole name, as a word, at the beginning and inside.
-const names = ["Ann", "Ann Ito", "Ann Lee", "Mary Ann", "Anna", "Annie Lee", "Joanne", "Hannah"]
-
-// Returns whom typing this and Enter credits, if anyone.
-fn credited(roster: [Str], typed: Str) -> Text? {
-  var circle = with_picks([".".repeat(roster.size)])
-  for id, name in roster { circle.rename_member(id, "{name}") }
+// Returns the meeting's one author after typing this and Enter.
+fn revealed_by(roster: [Text], typed: Str) -> Author? {
+  var circle = Meeting.new()
+  for name in roster { circle.add_member(name) }
+  circle.add_poem("frog")
+  circle.shuffle(1)
   var user = Desk.on_page(:discussion, circle)
   user.press("r{typed}\r")
-  Text(circle.author_name(try user.state.circle.poems[0].author))
+  user.state.circle.poems[0].author
 }
+
+// These have "Ann" as the whole name, as a word, at the beginning and inside.
+const names: List<Text> = [
+  "Ann", "Ann Ito", "Ann Lee", "Mary Ann", "Anna", "Annie Lee", "Joanne", "Hannah",
+]
 
 test "who is credited never depends on the order of the members" {
   first = each(0..names.size)
   second = each(0..names.size)
   if first >= second { return }
   for typed in ["", " ", "Ann", "an", "Lee", "e"] {
-    expect credited([names[first], names[second]], typed)
-      == credited([names[second], names[first]], typed)
+    swapped = revealed_by([names[second], names[first]], typed)
+    expected: Author? = if swapped is some(:member(id)) { :member(1 - id) } else { swapped }
+    expect revealed_by([names[first], names[second]], typed) == expected
   }
 }
 
 test "a name is credited only if it's closer than the other" {
   closest_first = ["Ann", each("Ann Ito", "Mary Ann"), "Anna", "Joanne"]
   for place in 1..closest_first.size {
-    closer = closest_first[place - 1]
-    expect credited([closest_first[place], closer], "Ann") == Text(closer)
+    expect revealed_by([closest_first[place], closest_first[place - 1]], "Ann") == :member(1)
   }
 
-  for tied in [["Ann Ito", "Mary Ann"], ["Anna", "Annie Lee"], ["Joanne", "Hannah"]] {
-    expect credited(tied, "Ann") is none
+  for (one, other) in [("Ann Ito", "Mary Ann"), ("Anna", "Annie Lee"), ("Joanne", "Hannah")] {
+    expect revealed_by([one, other], "Ann") is none
   }
 
-  expect credited(["Ann"], each("", " ")) is none
+  expect revealed_by(["Ann"], each("", " ")) is none
 }
 
 test "a poem is left unclaimed by typing the beginning of that word" {
@@ -193,17 +197,6 @@ fn spelled(name: Name) -> Text {
 
 fn with_plain_spaces(name: Name) -> Text {
   spelled(name.map(((part, gap)) => (part, u8(min(gap % gaps.size, 1)))))
-}
-
-// Returns the meeting's one author after typing this and Enter.
-fn revealed_by(roster: [Text], typed: Str) -> Author? {
-  var circle = Meeting.new()
-  for name in roster { circle.add_member(name) }
-  circle.add_poem("frog")
-  circle.shuffle(1)
-  var user = Desk.on_page(:discussion, circle)
-  user.press("r{typed}\r")
-  user.state.circle.poems[0].author
 }
 
 fn without_twins(roster: Roster) -> List<Name> {

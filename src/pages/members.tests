@@ -1,27 +1,26 @@
 import ../desk { Desk, down, escape, up }
 import ../meeting { Meeting }
-import ../samples { twelve_poems }
-
-fn names(user: Desk) -> List<Text> { user.state.circle.members.map(member => "{member.name}") }
+import ../samples { two_anns_and_ben }
 
 test "names are typed one after another, and then renamed or removed" {
   var user = Desk(Meeting.new())
   expect user.press("aAnn\rquentin\rCho\r\r").contains("Members (3)")
   user.press("x{up}e\x15Anne\r")
-  expect names(user) == ["Anne", "quentin"] and not user.session.has_quit()
+  expect user.names() == ["Anne", "quentin"] and not user.session.has_quit()
 }
 
 test "a name that's refused stays in the dialog, with the reason" {
   var user = Desk(Meeting.new())
   expect user.press("aAnn\rann\r").contains("Another member has that name.")
   expect not user.press(" B\r{escape}").contains("Another member")
-  expect names(user) == ["Ann", "ann B"] and user.state.question is none
+  expect user.names() == ["Ann", "ann B"] and user.state.question is none
 }
 
 test "a name that differs from another only in its spaces is refused" {
-  var user = Desk.on_page(:members, twelve_poems())
+  var user = Desk.on_page(:members, two_anns_and_ben())
   screen = user.press("{each("a", "e\x15")}{each("Ann  Lee", "annlee")}\r")
-  expect screen.contains("Another member has that name.") and user.state.circle == twelve_poems()
+  expect screen.contains("Another member has that name.")
+    and user.state.circle == two_anns_and_ben()
 }
 
 test "the title and the allowances can be changed" {
@@ -42,7 +41,7 @@ fn marked_rows(screen: Str) -> List<Str> {
 }
 
 test "m marks a member absent or present, and can be undone" {
-  var circle = twelve_poems()
+  var circle = two_anns_and_ben()
   circle.rename_member(1, "Ben {"Long ".repeat(30)}")
   circle.reveal_author(0, :member(1))
   var user = Desk.on_page(:members, circle)

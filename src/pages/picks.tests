@@ -1,6 +1,6 @@
 import ../desk { Desk, back_tab, delete, down, escape, left, page_down, page_up, paste, right, up }
 import ../meeting { Author }
-import ../samples { ann_ben_and_cho, twelve_poems, with_picks }
+import ../samples { ann_ben_and_cho, two_anns_and_ben, with_picks }
 
 test "picks are entered by number or with the arrows" {
   var user = Desk.on_page(:picks, with_picks(["..", "..", ".."]))
@@ -54,7 +54,7 @@ test "a number that isn't a poem's enters nothing" {
 }
 
 test "entries that fail while nobody is looking stay until they're dismissed" {
-  var user = Desk.on_page(:picks, twelve_poems())
+  var user = Desk.on_page(:picks, two_anns_and_ben())
   first = user.press("1o2o3o4o5o6s\r99o3o7\r")
   entered = copy user.state.circle
   expect sheet_summary(entered, 0) == "Ann Ito:  ○ 1 2 3 4  ★ 6"
@@ -74,9 +74,9 @@ test "entries that fail while nobody is looking stay until they're dismissed" {
 }
 
 test "a stray character doesn't pick another poem" {
-  var user = Desk.on_page(:picks, twelve_poems())
+  var user = Desk.on_page(:picks, two_anns_and_ben())
   expect user.press("1 2o1,2o1O2o７o").contains("4 entries failed")
-  expect user.state.circle == twelve_poems()
+  expect user.state.circle == two_anns_and_ben()
   expect user.press("3o 7o, 12 s").contains("Ann Ito:  ○ 3 7 (2 left)  ★ 12")
   expect user.press("1O").contains(`"1O"`)
   screen = user.press("\x7f0o")

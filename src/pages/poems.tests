@@ -1,14 +1,14 @@
 import clock { FakeRandom }
 import ../desk { Desk, escape, up }
 import ../meeting { Meeting }
-import ../samples { twelve_poems, with_picks }
+import ../samples { two_anns_and_ben, with_picks }
 
 test "poems are typed one after another, and then corrected or removed" {
   var user = Desk(Meeting.new())
   expect user.press("\tafrog\rmoo\rsnow\r\r").contains("Poems (3)")
   user.press("x{up}x")
   user.press("en\r")
-  expect user.state.circle.poems.map(poem => "{poem.text}") == ["moon"]
+  expect user.poems() == ["moon"]
 }
 
 test "poems get their numbers from the shuffle" {
@@ -26,7 +26,7 @@ test "the same poems, typed in the same order, can get any numbers" {
     for _ in 0..60 {
       var user = Desk(Meeting.new())
       user.press("\taa\rb\rc\r\rs")
-      orders.add(user.state.circle.poems.map(poem => "{poem.text}").join(""))
+      orders.add(user.poems().join(""))
     }
   }
 
@@ -34,7 +34,7 @@ test "the same poems, typed in the same order, can get any numbers" {
 }
 
 test "a poem that's typed twice is refused" {
-  var user = Desk.on_page(:poems, twelve_poems())
+  var user = Desk.on_page(:poems, two_anns_and_ben())
   user.press("ryaold pond / a frog / splash\r")
   expect user.press("Old pond/a frog/splash\r").contains("Another poem has those words")
   expect user.press("\x15old pond / a frog / plop\r\r").contains("Poems (14)")

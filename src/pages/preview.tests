@@ -2,19 +2,16 @@ import ../app { Page }
 import ../desk { Desk, escape, page_down, paste }
 import ../meeting { Meeting }
 
-fn names(user: Desk) -> List<Text> { user.state.circle.members.map(member => "{member.name}") }
-fn poems(user: Desk) -> List<Text> { user.state.circle.poems.map(poem => "{poem.text}") }
-
 test "pasted names are added in order, all or none, as one change" {
   var user = Desk(Meeting.new())
   screen = user.press(paste("Ann Ito⏎ Ben⏎⏎Cho⏎".replace("⏎", each("\n", "\r", "\r\n"))))
-  expect screen.contains("3 names") and screen.contains("· Ben") and names(user) == []
+  expect screen.contains("3 names") and screen.contains("· Ben") and user.names() == []
   user.press("l\r")
-  expect names(user) == ["Ann Ito", "Ben", "Cho"] and user.state.question is none
+  expect user.names() == ["Ann Ito", "Ben", "Cho"] and user.state.question is none
 
   refused = user.press("{paste("Dev\nannito")}\r")
   expect refused.contains(`"annito" is refused`) and refused.contains("Another member has")
-  expect names(user) == ["Ann Ito", "Ben", "Cho"]
+  expect user.names() == ["Ann Ito", "Ben", "Cho"]
   user.press("{escape}u")
   expect user.state.circle == Meeting.new()
 }
@@ -25,16 +22,16 @@ test "pasted poems are split at blank lines, or with l at every line" {
   expect screen.contains("2 poems") and screen.contains("· first snow / on the gate")
   expect user.press("l").contains("5 poems") and user.press("l").contains("2 poems")
   user.press("\r")
-  expect poems(user) == ["old pond / a frog / splash", "first snow / on the gate"]
+  expect user.poems() == ["old pond / a frog / splash", "first snow / on the gate"]
 
   user.press("{paste("古池や蛙飛び込む水の音\n柿くへば鐘が鳴るなり法隆寺")}l\r")
-  expect poems(user)[2..] == ["古池や蛙飛び込む水の音", "柿くへば鐘が鳴るなり法隆寺"]
+  expect user.poems()[2..] == ["古池や蛙飛び込む水の音", "柿くへば鐘が鳴るなり法隆寺"]
 
   twice = user.press("{paste("dusk\n\nDusk")}\r")
   expect twice.contains(`"Dusk" is refused`) and twice.contains("Poems (4)")
   late = user.press("{escape}s{paste("dusk")}\r")
   expect late.contains(`"dusk" is refused`) and late.contains("already shuffled")
-  expect poems(user).size == 4
+  expect user.poems().size == 4
 }
 
 test "Esc drops a paste, and a blank one adds nothing" {
@@ -47,13 +44,13 @@ test "Esc drops a paste, and a blank one adds nothing" {
 test "a paste is ignored while a preview is open" {
   var user = Desk(Meeting.new())
   user.press("{paste("Ann\nBen")}{paste("Cho")}\r")
-  expect names(user) == ["Ann", "Ben"]
+  expect user.names() == ["Ann", "Ben"]
 }
 
 test "a paste into a dialog is still one line" {
   var user = Desk(Meeting.new())
   user.press("a{paste("Ann\nIto")}\r")
-  expect names(user) == ["Ann Ito"]
+  expect user.names() == ["Ann Ito"]
 }
 
 test "a long preview scrolls, and hides neither a warning nor why it's refused" {

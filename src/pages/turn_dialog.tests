@@ -1,9 +1,9 @@
 import ../desk { Desk, back_tab, down, escape }
 import ../invitations
-import ../samples { twelve_poems, with_picks }
+import ../samples { two_anns_and_ben, with_picks }
 
 test "a stray turn is taken back, and the picks that came after it stay" {
-  var user = Desk.on_page(:discussion, twelve_poems())
+  var user = Desk.on_page(:discussion, two_anns_and_ben())
   expect user.press("s{back_tab}5s\r5s\t").contains("No. 1, 0 points")
   mistaken = copy user.state.circle
 
@@ -35,7 +35,7 @@ test "it says so if there's no turn, or the poem is revealed" {
 }
 
 test "a turn is taken back whoever wrote a revealed poem" {
-  var circle = twelve_poems()
+  var circle = two_anns_and_ben()
   circle.record_turn(1, 1, :passed)
   circle.reveal_author(0, :member(each(0, 1)))
   var user = Desk.on_page(:discussion, circle)
