@@ -1,9 +1,9 @@
 import extra/term_ui as ui
-import ./desk { Desk, back_tab, down, escape, paste }
+import ./desk { Desk, back_tab, backspace, ctrl_h, down, escape, paste }
 import ./samples { ann_ben_and_cho, with_picks }
 
 test "Backspace takes back one digit of a poem's number" {
-  (keys, poem) = each(("12\x7f3o", 12), ("19\x7f2o", 11), ("12\x7fo", 0))
+  (keys, poem) = each(("12{backspace}3o", 12), ("19{backspace}2o", 11), ("12{backspace}o", 0))
   var user = Desk.on_page(:picks, with_picks(List.filled(15, ".")))
   user.press(keys)
   expect user.state.circle.members[0].picks.keys() == [poem]
@@ -11,15 +11,16 @@ test "Backspace takes back one digit of a poem's number" {
 
 test "Ctrl-H takes back a character" {
   var user = Desk(ann_ben_and_cho())
-  expect user.press("1\x082o").contains("Ann Ito:  ○ 2 (") and user.state.failed_entries.is_empty()
+  expect user.press("1{ctrl_h}2o").contains("Ann Ito:  ○ 2 (")
+    and user.state.failed_entries.is_empty()
 }
 
 test "however a number is typed and corrected, the pick goes to that poem or to none" {
   var user = Desk.on_page(:picks, with_picks(List.filled(15, "."))), number = ""
   for _ in 0..4 {
-    key = each("0", "1", "9", "\x7f")
+    key = each("0", "1", "9", backspace)
     user.press(key)
-    if key == "\x7f" { _ = number.pop() } else { number.add(key) }
+    if key == backspace { _ = number.pop() } else { number.add(key) }
   }
 
   meant = number.to_int() else return
@@ -50,7 +51,7 @@ test "however a wrong number is left, it doesn't choose the poem that the cursor
   user.press(
     each(
       escape,
-      "\x7f\x7f",
+      "{backspace}{backspace}",
       "d",
       "o ",
       "\t{back_tab}",
@@ -65,6 +66,6 @@ test "however a wrong number is left, it doesn't choose the poem that the cursor
 
 test "a number that's corrected, or undone, still chooses its poem" {
   var user = Desk(ann_ben_and_cho())
-  expect user.press(each("29\x7fo", "29\x7fso", "13o2suo", "2{escape}o"))
+  expect user.press(each("29{backspace}o", "29{backspace}so", "13o2suo", "2{escape}o"))
     .contains("Ann Ito:  ○ 2 (")
 }

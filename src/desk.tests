@@ -5,16 +5,31 @@ import ./app { App, Cursor, Page }
 import ./meeting { Meeting }
 import ./view
 
+// What a terminal sends for each key. Tab and Enter are written as \t and \r.
 pub const up = "\x1b[A"
 pub const down = "\x1b[B"
 pub const right = "\x1b[C"
 pub const left = "\x1b[D"
 pub const home = "\x1b[H"
+pub const end = "\x1b[F"
 pub const page_up = "\x1b[5~"
 pub const page_down = "\x1b[6~"
 pub const delete = "\x1b[3~"
 pub const back_tab = "\x1b[Z"
 pub const escape = "\x1b"
+pub const backspace = "\x7f"
+pub const shift_right = "\x1b[1;2C"
+pub const keypad_5 = "\x1b[E"
+pub const ctrl_c = "\x03"
+pub const ctrl_h = "\x08"
+pub const ctrl_j = "\n"
+pub const ctrl_l = "\x0c"
+
+// In a dialog, this erases the line.
+pub const ctrl_u = "\x15"
+
+// Returns what a terminal sends for this key with Alt.
+pub fn alt(key: Str) -> Text { "{escape}{key}" }
 
 // Returns what a terminal sends when this is pasted.
 pub fn paste(text: Str) -> Text { "\x1b[200~{text}\x1b[201~" }
@@ -29,7 +44,7 @@ pub const any_keys = [
   right,
   escape,
   "\r",
-  "\x7f",
+  backspace,
   page_down,
   "Ann\r",
   "句\r",

@@ -3,6 +3,7 @@ import file_details
 import sockets { FakeSignals }
 import system { FakeDisk, FakeEnv, FakeLog, FakeStdin, FakeStdout }
 import unix { FakeTerminal }
+import ./desk { alt, back_tab, backspace, ctrl_c, ctrl_l, escape }
 
 with Env = FakeEnv { vars: Map(), arguments: ["may"] },
   Fs, Disk, FileInfo, FileControl = FakeDisk.new(),
@@ -26,13 +27,13 @@ test "q quits, and the terminal is put back" {
 
 test "Ctrl-C isn't a success" {
   run_as_written()
-  Stdin.after(1s, "\x03")
+  Stdin.after(1s, ctrl_c)
   expect main() == 130
 }
 
 test "Ctrl-C still quits within an entry, and Ctrl-L doesn't spoil one" {
   run_as_written()
-  Stdin.after(1s, "aAnn\r\r\tafrog\r\rs\t1\x0co1\x03")
+  Stdin.after(1s, "aAnn\r\r\tafrog\r\rs\t1{ctrl_l}o1{ctrl_c}")
   expect main() == 130 and saved_meeting().entered_pick(0, 0) == :ordinary
 }
 
@@ -105,7 +106,7 @@ test "a file that already has twins still opens, and they can be told apart" {
   contents =
     `{"members":[{"name":"Ann Lee"},{"name":"Ann  Lee"}],"poems":[{"text":"a"},{"text":"a"}]}`
   Fs.files["may/meeting.json"] = copy contents.bytes
-  Stdin.after(1s, "eb\r\x1b[ZaBen\r\rq")
+  Stdin.after(1s, "eb\r{back_tab}aBen\r\rq")
   expect main() == 0 and saved_names() == ["Ann Lee", "Ann  Lee", "Ben"]
   expect saved_meeting().poems.map(poem => "{poem.text}") == ["ab", "a"]
 }
@@ -166,8 +167,8 @@ test "it says so if the sheet can't be written" {
 
 test "Alt-Backspace in a dialog deletes a word, and what's typed next isn't taken for commands" {
   run_as_written()
-  Stdin.after(1s, "\tafrog\rold pnod\x1b\x7fpond / six crows\r\r")
-  Stdin.after(2s, "\x03")
+  Stdin.after(1s, "\tafrog\rold pnod{alt(backspace)}pond / six crows\r\r")
+  Stdin.after(2s, ctrl_c)
   expect main() == 130
   circle = saved_meeting()
   expect circle.poems.map(poem => "{poem.text}") == ["frog", "old pond / six crows"]
@@ -179,12 +180,12 @@ const dialogs = ["a", "e", "t", "o", "u", "\te", "\tr", "\trya", "\t\toc", "\t\t
 
 test "Esc closes any dialog, and no key with Alt does" {
   run_as_written()
-  key = each("abcdefghijklmnopqrstuvwxyz09\x7f".char_list().map(char => "{char}") + [""])
-  Stdin.after(1s, "aAnn\r\r\tafrog\r\rs\x1b[Z{each(dialogs)}")
-  Stdin.after(2s, "\x1b{key}")
+  key = each("abcdefghijklmnopqrstuvwxyz09{backspace}".char_list().map(char => "{char}") + [""])
+  Stdin.after(1s, "aAnn\r\r\tafrog\r\rs{back_tab}{each(dialogs)}")
+  Stdin.after(2s, if key == "" { escape } else { alt(key) })
 
   // A q quits unless a dialog is open, and Ctrl-C ends the program even then.
   Stdin.after(3s, "q")
-  Stdin.after(4s, "\x03")
+  Stdin.after(4s, ctrl_c)
   expect main() == if key == "" { 0 } else { 130 }
 }

@@ -3,7 +3,7 @@ import json
 import tasks
 import server/scenarios { HostProcess, main_host, read_file, write_file }
 import ./app { Page }
-import ./desk { down, escape, home, paste, right }
+import ./desk { ctrl_u, down, escape, home, left, paste, right }
 import ./main
 import ./meeting { Meeting }
 import ./papers { Paper }
@@ -31,7 +31,7 @@ fn Window.press(self, keys: Str) {
 // Goes to the page and types the keys, and closes any dialog that's left open.
 fn Window.on(self, page: Page, keys: Str) {
   while not screen(@program).contains("Picks allowed") { @press("\t") }
-  @press("\t".repeat(Int(page)) + keys + "\x1b")
+  @press("\t".repeat(Int(page)) + keys + escape)
 }
 
 // Returns the papers that are said to be out of date, which have to be the same on every page.
@@ -80,7 +80,7 @@ test "the booklet is out of date from a corrected reveal until it's written agai
     expect window.warnings() == []
 
     // The page opens at No. 2, and Left goes back to No. 1.
-    window.on(:discussion, "\x1b[Db")
+    window.on(:discussion, "{left}b")
     expect window.warnings() == [:booklet]
     window.on(:discussion, "rAnn{down}{down}\r")
     expect window.warnings() == [:booklet]
@@ -105,7 +105,7 @@ test "the booklet is out of date while a remark that it prints has changed" with
     expect screen(window.program).contains("pick on No. 7") and window.warnings() == []
     window.on(:picks, paste("From Cho\n7o: So very quiet.\n8o"))
     expect window.warnings() == [:booklet]
-    window.on(:picks, "{right}{right}7c\x15So quiet.\r")
+    window.on(:picks, "{right}{right}7c{ctrl_u}So quiet.\r")
     expect window.warnings() == []
 
     window.restart()
@@ -202,7 +202,7 @@ const actions: List<(Page, Text)> = [
   (:discussion, "t\r"),
   (:discussion, "r{down}\r"),
   (:discussion, "run\r"),
-  (:discussion, "\x1b[Db"),
+  (:discussion, "{left}b"),
   (:booklet, "w"),
   (:booklet, "uy"),
 ]

@@ -7,7 +7,7 @@ import server/scenarios {
   DiskFault, HostProcess, becomes_true, main_host, power_loss, read_file, remove_file,
   set_disk_fault, start_command, write_file,
 }
-import ./desk { back_tab, down, home, paste, right }
+import ./desk { back_tab, ctrl_c, down, home, paste, right, up }
 import ./main
 import ./meeting { Meeting }
 import ./samples { ann_ben_and_cho, two_anns_and_ben }
@@ -44,7 +44,7 @@ test "a turn that was taken back stays so after a kill" with scenarios {
   scenarios.run(main.main, autostart: false, () => {
     write_file("may/meeting.json", json.encode(two_anns_and_ben()))
     first = start()
-    press(first, "\ts\x1b[Z5s\r5s\t", "Not yet heard (2)")
+    press(first, "\ts{back_tab}5s\r5s\t", "Not yet heard (2)")
     press(first, "t\r", "Not yet heard (3)")
     first.signal(:kill)
     _ = first.wait_for_exit(1s)
@@ -58,13 +58,13 @@ test "an absent member stays so after a kill" with scenarios {
   scenarios.run(main.main, autostart: false, () => {
     write_file("may/meeting.json", json.encode(ann_ben_and_cho()))
     first = start()
-    press(first, "5o\r5o\r5o\x1b[Z\x1b[Z\x1b[Am", "m present")
+    press(first, "5o\r5o\r5o{back_tab}{back_tab}{up}m", "m present")
     press(first, "\t\t\tss", "Everyone has had a turn")
     first.signal(:kill)
     _ = first.wait_for_exit(1s)
     second = start()
     press(second, "", "Everyone has had a turn")
-    press(second, "\t\t\x1b[B", "m present")
+    press(second, "\t\t{down}", "m present")
     press(second, "m\t\t\t", "Invite Ben")
     expect screen(second).contains("No. 5, 3 points")
   })
@@ -116,7 +116,7 @@ type Ending = quit | ctrl_c | term | hangup | closed_input | closed_terminal
 fn end(program: HostProcess, ending: Ending) {
   match ending {
     :quit => program.type_text("q")
-    :ctrl_c => program.type_text("\x03")
+    :ctrl_c => program.type_text(ctrl_c)
     :term => program.signal(:term)
     :hangup => program.signal(:hup)
     :closed_input => program.close_input()

@@ -2,12 +2,12 @@
 // typed, or else the secretary is told until they dismiss it.
 import unicode
 import extra/tui
-import ./desk { Desk, back_tab, down, escape, home, right }
+import ./desk {
+  Desk, alt, back_tab, backspace, ctrl_h, ctrl_u, down, escape, home, keypad_5, paste, right,
+}
 import ./meeting { Meeting, Pick }
 import ./samples { two_anns_and_ben }
 
-const backspace = "\x7f"
-const ctrl_h = "\x08"
 const characters = ["1", "2", "9", " ", ",", "+", "７"]
 
 const commands = [
@@ -26,8 +26,8 @@ const commands = [
   "\t{back_tab}",
 ]
 
-// These have no use on the page. The last is the keypad's 5, which the library doesn't know.
-const idle_keys = [home, "\x15", "\x1b[E"]
+// These have no use on the page. The library doesn't know the last.
+const idle_keys = [home, ctrl_u, keypad_5]
 
 const keys = characters.map(key => Text(key))
   + commands.map(key => Text(key))
@@ -141,9 +141,9 @@ test "so it is with any character of the keyboard" {
 
 test "a paste, or a character with Alt, isn't passed over" {
   var user = Desk.on_page(:picks, two_anns_and_ben())
-  user.session.send_keys(each("\x1b7o", "1\x1bo2o", "\x1b[200~3o7o\x1b[201~\r"))
+  user.session.send_keys(each("{alt("7")}o", "1{alt("o")}2o", "{paste("3o7o")}\r"))
   expect user.press("").contains("1 entry failed") and user.state.circle == two_anns_and_ben()
-  expect user.press("\x1b[200~11\x1b[201~s").contains("★ 11")
+  expect user.press("{paste("11")}s").contains("★ 11")
 }
 
 const named_keys: List<tui.Key> = [

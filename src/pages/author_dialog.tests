@@ -1,5 +1,5 @@
 import json
-import ../desk { Desk, down, escape, up }
+import ../desk { Desk, backspace, down, escape, up }
 import ../samples { two_anns_and_ben, with_picks }
 
 test "a reveal names the author, removes their pick, and leads to the next poem" {
@@ -29,7 +29,7 @@ test "a choice by the arrows goes when the typed name changes" {
   var user = Desk.on_page(:discussion, two_anns_and_ben())
   user.press("r{down}")
   expect ui.highlighted_text(user.frame()).contains("Ann Ito")
-  expect user.press(each("Ann\r", "I\x7f\r")).contains("Type more letters")
+  expect user.press(each("Ann\r", "I{backspace}\r")).contains("Type more letters")
 }
 
 test "the wrong name can be taken back" {

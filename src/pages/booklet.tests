@@ -1,9 +1,7 @@
 import ../agenda
-import ../desk { Desk, paste }
+import ../desk { Desk, end, paste }
 import ../papers
 import ../samples { ann_ben_and_cho, with_picks }
-
-const end_key = "\x1b[F"
 
 test "the booklet waits for a reveal" {
   var user = Desk.on_page(:booklet, with_picks(["o"]))
@@ -16,7 +14,7 @@ test "the booklet can be read to its end" {
   for poem in 0..9 { circle.reveal_author(poem, :member(0)) }
   var user = Desk.on_page(:booklet, circle)
   expect user.press("").contains("poem 1") and not user.press("").contains("poem 9")
-  expect user.press(end_key).contains("poem 9")
+  expect user.press(end).contains("poem 9")
 }
 
 test "poems that tie once their authors' picks are gone keep the order of the discussion" {

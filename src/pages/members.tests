@@ -1,11 +1,11 @@
-import ../desk { Desk, down, escape, up }
+import ../desk { Desk, ctrl_u, down, escape, up }
 import ../meeting { Meeting }
 import ../samples { two_anns_and_ben }
 
 test "names are typed one after another, and then renamed or removed" {
   var user = Desk(Meeting.new())
   expect user.press("aAnn\rquentin\rCho\r\r").contains("Members (3)")
-  user.press("x{up}e\x15Anne\r")
+  user.press("x{up}e{ctrl_u}Anne\r")
   expect user.names() == ["Anne", "quentin"] and not user.session.has_quit()
 }
 
@@ -18,7 +18,7 @@ test "a name that's refused stays in the dialog, with the reason" {
 
 test "a name that differs from another only in its spaces is refused" {
   var user = Desk.on_page(:members, two_anns_and_ben())
-  screen = user.press("{each("a", "e\x15")}{each("Ann  Lee", "annlee")}\r")
+  screen = user.press("{each("a", "e{ctrl_u}")}{each("Ann  Lee", "annlee")}\r")
   expect screen.contains("Another member has that name.")
     and user.state.circle == two_anns_and_ben()
 }

@@ -1,4 +1,7 @@
-import ../desk { Desk, back_tab, delete, down, escape, left, page_down, page_up, paste, right, up }
+import ../desk {
+  Desk, back_tab, backspace, ctrl_j, ctrl_u, delete, down, escape, home, left, page_down, page_up,
+  paste, right, shift_right, up,
+}
 import ../meeting { Author }
 import ../samples { ann_ben_and_cho, two_anns_and_ben, with_picks }
 
@@ -79,13 +82,12 @@ test "a stray character doesn't pick another poem" {
   expect user.state.circle == two_anns_and_ben()
   expect user.press("3o 7o, 12 s").contains("Ann Ito:  ○ 3 7 (2 left)  ★ 12")
   expect user.press("1O").contains(`"1O"`)
-  screen = user.press("\x7f0o")
+  screen = user.press("{backspace}0o")
   expect screen.contains("Ann Ito:  ○ 3 7 10 (1 left)") and screen.contains("4 entries failed")
 }
 
-// These are Home, Shift-Right, Ctrl-J and Ctrl-U.
 test "a key that does nothing spoils an entry, but doesn't begin one" {
-  key = each("\x1b[H", "\x1b[1;2C", "\n", "\x15")
+  key = each(home, shift_right, ctrl_j, ctrl_u)
   var user = Desk(ann_ben_and_cho())
   screen = user.press("1{key}2o")
   expect screen.contains("1 entry failed") and screen.contains(`"1?2o"`)

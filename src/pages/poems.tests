@@ -1,5 +1,5 @@
 import clock { FakeRandom }
-import ../desk { Desk, escape, up }
+import ../desk { Desk, ctrl_u, escape, up }
 import ../meeting { Meeting }
 import ../samples { two_anns_and_ben, with_picks }
 
@@ -37,11 +37,11 @@ test "a poem that's typed twice is refused" {
   var user = Desk.on_page(:poems, two_anns_and_ben())
   user.press("ryaold pond / a frog / splash\r")
   expect user.press("Old pond/a frog/splash\r").contains("Another poem has those words")
-  expect user.press("\x15old pond / a frog / plop\r\r").contains("Poems (14)")
+  expect user.press("{ctrl_u}old pond / a frog / plop\r\r").contains("Poems (14)")
 
-  user.press("{up}e\x15Old pond / a frog / splash\r")
+  user.press("{up}e{ctrl_u}Old pond / a frog / splash\r")
   expect user.state.circle.poems[12].text == "Old pond / a frog / splash"
-  expect user.press("e\x15old pond/a frog/plop\r").contains("Another poem has those words")
+  expect user.press("e{ctrl_u}old pond/a frog/plop\r").contains("Another poem has those words")
 }
 
 test "reopening asks first, and is refused once there are picks" {

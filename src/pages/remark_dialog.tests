@@ -1,4 +1,4 @@
-import ../desk { Desk, escape, paste }
+import ../desk { Desk, ctrl_u, escape, paste }
 import ../samples { ann_ben_and_cho, with_picks }
 
 fn remarks(user: Desk) -> List<(Size, Text)> {
@@ -13,7 +13,7 @@ test "c gives a pick a remark, changes it and removes it, and each can be undone
   expect user.press("c").contains("So quiet, 5o")
   user.press("!\rcdropped{escape}")
   expect remarks(user) == [(3, "So quiet, 5o!")]
-  user.press("c\x15{each("", "  ", "\u{3000}")}\r")
+  user.press("c{ctrl_u}{each("", "  ", "\u{3000}")}\r")
   expect remarks(user) == [] and user.state.question is none
 
   user.press("uu")
