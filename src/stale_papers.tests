@@ -1,36 +1,17 @@
 // Runs the real main on a simulated machine, and checks when it says that a paper is out of date.
 import json
-import tasks
-import server/scenarios { HostProcess, main_host, read_file, write_file }
+import server/scenarios { main_host, read_file, write_file }
 import ./app { Page }
 import ./desk { ctrl_u, down, escape, home, left, paste, right }
 import ./main
 import ./meeting { Meeting }
 import ./papers { Paper }
 import ./samples { ann_ben_and_cho, two_anns_and_ben }
-import ./storage { screen, start }
-
-type Window { program: HostProcess }
-
-fn Window.new(circle: Meeting = two_anns_and_ben()) -> Window {
-  write_file("may/meeting.json", json.encode(circle))
-  Window { program: start() }
-}
-
-fn Window.restart(edit self) {
-  @program.signal(:kill)
-  _ = @program.wait_for_exit(1s)
-  @program = start()
-}
-
-fn Window.press(self, keys: Str) {
-  @program.type_text(keys)
-  _ = tasks.sleep(1s)
-}
+import ./window { Window, saved_in }
 
 // Goes to the page and types the keys, and closes any dialog that's left open.
 fn Window.on(self, page: Page, keys: Str) {
-  while not screen(@program).contains("Picks allowed") { @press("\t") }
+  while not @screen().contains("Picks allowed") { @press("\t") }
   @press("\t".repeat(Int(page)) + keys + escape)
 }
 
@@ -38,7 +19,7 @@ fn Window.on(self, page: Page, keys: Str) {
 fn Window.warnings(self) -> List<Paper> {
   var seen = List<List<Paper>>()
   for _ in Page.all {
-    shown = screen(@program)
+    shown = @screen()
     seen.push(Paper.all.filter(paper => shown.contains("{paper.name}.txt is out of date")))
     @press("\t")
   }
@@ -49,14 +30,14 @@ fn Window.warnings(self) -> List<Paper> {
 
 test "the sheet is out of date from a reopening until it's written again" with scenarios {
   scenarios.run(main.main, autostart: false, () => {
-    var window = Window()
+    var window = Window.on_meeting(two_anns_and_ben())
     window.on(:poems, "w")
     written = read_file("may/sheet.txt")
     expect written is not none and window.warnings() == []
     for keys in ["ry", "afrog\r\r", "s"] {
       window.on(:poems, keys)
       expect window.warnings() == [:sheet]
-      window.restart()
+      window.kill_and_restart()
       expect window.warnings() == [:sheet] and read_file("may/sheet.txt") == written
     }
 
@@ -73,7 +54,7 @@ test "the sheet is out of date from a reopening until it's written again" with s
 
 test "the booklet is out of date from a corrected reveal until it's written again" with scenarios {
   scenarios.run(main.main, autostart: false, () => {
-    var window = Window()
+    var window = Window.on_meeting(two_anns_and_ben())
     window.on(:discussion, "rBen\r")
     expect window.warnings() == []
     window.on(:booklet, "w")
@@ -92,7 +73,7 @@ test "the booklet is out of date from a corrected reveal until it's written agai
 
 test "the booklet is out of date while a remark that it prints has changed" with scenarios {
   scenarios.run(main.main, autostart: false, () => {
-    var window = Window(ann_ben_and_cho())
+    var window = Window.on_meeting(ann_ben_and_cho())
     window.on(:picks, "7o{paste("From Cho\n7o: So quiet.\nFrom Ben\n7s: Heard, not seen.")}")
     window.on(:members, "{home}{down}m")
     window.on(:discussion, "rBen\r")
@@ -102,17 +83,17 @@ test "the booklet is out of date while a remark that it prints has changed" with
     expect not written.contains("Heard")
 
     window.on(:picks, paste("From Cho\n8o"))
-    expect screen(window.program).contains("pick on No. 7") and window.warnings() == []
+    expect window.screen().contains("pick on No. 7") and window.warnings() == []
     window.on(:picks, paste("From Cho\n7o: So very quiet.\n8o"))
     expect window.warnings() == [:booklet]
     window.on(:picks, "{right}{right}7c{ctrl_u}So quiet.\r")
     expect window.warnings() == []
 
-    window.restart()
+    window.kill_and_restart()
     expect window.warnings() == []
     window.on(:picks, "{right}{right}7")
     window.press("c")
-    expect screen(window.program).contains("So quiet.")
+    expect window.screen().contains("So quiet.")
   })
 }
 
@@ -127,8 +108,8 @@ test "an older meeting has no remarks or absences, and its papers are still up t
       "may/booklet.txt",
       "Haiku Circle\n\n{"-".repeat(40)}\nNo. 1, 1 point\n\n    frog\n        — Ann\n\nPicked by Ben\n",
     )
-    window = Window { program: start() }
-    expect screen(window.program).contains("Picked by Ben") and window.warnings() == []
+    window = Window()
+    expect window.screen().contains("Picked by Ben") and window.warnings() == []
     members = json.decode_saved<Meeting>(saved).members
     expect members.all(member => not member.is_absent and member.remarks.is_empty())
   })
@@ -149,29 +130,29 @@ test "an older meeting has no claims, and its papers are still up to date" with 
       "may/booklet.txt",
       "Haiku Circle\n\n{"-".repeat(40)}\nNo. 1, 1 point\n\n    frog\n        — Ben\n\nPicked by Ann\nAnn: Fine.\n\n1 poem is still to be revealed.\n",
     )
-    window = Window { program: start() }
+    window = Window()
     expect window.warnings() == []
     window.on(:discussion, "run\r")
-    expect screen(window.program).contains("— (unclaimed)")
+    expect window.screen().contains("— (unclaimed)")
   })
 }
 
 test "a claim on a revealed poem dates the booklet only once it's revealed again" with scenarios {
   scenarios.run(main.main, autostart: false, () => {
-    window = Window(ann_ben_and_cho())
+    window = Window.on_meeting(ann_ben_and_cho())
     window.on(:discussion, "{right}{right}{right}run\r\tw")
     window.on(:picks, paste("From Ben\nMine 4"))
-    expect not screen(window.program).contains("failed") and window.warnings() == []
+    expect not window.screen().contains("failed") and window.warnings() == []
     window.on(:discussion, "{right}{right}{right}")
-    expect screen(window.program).contains("— (unclaimed)")
+    expect window.screen().contains("— (unclaimed)")
     window.press("brun\r")
-    expect screen(window.program).contains("— Ben") and window.warnings() == [:booklet]
+    expect window.screen().contains("— Ben") and window.warnings() == [:booklet]
   })
 }
 
 test "a w that fails doesn't end the warning" with scenarios {
   scenarios.run(main.main, autostart: false, () => {
-    window = Window()
+    window = Window.on_meeting(two_anns_and_ben())
     window.on(:poems, "we!\r")
     main_host().edit_disk(disk => disk.free_bytes = 0)
     window.on(:poems, "w")
@@ -220,14 +201,14 @@ fn Window.take_step(edit self, step: Step) {
       @on(page, keys)
       expect keys == "w" or Paper.all.map(paper => contents(paper)) == before
     }
-    :restart => @restart()
+    :restart => @kill_and_restart()
     :overwrite_and_restart(paper) => {
       write_file("may/{paper.name}.txt", "shopping list")
-      @restart()
+      @kill_and_restart()
     }
   }
 
-  circle = json.decode_saved<Meeting>(read_file("may/meeting.json") else panic("it's saved"))
+  circle = saved_in("may")
   expect @warnings() == Paper.all.filter(paper => {
     fresh: Text? = paper.text(circle) catch _ { none }
     contents(paper) is not none and contents(paper) != fresh
@@ -239,7 +220,7 @@ test "after any change and its undo, the warnings name just the files that w wou
   choice = each(0..actions.size)
   has_booklet = each(false, true)
   scenarios.run(main.main, autostart: false, () => {
-    var window = Window()
+    var window = Window.on_meeting(two_anns_and_ben())
     window.on(:poems, "w")
     if has_booklet { window.on(:discussion, "r{down}\r\tw") }
     for step in [Step.act(u8(choice)), :act(u8(actions.size - 1)), :restart] {
@@ -250,7 +231,7 @@ test "after any change and its undo, the warnings name just the files that w wou
 
 test "so they do after any changes, restarts and edits from outside" (steps: Steps) with scenarios {
   scenarios.run(main.main, autostart: false, () => {
-    var window = Window()
+    var window = Window.on_meeting(two_anns_and_ben())
     for step in steps { window.take_step(step) }
   })
 }

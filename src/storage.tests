@@ -2,112 +2,82 @@
 import io
 import json
 import tasks
-import extra/tui
 import server/scenarios {
   DiskFault, HostProcess, becomes_true, main_host, power_loss, read_file, remove_file,
   set_disk_fault, start_command, write_file,
 }
 import ./desk { back_tab, ctrl_c, down, home, paste, right, up }
 import ./main
-import ./meeting { Meeting }
 import ./samples { ann_ben_and_cho, two_anns_and_ben }
-
-pub fn screen(program: HostProcess) -> Text {
-  var pane = tui.Pane.new(80, 24, 0)
-  _ = pane.push(program.terminal_output().bytes)
-  pane.frame(0).text()
-}
-
-// Types the keys, and waits for the screen to show the text.
-fn press(program: HostProcess, keys: Str, expected: Str) {
-  program.type_text(keys)
-  expect becomes_true(5s, () => screen(program).contains(expected))
-}
-
-pub fn start() -> HostProcess {
-  program = start_command("may", has_terminal: true)
-  press(program, "", "Members")
-  program
-}
+import ./window { Window, saved_in }
 
 test "what the screen has shown survives a kill" with scenarios {
   scenarios.run(main.main, autostart: false, () => {
-    first = start()
-    press(first, "aAnn\r", "Members (1)")
-    first.signal(:kill)
-    _ = first.wait_for_exit(1s)
-    press(start(), "", "Ann")
+    var window = Window()
+    window.press_until("aAnn\r", "Members (1)")
+    window.kill_and_restart()
+    window.press_until("", "Ann")
   })
 }
 
 test "a turn that was taken back stays so after a kill" with scenarios {
   scenarios.run(main.main, autostart: false, () => {
-    write_file("may/meeting.json", json.encode(two_anns_and_ben()))
-    first = start()
-    press(first, "\ts{back_tab}5s\r5s\t", "Not yet heard (2)")
-    press(first, "t\r", "Not yet heard (3)")
-    first.signal(:kill)
-    _ = first.wait_for_exit(1s)
-    second = start()
-    press(second, "\t", "No. 5, 4 points")
-    expect screen(second).contains("Invite Ann Ito")
+    var window = Window.on_meeting(two_anns_and_ben())
+    window.press_until("\ts{back_tab}5s\r5s\t", "Not yet heard (2)")
+    window.press_until("t\r", "Not yet heard (3)")
+    window.kill_and_restart()
+    window.press_until("\t", "No. 5, 4 points")
+    expect window.screen().contains("Invite Ann Ito")
   })
 }
 
 test "an absent member stays so after a kill" with scenarios {
   scenarios.run(main.main, autostart: false, () => {
-    write_file("may/meeting.json", json.encode(ann_ben_and_cho()))
-    first = start()
-    press(first, "5o\r5o\r5o{back_tab}{back_tab}{up}m", "m present")
-    press(first, "\t\t\tss", "Everyone has had a turn")
-    first.signal(:kill)
-    _ = first.wait_for_exit(1s)
-    second = start()
-    press(second, "", "Everyone has had a turn")
-    press(second, "\t\t{down}", "m present")
-    press(second, "m\t\t\t", "Invite Ben")
-    expect screen(second).contains("No. 5, 3 points")
+    var window = Window.on_meeting(ann_ben_and_cho())
+    window.press_until("5o\r5o\r5o{back_tab}{back_tab}{up}m", "m present")
+    window.press_until("\t\t\tss", "Everyone has had a turn")
+    window.kill_and_restart()
+    window.press_until("", "Everyone has had a turn")
+    window.press_until("\t\t{down}", "m present")
+    window.press_until("m\t\t\t", "Invite Ben")
+    expect window.screen().contains("No. 5, 3 points")
   })
 }
 
 test "claims follow their members through a removal, a new name and a kill" with scenarios {
   scenarios.run(main.main, autostart: false, () => {
-    write_file("may/meeting.json", json.encode(ann_ben_and_cho()))
-    first = start()
-    press(first, paste("From Ann Ito\nMine 2\nFrom Cho\nMine 4"), "Entered the message")
-    press(first, "{back_tab}{back_tab}{home}x", "Members (2)")
-    press(first, "{down}e Lin\rm", "m present")
-    first.signal(:kill)
-    _ = first.wait_for_exit(1s)
-    second = start()
-    press(second, "\t{right}run\r", "— (unclaimed)")
-    expect screen(second).contains("No. 2, 0 points")
-    press(second, "{right}{right}run\r", "— Cho Lin")
-    expect screen(second).contains("No. 4, 0 points")
+    var window = Window.on_meeting(ann_ben_and_cho())
+    window.press_until(paste("From Ann Ito\nMine 2\nFrom Cho\nMine 4"), "Entered the message")
+    window.press_until("{back_tab}{back_tab}{home}x", "Members (2)")
+    window.press_until("{down}e Lin\rm", "m present")
+    window.kill_and_restart()
+    window.press_until("\t{right}run\r", "— (unclaimed)")
+    expect window.screen().contains("No. 2, 0 points")
+    window.press_until("{right}{right}run\r", "— Cho Lin")
+    expect window.screen().contains("No. 4, 0 points")
   })
 }
 
 test "a second window on the same meeting is refused" with scenarios {
   scenarios.run(main.main, autostart: false, () => {
-    first = start()
+    first = Window()
     second = start_command("may", has_terminal: true)
     expect second.wait_for_exit(1s) == 1
     expect (second.stderr() + second.terminal_output()).contains("open in another window")
-    press(first, "aAnn\r", "Members (1)")
+    first.press_until("aAnn\r", "Members (1)")
   })
 }
 
 test "a save is tried again once the disk has room" with scenarios {
   scenarios.run(main.main, autostart: false, () => {
-    first = start()
+    var window = Window()
     main_host().edit_disk(disk => disk.free_bytes = 0)
-    press(first, "aAnn\r", "NOT SAVED")
+    window.press_until("aAnn\r", "NOT SAVED")
     main_host().edit_disk(disk => disk.free_bytes = 1 << 20)
-    expect becomes_true(5s, () => not screen(first).contains("NOT SAVED"))
+    expect becomes_true(5s, () => not window.screen().contains("NOT SAVED"))
 
-    first.signal(:kill)
-    _ = first.wait_for_exit(1s)
-    press(start(), "", "Ann")
+    window.kill_and_restart()
+    window.press_until("", "Ann")
   })
 }
 
@@ -130,13 +100,13 @@ fn end(program: HostProcess, ending: Ending) {
 test "however the program ends, it tries a failed save once more" with scenarios {
   ending = each(Ending.all)
   scenarios.run(main.main, autostart: false, () => {
-    first = start()
+    window = Window()
     main_host().edit_disk(disk => disk.free_bytes = 0)
-    press(first, "aAnn\r\r", "NOT SAVED")
+    window.press_until("aAnn\r\r", "NOT SAVED")
     main_host().edit_disk(disk => disk.free_bytes = 1 << 20)
-    end(first, ending)
-    expect first.wait_for_exit(1s) is not none
-    press(start(), "", "Ann")
+    end(window.program, ending)
+    expect window.program.wait_for_exit(1s) is not none
+    Window().press_until("", "Ann")
   })
 }
 
@@ -155,53 +125,43 @@ const changes: List<(Text, Text, Text)> = [
 test "each kind of change survives a power cut, once the screen has shown it" with scenarios {
   last = each(0..changes.size)
   scenarios.run(main.main, autostart: false, () => {
-    first = start()
-    for (keys, shown, _) in changes[..=last] { press(first, keys, shown) }
+    window = Window()
+    for (keys, shown, _) in changes[..=last] { window.press_until(keys, shown) }
     power_loss()
     expect (read_file("may/meeting.json") else "").contains(changes[last].2)
-    _ = start()
+    _ = Window()
   })
 }
 
 test "on a failing disk, a change is saved or the screen says that it isn't" with scenarios {
   fault = each(DiskFault.full, DiskFault.error, DiskFault.error_after(1), DiskFault.error_after(2))
   scenarios.run(main.main, autostart: false, () => {
-    first = start()
-    press(first, "aAnn\r", "Members (1)")
+    window = Window()
+    window.press_until("aAnn\r", "Members (1)")
     set_disk_fault(fault)
-    press(first, "Ben\rCho\r", "Members (3)")
-    expect screen(first).contains("NOT SAVED")
+    window.press_until("Ben\rCho\r", "Members (3)")
+    expect window.screen().contains("NOT SAVED")
 
     power_loss()
     set_disk_fault(:ok)
-    press(start(), "", "Ann")
+    Window().press_until("", "Ann")
   })
-}
-
-fn saved_in(folder: Str) -> Meeting {
-  json.decode_saved<Meeting>(read_file("{folder}/meeting.json") else panic("it's saved"))
 }
 
 fn rename(from: Path, to: Path) {
   main_host().run_function(() => io.rename(from, to) catch e { panic("{e}") })
 }
 
-fn quit(program: HostProcess) -> Int? {
-  program.type_text("q")
-  program.wait_for_exit(1s)
-}
-
 test "a run follows its folder, and leaves a new meeting of the same name alone" with scenarios {
   scenarios.run(main.main, autostart: false, () => {
-    write_file("may/meeting.json", json.encode(ann_ben_and_cho()))
-    first = start()
+    first = Window.on_meeting(ann_ben_and_cho())
     rename("may", "may.old")
-    second = start()
-    press(second, "aDev\r\r\tafrog\r\rsw", "Wrote sheet.txt")
+    second = Window()
+    second.press_until("aDev\r\r\tafrog\r\rsw", "Wrote sheet.txt")
     (theirs, sheet) = (saved_in("may"), read_file("may/sheet.txt"))
 
-    press(first, "5o{back_tab}w", "Wrote sheet.txt")
-    expect quit(first) == 0 and quit(second) == 0
+    first.press_until("5o{back_tab}w", "Wrote sheet.txt")
+    expect first.quit() == 0 and second.quit() == 0
     expect saved_in("may") == theirs and read_file("may/sheet.txt") == sheet
     expect saved_in("may.old").entered_pick(4, 0) == :ordinary
     expect (read_file("may.old/sheet.txt") else "").contains("12. poem 12")
@@ -210,14 +170,12 @@ test "a run follows its folder, and leaves a new meeting of the same name alone"
 
 test "a run leaves a copy of its folder alone" with scenarios {
   scenarios.run(main.main, autostart: false, () => {
-    write_file("may/meeting.json", json.encode(ann_ben_and_cho()))
-    first = start()
+    first = Window.on_meeting(ann_ben_and_cho())
     rename("may", "may.old")
-    write_file("may/meeting.json", json.encode(saved_in("may.old")))
-    second = start()
-    press(second, "\r7o", "Ben:  ○ 7")
-    press(first, "5o", "Ann Ito:  ○ 5")
-    expect quit(first) == 0 and quit(second) == 0
+    second = Window.on_meeting(saved_in("may.old"))
+    second.press_until("\r7o", "Ben:  ○ 7")
+    first.press_until("5o", "Ann Ito:  ○ 5")
+    expect first.quit() == 0 and second.quit() == 0
     expect saved_in("may").members.map(member => member.picks.keys()) == [[], [6], []]
     expect saved_in("may.old").members.map(member => member.picks.keys()) == [[4], [], []]
   })
@@ -227,15 +185,14 @@ test "however the program ends, it writes a deleted meeting.json again" with sce
   ending = each(Ending.all)
   scenarios.run(main.main, autostart: false, () => {
     var circle = ann_ben_and_cho()
-    write_file("may/meeting.json", json.encode(circle))
-    first = start()
-    press(first, "5o", "Ann Ito:  ○ 5")
+    window = Window.on_meeting(circle)
+    window.press_until("5o", "Ann Ito:  ○ 5")
     remove_file("may/meeting.json")
-    end(first, ending)
-    expect first.wait_for_exit(1s) is some(code) and (code == 0 or ending != :quit)
+    end(window.program, ending)
+    expect window.program.wait_for_exit(1s) is some(code) and (code == 0 or ending != :quit)
     circle.set_pick(4, 0, :ordinary)
     expect saved_in("may") == circle
-    press(start(), "", "12 poem 12")
+    Window().press_until("", "12 poem 12")
   })
 }
 
@@ -249,19 +206,18 @@ test "whatever happens to its folder, a run keeps or prints its meeting, and har
 ) with scenarios {
   scenarios.run(main.main, autostart: false, () => {
     var circle = ann_ben_and_cho()
-    write_file("may/meeting.json", json.encode(circle))
-    first = start()
-    press(first, back_tab, "Poems (12)")
+    first = Window.on_meeting(circle)
+    first.press_until(back_tab, "Poems (12)")
 
     // These are the name that the first run's folder has now, and what another has left in may.
     var ours: Text? = "may", theirs: List<Text?> = [none, none]
     for step, event in events {
       match event {
         :change => {
-          first.type_text("e!\r")
+          first.program.type_text("e!\r")
           circle.correct_poem(0, "{circle.poems[0].text}!")
         }
-        :write_sheet => first.type_text("w")
+        :write_sheet => first.program.type_text("w")
         :move_folder => if ours is some(name) {
           rename("./{name}", "./moved{step}")
           ours = "moved{step}"
@@ -273,9 +229,9 @@ test "whatever happens to its folder, a run keeps or prints its meeting, and har
           remove_file("{name}/meeting.json")
         }
         :start_another => if ours != "may" and theirs[0] is none {
-          second = start()
-          press(second, "\tafrog\r\rsw", "Wrote sheet.txt")
-          expect quit(second) == 0
+          second = Window()
+          second.press_until("\tafrog\r\rsw", "Wrote sheet.txt")
+          expect second.quit() == 0
           theirs = files_in_may()
         }
       }
@@ -283,12 +239,12 @@ test "whatever happens to its folder, a run keeps or prints its meeting, and har
       _ = tasks.sleep(1s)
     }
 
-    code = quit(first)
+    code = first.quit()
     expect ours == "may" or files_in_may() == theirs
     if ours is some(name) {
       expect code == 0 and saved_in(name) == circle
     } else {
-      expect code == 1 and first.terminal_output().contains(json.encode(circle))
+      expect code == 1 and first.program.terminal_output().contains(json.encode(circle))
     }
   })
 }
