@@ -3,45 +3,21 @@
 
 Then it pastes the same names and poems, and a message with a remark of 1,500 characters on every pick.
 """
-import fcntl
 import json
 import os
-import pty
 import random
 import re
-import struct
-import subprocess
-import termios
-import threading
+
+from window import Window
 
 MEMBERS, POEMS = 60, 300
 
 
 def run(keys, folder="may"):
-    """Starts the program on a terminal of its own, types the keys, and quits."""
-    keyboard, terminal = pty.openpty()
-    fcntl.ioctl(terminal, termios.TIOCSWINSZ, struct.pack("4H", 24, 80, 0, 0))
-    program = subprocess.Popen([os.environ["PROGRAM"], folder], stdin=terminal, stdout=terminal)
-    os.close(terminal)
-    screen = b""
-    while b"Members" not in screen:
-        screen += os.read(keyboard, 4096)
-
-    def discard_output():
-        try:
-            while os.read(keyboard, 65536):
-                pass
-        except OSError:
-            pass  # This is how Linux says that the program has closed the terminal.
-
-    threading.Thread(target=discard_output, daemon=True).start()
-    try:
-        unsent = (keys + "q").encode()
-        while unsent:
-            unsent = unsent[os.write(keyboard, unsent):]
-        assert program.wait(timeout=300) == 0
-    finally:
-        program.kill()
+    """Starts the program, types the keys, and quits."""
+    window = Window(folder)
+    window.press(keys)
+    assert window.quit(timeout=300) == 0, window.output[-2000:]
 
 
 names = [f"M{member:02}" for member in range(MEMBERS)]
