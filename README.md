@@ -77,7 +77,7 @@ Page Up and Page Down. Then press one of these keys.
 | `o` | It enters an ordinary pick (○), which is worth 1 point. |
 | `s` | It enters a special pick (★), which is worth 2 points. |
 | `x` or Delete | It clears the pick. |
-| `c` | It edits the pick's remark. An empty remark removes it. |
+| `c` | It edits the pick's remark, which you can remove by erasing its text. |
 
 Enter goes to the next reader. So `3o7o12s` and Enter is one member's whole sheet.
 
